@@ -1,0 +1,32 @@
+// Everything is measured in meters. x runs to the right, and y is the depth below the surface.
+
+pub data Point { x: F64 = 0.0, y: F64 = 0.0 }
+pub Point is vector
+
+pub fn Point.new(x: F64, y: F64) -> Point { Point { x, y } }
+
+pub fn Point.distance_to(self, other: Point) -> F64 { (@x - other.x).hypot(@y - other.y) }
+
+pub data Rect { left: F64, right: F64, top: F64, bottom: F64 }
+
+pub fn Rect.around(center: Point, width: F64, height: F64) -> Rect {
+  Rect {
+    left: center.x - width / 2.0,
+    right: center.x + width / 2.0,
+    top: center.y - height / 2.0,
+    bottom: center.y + height / 2.0,
+  }
+}
+
+pub fn Rect.width(self) -> F64 { @right - @left }
+pub fn Rect.height(self) -> F64 { @bottom - @top }
+pub fn Rect.center(self) -> Point { Point((@left + @right) / 2.0, (@top + @bottom) / 2.0) }
+
+pub fn Rect.grown(self, margin: F64) -> Rect {
+  Rect.around(@center(), @width() + 2.0 * margin, @height() + 2.0 * margin)
+}
+
+// Rectangles that only share an edge don't overlap.
+pub fn Rect.overlaps(self, other: Rect) -> Bool {
+  @left < other.right and other.left < @right and @top < other.bottom and other.top < @bottom
+}
