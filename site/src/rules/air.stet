@@ -1,0 +1,119 @@
+// All the air on a dive. Only this file can move any, and it can only move it from place to place.
+import ./ceiling
+import ./gas { Amount }
+import ./geometry { Point }
+import ./pocket { Hatch, Pocket, obeys_hatch_rule }
+import ./solid { Solid }
+
+// This is in meters a second.
+const bubble_speed = 1.5
+
+// New air joins the latest bubble while it's this near, so a fast screen makes no more bubbles.
+const joining_distance = 0.12
+
+pub data Bubble { at: Point, amount: Amount }
+
+// The diver's air is in her `lungs` and her `vest`. `total` is what the tank was filled with.
+pub type Air {
+  pub readonly total: Amount,
+  pub readonly tank: Amount,
+  pub readonly lungs: Amount = 0,
+  pub readonly vest: Amount = 0,
+  pub readonly bubbles: List<Bubble> = [],
+  pub readonly pockets: List<Pocket>,
+  pub readonly sky: Amount = 0,
+}
+  claim @total == @tank + @lungs + @vest + in_bubbles(@bubbles) + in_pockets(@pockets) + @sky
+
+spec fn in_bubbles(bubbles: [Bubble]) -> Int { bubbles.sum(bubble => bubble.amount) }
+spec fn in_pockets(pockets: [Pocket]) -> Int { pockets.sum(pocket => pocket.amount) }
+
+// A full tank, and an empty pocket under each ceiling.
+pub fn Air.new(total: Amount, solids: [Solid]) -> Air {
+  claim result.total == total and result.tank == total
+
+  var pockets = List<Pocket>()
+  for found in ceiling.ceilings_of(solids) {
+    hatch = if solids[found.solid].part is :hatch(grams) { some(Hatch { grams }) } else { none }
+    pockets.push(Pocket { ceiling: found, hatch })
+  }
+
+  Air { total, tank: total, pockets }
+}
+
+pub fn Air.fill_vest(edit self, wanted: Amount) {
+  amount = min(wanted, @tank)
+  @tank -= amount
+  @vest += amount
+}
+
+pub fn Air.inhale(edit self, wanted: Amount) {
+  claim @lungs == old @lungs + min(wanted, old @tank)
+
+  amount = min(wanted, @tank)
+  @tank -= amount
+  @lungs += amount
+}
+
+pub fn Air.exhale(edit self, wanted: Amount, mouth: Point) {
+  claim @lungs == max(old @lungs - wanted, 0)
+  claim @tank == old @tank and @vest == old @vest and @sky == old @sky
+  claim identical(@pockets, old @pockets) and @total == old @total
+
+  amount = min(wanted, @lungs)
+  @lungs -= amount
+  release(edit @bubbles, Bubble { at: mouth, amount })
+}
+
+fn release(edit bubbles: List<Bubble>, added: Bubble) {
+  claim in_bubbles(bubbles) == in_bubbles(old bubbles) + added.amount
+
+  if added.amount == 0 { return }
+  if bubbles.last() is some(latest) and latest.at.distance_to(added.at) < joining_distance {
+    bubbles[bubbles.size - 1].amount += added.amount
+  } else {
+    bubbles.push(added)
+  }
+}
+
+// Lets the loose air act for some milliseconds.
+pub fn Air.drift(edit self, ms: Int) {
+  claim @total == old @total and @tank == old @tank and @sky >= old @sky
+  claim @pockets.size == old @pockets.size
+  claim every i, before in old @pockets { obeys_hatch_rule(before, @pockets[i]) }
+
+  @push_on_hatches(ms)
+  @spill_pockets()
+  @raise_bubbles(bubble_speed * F64(ms) / 1000.0)
+}
+
+fn Air.push_on_hatches(edit self, ms: Int) {
+  for edit pocket in @pockets { pocket.push_on_hatch(ms) }
+}
+
+fn Air.spill_pockets(edit self) {
+  for edit pocket in @pockets {
+    if pocket.amount == 0 { continue }
+    amount = pocket.excess()
+    at = if pocket.is_open() { pocket.ceiling.space.center() } else { pocket.ceiling.spill }
+    pocket.amount -= amount
+    release(edit @bubbles, Bubble { at, amount })
+  }
+}
+
+fn Air.raise_bubbles(edit self, meters: F64) {
+  rising = replace(edit @bubbles, [])
+  for done, bubble in rising {
+    invariant @sky + in_bubbles(@bubbles) + in_pockets(@pockets)
+      == old @sky + in_bubbles(rising[..done]) + in_pockets(old @pockets)
+
+    depth = bubble.at.y - meters
+    if @pockets.find_where(pocket => pocket.catches(bubble.at, depth)) is some(index) {
+      @pockets[index].amount += bubble.amount
+    } else if depth <= 0.0 {
+      @sky += bubble.amount
+    } else {
+      @bubbles.push(Bubble { at: Point(bubble.at.x, depth), amount: bubble.amount })
+    }
+  }
+}
