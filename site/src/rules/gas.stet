@@ -45,3 +45,8 @@ pub fn amount_to_fill(volume: F64, meters: F64) -> Amount {
   pressure = F64(atmosphere + depth_at(meters)) / F64(atmosphere)
   (volume * 1000.0 * pressure).round().to_int_clamped(low: 0)
 }
+
+// The depth in meters at which some air fills just these liters.
+pub fn depth_where_it_fills(amount: Amount, volume: F64) -> F64 {
+  (liters(amount, 0.0) / volume - 1.0) * F64(atmosphere) / 1000.0
+}
