@@ -43,6 +43,12 @@ pub fn Diver.begin_kick(edit self, side: Side) -> Bool {
   true
 }
 
+pub fn Diver.turn_toward(edit self, target: Point) {
+  if not @is_kicking() {
+    @facing = if target.x < @at.x { :left } else { :right }
+  }
+}
+
 // She moves along one axis at a time, so that she slides along whatever stops her.
 pub fn Diver.swim(edit self, lift: F64, obstacles: [Rect], seconds: F64) {
   thrust = if @is_kicking() { kick_thrust * @facing.sign } else { 0.0 }

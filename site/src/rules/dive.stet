@@ -1,0 +1,104 @@
+// One dive, from the first breath to its end.
+import ./air { Air }
+import ./breath
+import ./dive_site { Site }
+import ./diver { Controls, Diver }
+import ./gas
+import ./geometry { Rect }
+import ./photo { Photo, is_in_ring }
+import ./pocket { obeys_hatch_rule }
+
+// No step is longer than this many milliseconds, so nothing jumps through a wall.
+const longest_step = 20
+
+// Her back breaks the surface at this depth.
+const surfacing_depth = 0.3
+
+pub type Ending = completed | surfaced | out_of_air | called_off
+
+pub type Dive {
+  pub readonly site: Site,
+  pub readonly air: Air,
+  pub readonly diver: Diver,
+  pub readonly photos: List<Photo>,
+  pub readonly elapsed_ms: Int = 0,
+  pub readonly ending: Ending? = none,
+}
+
+pub fn Dive.new(site: Site) -> Dive {
+  claim result.air.total == site.tank
+
+  var air = Air(site.tank, site.solids)
+  breath.trim(edit air, site.start.y)
+  Dive {
+    site,
+    air,
+    diver: Diver { at: site.start },
+    photos: site.sights.map(sight => Photo { sight }),
+  }
+}
+
+pub fn Dive.depth(self) -> F64 { @diver.at.y }
+pub fn Dive.lift(self) -> F64 { breath.lift(@air, @depth()) }
+pub fn Dive.lung_volume(self) -> F64 { gas.liters(@air.lungs, @depth()) }
+pub fn Dive.has_every_photo(self) -> Bool { @photos.all(photo => photo.is_taken()) }
+
+pub fn Dive.call_off(edit self) {
+  if @ending is none { @ending = :called_off }
+}
+
+pub fn Dive.advance(edit self, controls: Controls, ms: Int) {
+  for done in 0..ms by longest_step {
+    if @ending is none { @step(controls, min(ms - done, longest_step)) }
+  }
+}
+
+fn Dive.step(edit self, controls: Controls, ms: Int) {
+  claim @air.total == old @air.total
+  claim @air.pockets.size == old @air.pockets.size
+  claim every i, before in old @air.pockets { obeys_hatch_rule(before, @air.pockets[i]) }
+
+  // Air never goes back into the tank, or comes back from the sky.
+  claim @air.tank <= old @air.tank and @air.sky >= old @air.sky
+
+  seconds = F64(ms) / 1000.0
+  @elapsed_ms += ms
+  @air.drift(ms)
+  breath.breathe(edit @air, controls.is_inhaling, @diver.mouth(), seconds)
+  if controls.kick is some(side) { _ = @diver.begin_kick(side) }
+  @diver.swim(@lift(), @obstacles(), seconds)
+  @take_photos(ms)
+  @ending = @find_ending()
+}
+
+fn Dive.is_open_hatch(self, solid: Int) -> Bool {
+  @site.solids[solid].part is :hatch(_)
+    and @air.pockets.any(pocket => pocket.ceiling.solid == solid and pocket.is_open())
+}
+
+// The site's two ends stop her too, though there's nothing there to touch.
+fn Dive.obstacles(self) -> List<Rect> {
+  var obstacles: List<Rect> = [edge_at(0.0), edge_at(@site.width)]
+  for index, solid in @site.solids {
+    if not @is_open_hatch(index) { obstacles.push(solid.rect) }
+  }
+
+  obstacles
+}
+
+fn edge_at(x: F64) -> Rect { Rect { left: x, right: x, top: 0.0, bottom: F64.infinity() } }
+
+fn Dive.take_photos(edit self, ms: Int) {
+  for edit photo in @photos {
+    is_aiming = not photo.is_taken() and is_in_ring(@diver.at, photo.sight.ring)
+    if is_aiming { @diver.turn_toward(photo.sight.at) }
+    photo.expose(is_aiming, ms, @elapsed_ms)
+  }
+}
+
+fn Dive.find_ending(self) -> Ending? {
+  if @has_every_photo() and is_in_ring(@diver.at, @site.line) { return :completed }
+  if @depth() <= surfacing_depth { return :surfaced }
+  if @air.tank == 0 { return :out_of_air }
+  none
+}

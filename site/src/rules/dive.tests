@@ -1,0 +1,108 @@
+import ./diver { Side }
+import ./fixtures { exhale, inhale, sandy_bottom, turtle_by }
+import ./geometry { Point }
+import ./solid { Solid }
+
+fn sip_air(edit dive: Dive, seconds: Int, kick: Side? = none) {
+  for _ in 0..seconds * 5 {
+    dive.advance(Controls { is_inhaling: true, kick }, 100)
+    dive.advance(Controls { kick }, 100)
+  }
+}
+
+test "small even breaths hold her depth" {
+  var dive = Dive(sandy_bottom)
+  sip_air(edit dive, 5)
+  expect dive.depth().is_near(10.0, 0.1)
+}
+
+test "on full lungs she rises faster every second, until she surfaces" {
+  var dive = Dive(Site { ..sandy_bottom, start: Point(5.0, 13.0) })
+  var speed = 0.0
+  while dive.ending is none {
+    dive.advance(inhale, 1000)
+    expect -dive.diver.velocity.y > speed
+    speed = -dive.diver.velocity.y
+  }
+
+  expect dive.ending == :surfaced and speed > 2.5
+}
+
+test "a dive ends when the tank is empty, and then nothing moves" {
+  var dive = Dive(Site { ..sandy_bottom, tank: 23_000 })
+  dive.advance(inhale, 1000)
+  expect dive.ending == :out_of_air
+  ended = copy dive
+  dive.advance(exhale, 1000)
+  dive.call_off()
+  expect dive == ended
+}
+
+test "hovering in a ring turns her to the subject and takes its photograph" {
+  var dive = Dive(Site { ..sandy_bottom, sights: [turtle_by(sandy_bottom.start)] })
+  sip_air(edit dive, 3)
+  expect dive.photos[0].taken_ms == 2500 and dive.diver.facing == :left
+}
+
+test "swimming straight through a ring takes no photograph" {
+  var dive = Dive(Site { ..sandy_bottom, sights: [turtle_by(Point(8.0, 10.0))] })
+  sip_air(edit dive, 4, kick: :right)
+  expect dive.photos[0].progress() > 0.3
+  sip_air(edit dive, 2, kick: :right)
+  expect dive.photos[0].progress() == 0.0
+}
+
+test "the line ends the dive only once she has every photograph" {
+  start = sandy_bottom.start
+  var dive = Dive(Site { ..sandy_bottom, line: start, sights: [turtle_by(start)] })
+  sip_air(edit dive, 2)
+  expect dive.ending is none
+  sip_air(edit dive, 1)
+  expect dive.ending == :completed
+}
+
+test "she can't swim off the end of the site" {
+  var dive = Dive(sandy_bottom)
+  sip_air(edit dive, 8, kick: :left)
+  expect dive.diver.body().left.is_near(0.0, 0.01)
+}
+
+test "a fast screen and a slow one give nearly the same dive" {
+  frame_ms = each(4, 8, 16)
+  var fast = Dive(sandy_bottom), slow = Dive(sandy_bottom)
+  for controls in [inhale, exhale, exhale, inhale] {
+    slow.advance(controls, 1600)
+    for _ in 0..1600 / frame_ms { fast.advance(controls, frame_ms) }
+  }
+
+  expect fast.depth().is_near(slow.depth(), 0.05)
+}
+
+const cabin = Site {
+  ..sandy_bottom,
+  solids: [
+    Solid(:hatch(4000), (3.0, 7.0), (8.8, 9.0)),
+    Solid(:deck, (0.0, 3.0), (8.8, 9.3)),
+    Solid(:deck, (7.0, 9.0), (8.8, 9.3)),
+    Solid(:bulkhead, (8.8, 9.0), (9.3, 11.0)),
+    Solid(:seabed, (0.0, 30.0), (11.0, 12.0)),
+  ],
+}
+
+test "pushing on a hatch doesn't open it, but breathing under it does" {
+  var dive = Dive(cabin)
+  dive.advance(inhale, 20_000)
+  expect dive.depth().is_near(9.25, 0.01)
+  dive.advance(exhale, 5000)
+  dive.advance(inhale, 20_000)
+  expect dive.ending == :surfaced
+}
+
+test "however she swims, she's never inside the wreck" (moves: List<(Controls, u8)>) {
+  var dive = Dive(cabin)
+  for (controls, length) in moves {
+    dive.advance(controls, Int(length) * 8)
+    expect not dive.obstacles().any(obstacle => obstacle.overlaps(dive.diver.body()))
+    expect dive.lung_volume() < breath.full_lungs + 0.1
+  }
+}
