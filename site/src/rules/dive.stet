@@ -7,6 +7,7 @@ import ./gas
 import ./geometry { Rect }
 import ./photo { Photo, is_in_ring }
 import ./pocket { obeys_hatch_rule }
+import ./silt { Silt, blinding_murk }
 
 // No step is longer than this many milliseconds, so nothing jumps through a wall.
 const longest_step = 20
@@ -21,6 +22,7 @@ pub type Dive {
   pub readonly air: Air,
   pub readonly diver: Diver,
   pub readonly photos: List<Photo>,
+  pub readonly silt: Silt = Silt {},
   pub readonly elapsed_ms: Int = 0,
   pub readonly ending: Ending? = none,
 }
@@ -41,6 +43,8 @@ pub fn Dive.new(site: Site) -> Dive {
 pub fn Dive.depth(self) -> F64 { @diver.at.y }
 pub fn Dive.lift(self) -> F64 { breath.lift(@air, @depth()) }
 pub fn Dive.lung_volume(self) -> F64 { gas.liters(@air.lungs, @depth()) }
+pub fn Dive.murk(self) -> F64 { @silt.murk_at(@diver.at) }
+pub fn Dive.is_blinded(self) -> Bool { @murk() > blinding_murk }
 pub fn Dive.has_every_photo(self) -> Bool { @photos.all(photo => photo.is_taken()) }
 
 pub fn Dive.call_off(edit self) {
@@ -65,8 +69,12 @@ fn Dive.step(edit self, controls: Controls, ms: Int) {
   @elapsed_ms += ms
   @air.drift(ms)
   breath.breathe(edit @air, controls.is_inhaling, @diver.mouth(), seconds)
-  if controls.kick is some(side) { _ = @diver.begin_kick(side) }
+  if controls.kick is some(side) and @diver.begin_kick(side) {
+    @silt.stir(@diver.fins(), side.sign, @obstacles())
+  }
+
   @diver.swim(@lift(), @obstacles(), seconds)
+  @silt.settle(seconds)
   @take_photos(ms)
   @ending = @find_ending()
 }
@@ -89,10 +97,11 @@ fn Dive.obstacles(self) -> List<Rect> {
 fn edge_at(x: F64) -> Rect { Rect { left: x, right: x, top: 0.0, bottom: F64.infinity() } }
 
 fn Dive.take_photos(edit self, ms: Int) {
+  is_clear = not @is_blinded()
   for edit photo in @photos {
     is_aiming = not photo.is_taken() and is_in_ring(@diver.at, photo.sight.ring)
     if is_aiming { @diver.turn_toward(photo.sight.at) }
-    photo.expose(is_aiming, ms, @elapsed_ms)
+    photo.expose(is_aiming and is_clear, ms, @elapsed_ms)
   }
 }
 

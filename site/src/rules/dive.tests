@@ -52,6 +52,20 @@ test "swimming straight through a ring takes no photograph" {
   expect dive.photos[0].progress() == 0.0
 }
 
+test "a kick near the seabed blinds her, and the photograph waits for the silt to settle" {
+  var dive = Dive(Site {
+    ..sandy_bottom,
+    solids: [Solid(:seabed, (0.0, 30.0), (10.6, 12.0))],
+    sights: [turtle_by(Point(5.5, 10.2))],
+  })
+
+  dive.advance(Controls { kick: :right }, 100)
+  dive.advance(exhale, 2900)
+  expect dive.is_blinded() and not dive.has_every_photo()
+  dive.advance(exhale, 5000)
+  expect dive.has_every_photo()
+}
+
 test "the line ends the dive only once she has every photograph" {
   start = sandy_bottom.start
   var dive = Dive(Site { ..sandy_bottom, line: start, sights: [turtle_by(start)] })
