@@ -1,6 +1,7 @@
 // One dive, from the first breath to its end.
 import ./air { Air }
 import ./breath
+import ./dive_log { DiveLog, Thing, Touch }
 import ./dive_site { Site }
 import ./diver { Controls, Diver }
 import ./gas
@@ -15,6 +16,9 @@ const longest_step = 20
 // Her back breaks the surface at this depth.
 const surfacing_depth = 0.3
 
+// She has to get this far from a thing before touching it again is a new touch.
+const parting_gap = 0.3
+
 pub type Ending = completed | surfaced | out_of_air | called_off
 
 pub type Dive {
@@ -22,6 +26,7 @@ pub type Dive {
   pub readonly air: Air,
   pub readonly diver: Diver,
   pub readonly photos: List<Photo>,
+  pub readonly log: DiveLog,
   pub readonly silt: Silt = Silt {},
   pub readonly elapsed_ms: Int = 0,
   pub readonly ending: Ending? = none,
@@ -35,6 +40,7 @@ pub fn Dive.new(site: Site) -> Dive {
   Dive {
     site,
     air,
+    log: DiveLog(site.start.y),
     diver: Diver { at: site.start },
     photos: site.sights.map(sight => Photo { sight }),
   }
@@ -76,6 +82,7 @@ fn Dive.step(edit self, controls: Controls, ms: Int) {
   @diver.swim(@lift(), @obstacles(), seconds)
   @silt.settle(seconds)
   @take_photos(ms)
+  @write_log(controls)
   @ending = @find_ending()
 }
 
@@ -103,6 +110,33 @@ fn Dive.take_photos(edit self, ms: Int) {
     if is_aiming { @diver.turn_toward(photo.sight.at) }
     photo.expose(is_aiming and is_clear, ms, @elapsed_ms)
   }
+}
+
+fn Dive.write_log(edit self, controls: Controls) {
+  @log.note_depth(@elapsed_ms, @depth())
+  @log.note_breath(@elapsed_ms, controls.is_inhaling)
+  body = @diver.body()
+  for (thing, rect) in @things() {
+    if @diver.is_touching(rect) {
+      @log.note_touch(Touch { ms: @elapsed_ms, at: @diver.at, thing })
+    } else if not body.grown(parting_gap).overlaps(rect) {
+      @log.note_clear_of(thing)
+    }
+  }
+}
+
+// All that's still there to touch.
+fn Dive.things(self) -> List<(Thing, Rect)> {
+  var things = List<(Thing, Rect)>()
+  for index, solid in @site.solids {
+    if not @is_open_hatch(index) { things.push((:solid(index), solid.rect)) }
+  }
+
+  for index, fragile in @site.fragiles {
+    if @log.first_touch(:fragile(index)) is none { things.push((:fragile(index), fragile.rect())) }
+  }
+
+  things
 }
 
 fn Dive.find_ending(self) -> Ending? {

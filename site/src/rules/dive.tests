@@ -1,3 +1,4 @@
+import ./dive_site { Fragile }
 import ./diver { Side }
 import ./fixtures { exhale, inhale, sandy_bottom, turtle_by }
 import ./geometry { Point }
@@ -90,6 +91,26 @@ test "a fast screen and a slow one give nearly the same dive" {
   }
 
   expect fast.depth().is_near(slow.depth(), 0.05)
+}
+
+test "lying on the seabed is one touch, and landing again is another" {
+  var dive = Dive(sandy_bottom)
+  dive.advance(exhale, 20_000)
+  expect dive.log.touches.map(touch => touch.thing) == [:solid(0)]
+  dive.advance(inhale, 6000)
+  dive.advance(exhale, 20_000)
+  expect dive.log.touches.map(touch => touch.thing) == [:solid(0), :solid(0)]
+}
+
+test "a fragile thing breaks once, and one that she just misses doesn't" {
+  fragiles: List<Fragile> = [Fragile(:vase, 6.15, 14.0), Fragile(:vase, 6.1, 14.0)]
+  var dive = Dive(Site { ..sandy_bottom, fragiles })
+  dive.advance(exhale, 20_000)
+  dive.advance(inhale, 8000)
+  expect dive.depth() < 12.0
+  dive.advance(exhale, 20_000)
+  expect dive.log.touches.map(touch => touch.thing) == [:fragile(1), :solid(0), :solid(0)]
+  expect dive.log.touches[0].at.y.is_near(12.65, 0.03)
 }
 
 const cabin = Site {

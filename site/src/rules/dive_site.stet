@@ -1,6 +1,6 @@
 // What a dive site is made of. None of it changes during a dive.
 import ./gas { Amount }
-import ./geometry { Point }
+import ./geometry { Point, Rect }
 import ./solid { Solid }
 
 pub table Subject | label: Str {
@@ -12,6 +12,27 @@ pub table Subject | label: Str {
 // Something to photograph, by hovering in the ring beside it.
 pub data Sight { subject: Subject, at: Point, ring: Point }
 
+pub table FragileKind | label: Str       | width: F64 | height: F64 | hangs: Bool {
+  sea_fan             | "Sea fan"        | 1.5        | 1.8         | false
+  sponges             | "Tube sponges"   | 0.8        | 1.3         | false
+  tea_table           | "Tea service"    | 1.3        | 1.15        | false
+  vase                | "Porcelain vase" | 0.55       | 1.1         | false
+  lantern             | "Lantern"        | 0.36       | 1.0         | true
+  chandelier          | "Chandelier"     | 1.2        | 1.45        | true
+}
+
+// Something that breaks at a touch. `base` is where it stands, or what it hangs from.
+pub data Fragile { kind: FragileKind, base: Point }
+
+pub fn Fragile.new(kind: FragileKind, x: F64, y: F64) -> Fragile {
+  Fragile { kind, base: Point(x, y) }
+}
+
+pub fn Fragile.rect(self) -> Rect {
+  reach = if @kind.hangs { @kind.height } else { -@kind.height }
+  Rect.around(@base + Point(0.0, reach / 2.0), @kind.width, @kind.height)
+}
+
 // She's trimmed to hover at `start`, and the dive ends at the ring on the ascent `line`.
 pub data Site {
   width: F64,
@@ -19,5 +40,6 @@ pub data Site {
   start: Point,
   line: Point,
   solids: List<Solid> = [],
+  fragiles: List<Fragile> = [],
   sights: List<Sight> = [],
 }

@@ -22,18 +22,27 @@ pub table Side | sign: F64 {
 
 pub data Controls { is_inhaling: Bool = false, kick: Side? = none }
 
-// `kick_remaining` is in seconds.
+// `kick_remaining` is in seconds. `blocked_moves` has the places that she was kept out of in the
+// latest step.
 pub data Diver {
   at: Point,
   velocity: Point = Point {},
   facing: Side = :right,
   kick_remaining: F64 = 0.0,
+  blocked_moves: List<Point> = [],
 }
 
-pub fn Diver.body(self) -> Rect { Rect.around(@at, length, thickness) }
+fn body_at(at: Point) -> Rect { Rect.around(at, length, thickness) }
+
+pub fn Diver.body(self) -> Rect { body_at(@at) }
 pub fn Diver.mouth(self) -> Point { Point(@at.x + 0.7 * @facing.sign, @at.y) }
 pub fn Diver.fins(self) -> Point { Point(@at.x - 0.7 * @facing.sign, @at.y) }
 pub fn Diver.is_kicking(self) -> Bool { @kick_remaining > 0.0 }
+
+// She never gets inside anything solid, so trying to counts as touching it.
+pub fn Diver.is_touching(self, rect: Rect) -> Bool {
+  @body().overlaps(rect) or @blocked_moves.any(at => body_at(at).overlaps(rect))
+}
 
 // Returns false if she's still finishing a kick toward that side.
 pub fn Diver.begin_kick(edit self, side: Side) -> Bool {
@@ -55,14 +64,16 @@ pub fn Diver.swim(edit self, lift: F64, obstacles: [Rect], seconds: F64) {
   @kick_remaining = max(@kick_remaining - seconds, 0.0)
   @velocity += (Point(thrust, -lift * response) - @velocity * drag) * seconds
 
-  across = Point(@at.x + @velocity.x * seconds, @at.y)
-  if fits(across, obstacles) { @at = across } else { @velocity.x = 0.0 }
-
-  down = Point(@at.x, @at.y + @velocity.y * seconds)
-  if fits(down, obstacles) { @at = down } else { @velocity.y = 0.0 }
+  @blocked_moves.clear()
+  if not @move_by(Point(@velocity.x * seconds, 0.0), obstacles) { @velocity.x = 0.0 }
+  if not @move_by(Point(0.0, @velocity.y * seconds), obstacles) { @velocity.y = 0.0 }
 }
 
-fn fits(at: Point, obstacles: [Rect]) -> Bool {
-  body = Diver { at }.body()
-  not obstacles.any(obstacle => obstacle.overlaps(body))
+// Returns false, and leaves her where she was, if there's something in the way.
+fn Diver.move_by(edit self, offset: Point, obstacles: [Rect]) -> Bool {
+  goal = @at + offset
+  body = body_at(goal)
+  is_blocked = obstacles.any(obstacle => obstacle.overlaps(body))
+  if is_blocked { @blocked_moves.push(goal) } else { @at = goal }
+  not is_blocked
 }
