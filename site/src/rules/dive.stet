@@ -7,7 +7,7 @@ import ./diver { Controls, Diver }
 import ./gas
 import ./geometry { Rect }
 import ./photo { Photo, is_in_ring }
-import ./pocket { obeys_hatch_rule }
+import ./pocket { Pocket, obeys_hatch_rule }
 import ./silt { Silt, blinding_murk }
 
 // No step is longer than this many milliseconds, so nothing jumps through a wall.
@@ -52,6 +52,14 @@ pub fn Dive.lung_volume(self) -> F64 { gas.liters(@air.lungs, @depth()) }
 pub fn Dive.murk(self) -> F64 { @silt.murk_at(@diver.at) }
 pub fn Dive.is_blinded(self) -> Bool { @murk() > blinding_murk }
 pub fn Dive.has_every_photo(self) -> Bool { @photos.all(photo => photo.is_taken()) }
+
+// The shut hatch that her bubbles are rising to, if there is one.
+pub fn Dive.hatch_overhead(self) -> Pocket? {
+  mouth = @diver.mouth()
+  overhead = @air.pockets.filter(pocket => pocket.catches(mouth, 0.0))
+  nearest = try overhead.max_by(pocket => pocket.depth())
+  if nearest.hatch is none { none } else { nearest }
+}
 
 pub fn Dive.call_off(edit self) {
   if @ending is none { @ending = :called_off }

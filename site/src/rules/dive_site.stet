@@ -33,8 +33,11 @@ pub fn Fragile.rect(self) -> Rect {
   Rect.around(@base + Point(0.0, reach / 2.0), @kind.width, @kind.height)
 }
 
-// She's trimmed to hover at `start`, and the dive ends at the ring on the ascent `line`.
+// She's trimmed to hover at `start`, and the dive ends at the ring on the ascent `line`. The
+// guide swims by way of the points in `route`.
 pub data Site {
+  name: Text = "",
+  blurb: Text = "",
   width: F64,
   tank: Amount,
   start: Point,
@@ -42,4 +45,5 @@ pub data Site {
   solids: List<Solid> = [],
   fragiles: List<Fragile> = [],
   sights: List<Sight> = [],
+  route: List<Point> = [],
 }

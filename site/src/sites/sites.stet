@@ -1,0 +1,5 @@
+// The pieces of the Marigold, in the order in which they're offered.
+import ../rules/dive_site { Site }
+import ./wheelhouse
+
+pub const all: List<Site> = [wheelhouse.site]
