@@ -47,3 +47,8 @@ pub data Site {
   sights: List<Sight> = [],
   route: List<Point> = [],
 }
+
+pub fn Site.seabed(self) -> F64 {
+  seabed = @solids.first_where(solid => solid.part == :seabed) else panic("a site needs a seabed")
+  seabed.rect.top
+}

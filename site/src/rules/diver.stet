@@ -15,6 +15,8 @@ const drag = 0.95
 const kick_thrust = 1.2
 const kick_time = 0.45
 
+const turn_time = 0.1
+
 pub table Side | sign: F64 {
   left         | -1.0
   right        | 1.0
@@ -22,12 +24,13 @@ pub table Side | sign: F64 {
 
 pub data Controls { is_inhaling: Bool = false, kick: Side? = none }
 
-// `kick_remaining` is in seconds. `blocked_moves` has the places that she was kept out of in the
-// latest step.
+// `heading` follows the sign of `facing` as her body comes round. `kick_remaining` is in seconds,
+// and `blocked_moves` has the places that she was kept out of in the latest step.
 pub data Diver {
   at: Point,
   velocity: Point = Point {},
   facing: Side = :right,
+  heading: F64 = 1.0,
   kick_remaining: F64 = 0.0,
   blocked_moves: List<Point> = [],
 }
@@ -35,9 +38,10 @@ pub data Diver {
 fn body_at(at: Point) -> Rect { Rect.around(at, length, thickness) }
 
 pub fn Diver.body(self) -> Rect { body_at(@at) }
-pub fn Diver.mouth(self) -> Point { Point(@at.x + 0.7 * @facing.sign, @at.y) }
+pub fn Diver.mouth(self) -> Point { Point(@at.x + 0.7 * @heading, @at.y) }
 pub fn Diver.fins(self) -> Point { Point(@at.x - 0.7 * @facing.sign, @at.y) }
 pub fn Diver.is_kicking(self) -> Bool { @kick_remaining > 0.0 }
+pub fn Diver.kick_progress(self) -> F64 { 1.0 - @kick_remaining / kick_time }
 
 // She never gets inside anything solid, so trying to counts as touching it.
 pub fn Diver.is_touching(self, rect: Rect) -> Bool {
@@ -62,6 +66,7 @@ pub fn Diver.turn_toward(edit self, target: Point) {
 pub fn Diver.swim(edit self, lift: F64, obstacles: [Rect], seconds: F64) {
   thrust = if @is_kicking() { kick_thrust * @facing.sign } else { 0.0 }
   @kick_remaining = max(@kick_remaining - seconds, 0.0)
+  @heading += (@facing.sign - @heading) * seconds / turn_time
   @velocity += (Point(thrust, -lift * response) - @velocity * drag) * seconds
 
   @blocked_moves.clear()

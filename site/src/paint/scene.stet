@@ -1,0 +1,41 @@
+// Paints one frame of a dive, from the back to the front.
+import browser
+import ../rules/breath
+import ../rules/dive { Dive }
+import ../rules/geometry { Rect }
+import ./camera
+import ./figure
+import ./pen { Pen }
+import ./sea
+
+// More pixels than this to a CSS pixel cost time and can hardly be seen.
+const sharpest = 2.0
+
+// `time` is in seconds, and moves only what's there for show.
+pub fn paint(pen: Pen, dive: Dive, time: F64) {
+  fit_to_screen(pen.canvas)
+  seen = aim(pen, dive)
+  seabed = dive.site.seabed()
+  sea.paint_distance(pen, seen, seabed, time)
+  sea.paint_sky(pen, seen, time)
+  sea.paint_seabed(pen, seen, seabed, time)
+  figure.paint(pen, dive.diver, breath.fullness(dive.lung_volume()), time)
+  sea.paint_specks(pen, seen, time)
+}
+
+fn fit_to_screen(canvas: HTMLCanvasElement) {
+  ratio = min(window.device_pixel_ratio, sharpest)
+  width = (F64(canvas.client_width) * ratio).to_int_clamped(low: 1)
+  height = (F64(canvas.client_height) * ratio).to_int_clamped(low: 1)
+  if canvas.width != width { canvas.width = width }
+  if canvas.height != height { canvas.height = height }
+}
+
+// Sets the pen to draw in meters, and returns the part of the site that's in view.
+fn aim(pen: Pen, dive: Dive) -> Rect {
+  width = F64(pen.canvas.width)
+  seen = camera.view_of(dive.site, dive.diver.at, width / F64(pen.canvas.height))
+  scale = width / seen.width()
+  pen.set_transform(scale, 0, 0, scale, -seen.left * scale, -seen.top * scale)
+  seen
+}
