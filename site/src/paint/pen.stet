@@ -51,6 +51,16 @@ pub fn close_up(pen: Pen, origin: Point, paint: fn()) {
   pen.restore()
 }
 
+pub fn caption(pen: Pen, center: Point, text: Str, color: Str) {
+  close_up(pen, center, () => {
+    pen.font = "600 22px system-ui, sans-serif"
+    pen.text_align = :center
+    pen.text_baseline = :middle
+    pen.fill_style = color
+    pen.fill_text(text, 0, 0)
+  })
+}
+
 // A number from 0 to 1 that looks random, but is the same for a seed in every frame.
 pub fn scatter(seed: F64) -> F64 { ((seed * 12.9898).sin() * 43758.5453).floor_mod(1.0) }
 

@@ -5,8 +5,10 @@ import ../rules/dive { Dive }
 import ../rules/geometry { Rect }
 import ./camera
 import ./figure
+import ./loose_air
 import ./pen { Pen }
 import ./sea
+import ./wreck
 
 // More pixels than this to a CSS pixel cost time and can hardly be seen.
 const sharpest = 2.0
@@ -19,7 +21,14 @@ pub fn paint(pen: Pen, dive: Dive, time: F64) {
   sea.paint_distance(pen, seen, seabed, time)
   sea.paint_sky(pen, seen, time)
   sea.paint_seabed(pen, seen, seabed, time)
+  wreck.paint_scenery(pen, dive.site.scenery, seen)
+  for solid in dive.site.solids { wreck.paint_solid(pen, solid, seen) }
+  loose_air.paint_pockets(pen, dive.air, dive.site.solids, time)
   figure.paint(pen, dive.diver, breath.fullness(dive.lung_volume()), time)
+  for bubble in dive.air.bubbles {
+    if bubble.at.y > seen.top - 1.0 { loose_air.paint_bubble(pen, bubble) }
+  }
+
   sea.paint_specks(pen, seen, time)
 }
 

@@ -31,7 +31,7 @@ test "she can't breathe more than there is" {
 test "a full pocket spills the rest" {
   var air = Air(50_000, [Solid(:deck, (0.0, 5.0), (9.0, 10.0))])
   blow(edit air, 20_000, Point(2.0, 12.0))
-  expect (air.pockets[0].amount, air.sky) == (12_000, 8000)
+  expect (air.pockets[0].amount, air.sky) == (6000, 14_000)
 }
 
 test "a hatch stays shut on a tie, opens with one more unit, and lets its air go" {

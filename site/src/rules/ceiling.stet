@@ -3,7 +3,7 @@ import ./geometry { Point, Rect }
 import ./solid { Solid }
 
 // The world is a thin slice, in which a square meter of the picture holds this many liters.
-pub const liters_per_square_meter = 30.0
+pub const liters_per_square_meter = 15.0
 
 // Rust holds a film of air this thick, even where a ceiling ends in open water.
 const film = 0.04

@@ -4,7 +4,7 @@ fn ceilings_of_first(solids: [Solid]) -> List<Ceiling> {
 
 test "a bare plate holds only a film of air" {
   [ceiling] = ceilings_of([Solid(:deck, (0.0, 5.0), (9.0, 10.0))]) else panic("expected one")
-  expect ceiling.capacity().is_near(6.0, 0.001)
+  expect ceiling.capacity().is_near(3.0, 0.001)
   expect ceiling.spill.x > 5.0
 }
 
@@ -28,5 +28,5 @@ test "the deck on each side of a hatch traps air under it" {
     Solid(:deck, (0.0, 4.0), (9.0, 9.75)),
     Solid(:deck, (6.0, 9.0), (9.0, 9.75)),
   ])
-  expect bays.map(ceiling => ceiling.capacity()) == [30.0]
+  expect bays.map(ceiling => ceiling.capacity()) == [15.0]
 }

@@ -33,6 +33,9 @@ pub fn Fragile.rect(self) -> Rect {
   Rect.around(@base + Point(0.0, reach / 2.0), @kind.width, @kind.height)
 }
 
+// What's behind the plane that she swims in. `hull` and `rigging` are SVG paths, in meters.
+pub data Scenery { hull: Text = "", rigging: Text = "", rooms: List<Rect> = [] }
+
 // She's trimmed to hover at `start`, and the dive ends at the ring on the ascent `line`. The
 // guide swims by way of the points in `route`.
 pub data Site {
@@ -45,6 +48,7 @@ pub data Site {
   solids: List<Solid> = [],
   fragiles: List<Fragile> = [],
   sights: List<Sight> = [],
+  scenery: Scenery = Scenery {},
   route: List<Point> = [],
 }
 

@@ -1,6 +1,7 @@
-import ../rules/dive_site { Fragile, Sight, Site }
-import ../rules/geometry { Point }
+import ../rules/dive_site { Fragile, Scenery, Sight, Site }
+import ../rules/geometry { Point, Rect }
 import ../rules/solid { Solid }
+import ./fittings { funnel, mast, railing }
 
 const turtle = Sight { subject: :turtle, at: Point(10.6, 12.3), ring: Point(8.2, 12.6) }
 const bell = Sight { subject: :bell, at: Point(18.3, 14.2), ring: Point(16.4, 14.1) }
@@ -38,5 +39,12 @@ pub const site = Site {
     Fragile(:sea_fan, 34.2, 16.5),
   ],
   sights: [turtle, bell, wheel],
+  scenery: Scenery {
+    hull: funnel(26.0, 11.4) + "M-1 16.5 Q-1.6 13 0.4 10.6 Q-0.9 13.4 -0.4 16.5 Z",
+    rigging: railing(20.6, 32.4, 11.4)
+      + mast(30.0, 11.4)
+      + "M19.6 16.5 V13.6 Q19.6 12.7 18.3 12.8 V13.7",
+    rooms: [Rect { left: 21.0, right: 32.0, top: 11.7, bottom: 15.9 }],
+  },
   route: [turtle.ring, bell.ring, Point(23.0, 13.6), wheel.ring, Point(33.2, 13.7)],
 }
