@@ -5,6 +5,8 @@ import ../rules/dive { Dive }
 import ../rules/geometry { Rect }
 import ./camera
 import ./figure
+import ./fragiles
+import ./goals
 import ./loose_air
 import ./pen { Pen }
 import ./sea
@@ -24,12 +26,26 @@ pub fn paint(pen: Pen, dive: Dive, time: F64) {
   wreck.paint_scenery(pen, dive.site.scenery, seen)
   for solid in dive.site.solids { wreck.paint_solid(pen, solid, seen) }
   loose_air.paint_pockets(pen, dive.air, dive.site.solids, time)
+  paint_fragiles(pen, dive, seen, time)
+  goals.paint(pen, dive, time)
   figure.paint(pen, dive.diver, breath.fullness(dive.lung_volume()), time)
   for bubble in dive.air.bubbles {
     if bubble.at.y > seen.top - 1.0 { loose_air.paint_bubble(pen, bubble) }
   }
 
   sea.paint_specks(pen, seen, time)
+  goals.paint_pointer(pen, dive.next_ring(), seen)
+}
+
+fn paint_fragiles(pen: Pen, dive: Dive, seen: Rect, time: F64) {
+  for index, fragile in dive.site.fragiles {
+    if not fragile.rect().grown(1.0).overlaps(seen) { continue }
+    if dive.log.first_touch(:fragile(index)) is some(touch) {
+      fragiles.paint_broken(pen, fragile, F64(dive.elapsed_ms - touch.ms) / 1000.0)
+    } else {
+      fragiles.paint_whole(pen, fragile, time)
+    }
+  }
 }
 
 fn fit_to_screen(canvas: HTMLCanvasElement) {

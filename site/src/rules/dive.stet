@@ -5,7 +5,7 @@ import ./dive_log { DiveLog, Thing, Touch }
 import ./dive_site { Site }
 import ./diver { Controls, Diver }
 import ./gas
-import ./geometry { Rect }
+import ./geometry { Point, Rect }
 import ./photo { Photo, is_in_ring }
 import ./pocket { Pocket, obeys_hatch_rule }
 import ./silt { Silt, blinding_murk }
@@ -52,6 +52,9 @@ pub fn Dive.lung_volume(self) -> F64 { gas.liters(@air.lungs, @depth()) }
 pub fn Dive.murk(self) -> F64 { @silt.murk_at(@diver.at) }
 pub fn Dive.is_blinded(self) -> Bool { @murk() > blinding_murk }
 pub fn Dive.has_every_photo(self) -> Bool { @photos.all(photo => photo.is_taken()) }
+
+pub fn Dive.next_photo(self) -> Photo? { @photos.first_where(photo => not photo.is_taken()) }
+pub fn Dive.next_ring(self) -> Point { @next_photo()?.sight.ring else @site.line }
 
 // The shut hatch that her bubbles are rising to, if there is one.
 pub fn Dive.hatch_overhead(self) -> Pocket? {

@@ -3,10 +3,10 @@ import ./gas { Amount }
 import ./geometry { Point, Rect }
 import ./solid { Solid }
 
-pub table Subject | label: Str {
-  turtle          | "turtle"
-  bell            | "ship’s bell"
-  wheel           | "helm"
+pub table Subject | label: Str    | swims: Bool {
+  turtle          | "turtle"      | true
+  bell            | "ship’s bell" | false
+  wheel           | "helm"        | false
 }
 
 // Something to photograph, by hovering in the ring beside it.

@@ -1,0 +1,58 @@
+// The things that she photographs. Each is drawn in centimeters, about its own center.
+import browser
+import ../rules/dive_site { Subject }
+import ./pen { Pen }
+import ./sketch { Sketch, circle, oval }
+
+const brass = "#e0b455"
+const dull_brass = "#9c7530"
+const ink = "#10202b"
+
+const turtle: Sketch = [
+  :fill("#6f9e6c", "M-22 4 Q-32 30 -12 46 Q-14 24 -6 8 Z"),
+  :fill(
+    "#9cc58a",
+    "M-34 -6 Q-52 -20 -68 -12 Q-78 -4 -66 2 Q-50 4 -32 10 Z M36 4 Q58 4 68 20 Q48 22 30 12 Z",
+  ),
+  :fill("#e6dfa8", "M-42 2 Q0 28 50 4 Z"),
+  :fill("#8a6238", "M-44 3 Q-34 -36 2 -34 Q38 -30 56 5 Q4 14 -44 3"),
+  :line(
+    "#d0a862",
+    2.0,
+    "M-40 -2 Q4 8 50 0 M-22 1 L-17 -15 L4 -18 L24 -13 L31 1 M-17 -15 L-22 -27 M4 4 V-33 M24 -13 L30 -23",
+  ),
+  :fill("#9cc58a", "M-30 6 Q-22 42 22 50 Q-2 30 -10 8 Z"),
+  :fill(ink, circle(-62, -8, 2)),
+]
+
+const bell: Sketch = [
+  :line(dull_brass, 6.0, "M0 -52 V36"),
+  :fill(dull_brass, circle(0, 38, 8)),
+  :fill(brass, "M-40 32 Q-26 18 -25 -12 Q-24 -38 0 -38 Q24 -38 25 -12 Q26 18 40 32 Z"),
+  :line(dull_brass, 3.0, "M-23 -16 H23 M-30 20 H30"),
+  :line("#fff0b8", 4.0, "M-15 -8 Q-16 6 -20 13"),
+  :fill("#4fb39a", circle(21, 25, 6) + circle(29, 28, 4) + circle(15, -28, 5)),
+]
+
+const wheel: Sketch = [
+  :fill(dull_brass, "M-9 0 H9 L13 128 L28 140 H-28 L-13 128 Z"),
+  :line("#c98f56", 6.0, "M-64 0 H64 M0 -64 V64 M-45 -45 L45 45 M45 -45 L-45 45"),
+  :line("#a86c3c", 11.0, circle(0, 0, 44)),
+  :line(brass, 2.0, circle(0, 0, 44)),
+  :fill(brass, circle(0, 0, 12)),
+]
+
+table sketch_of(subject: Subject) -> Sketch {
+  :turtle => turtle
+  :bell   => bell
+  :wheel  => wheel
+}
+
+pub fn paint(pen: Pen, subject: Subject, time: F64) {
+  if subject.swims {
+    pen.translate(0, 6.0 * (time * 0.9).sin())
+    pen.rotate(0.05 * (time * 0.9).cos())
+  }
+
+  sketch.paint(pen, sketch_of(subject))
+}
