@@ -2,8 +2,23 @@
 
 @palette { color: #ffc93c; gray: cool }
 
-body { background: #06202f }
+:root {
+  --font-heading: "Iowan Old Style", Palatino, "Palatino Linotype", Georgia, serif;
+  --font-size: 15px;
+  --radius: 10px;
 
-main { position: fixed; inset: 0; overflow: hidden }
+  --abyss: #06202f;
+  --foam: #eefaff;
+  --mist: #a5c6d4;
+  --glass: rgb(4 24 38 / 0.72);
+  --glass-edge: rgb(190 235 255 / 0.2);
+  --gold: #ffd35c;
+  --coral: #ff8f78;
+  --lungs: #7fe9fb;
+}
+
+body { background: var(--abyss) }
+
+main { position: fixed; inset: 0; overflow: hidden; color: var(--foam) }
 
 #sea { position: absolute; inset: 0; width: 100%; height: 100% }

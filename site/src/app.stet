@@ -1,19 +1,30 @@
 import browser
 import ./game
+import ./keyboard
 import ./paint/scene
+import ./views/menu { Menu }
+import ./views/pads { Pads }
 
 // A longer gap between frames counts as this many milliseconds, so a stall doesn't wreck a dive.
 const longest_frame = 100
 
 view Page() {
-  <main class="dark">
+  <main class="dark" on.keydown={keyboard.key_down(event)} on.keyup={keyboard.key_up(event)}>
     <canvas
       id="sea"
       role="img"
       aria-label="A diver at a wreck"
       on.mount={await animate(element)}
     ></canvas>
+    if game.phase == :choosing { <Menu/> } else { <Pads/> }
   </main>
+}
+
+task pause_when_away {
+  loop {
+    await Window.wait_for(["blur", "visibilitychange"])
+    game.pause()
+  }
 }
 
 fn animate(canvas: HTMLCanvasElement) {

@@ -1,4 +1,5 @@
-import test_tabs { css, open_tab, wait }
+import test_tabs { BrowserTab, css, open_tab, wait }
+import ./playing { start_dive }
 
 with test_tabs
 
@@ -8,4 +9,35 @@ test "the water darkens with depth" {
   shallow = tab.color_at(css("#sea"), 640.0, 20.0)
   deep = tab.color_at(css("#sea"), 640.0, 600.0)
   expect shallow.b > deep.b and deep.b > deep.r
+}
+
+fn is_lit(tab: BrowserTab, pad: Str) -> Bool { tab.attribute(pad, "aria-pressed") == "true" }
+
+test "each key lights its pad for as long as it's held" {
+  tab = start_dive()
+  pads = [("space", "Breathe in"), ("w", "Breathe in"), ("left", "Kick left"), ("d", "Kick right")]
+  for (key, pad) in pads {
+    tab.key_down(key)
+    expect is_lit(tab, pad)
+    tab.key_up(key)
+    expect not is_lit(tab, pad)
+  }
+}
+
+test "a pad is let go even if the pointer has slid off it" {
+  tab = start_dive()
+  tab.point_at("Breathe in", 10.0, 10.0)
+  tab.pointer_down()
+  tab.point_at(css("#sea"), 300.0, 200.0)
+  expect is_lit(tab, "Breathe in")
+  tab.pointer_up()
+  expect not is_lit(tab, "Breathe in")
+}
+
+test "leaving the tab lets go of the keys" {
+  tab = start_dive()
+  tab.key_down("space")
+  tab.hide()
+  tab.show()
+  expect not is_lit(tab, "Breathe in")
 }

@@ -1,9 +1,63 @@
 // The dive that's on the screen, and who is steering it.
 import ./rules/dive { Dive }
+import ./rules/dive_site { Site }
 import ./rules/guide { Guide }
+import ./rules/held { Control, Held, Holder }
 import ./sites/sites
 
+// The guide's dive is joined this many milliseconds in, when she's among things worth seeing.
+const head_start = 15_000
+
+// The guide dives while the player is choosing a site. While waiting, time stands still until a
+// control is pressed.
+pub type Phase = choosing | waiting | diving
+
+pub var phase = Phase.choosing
 pub var dive = Dive(sites.all[0])
+pub var held = Held {}
 var guide = Guide()
 
-pub fn tick(ms: Int) { @guide.lead(edit @dive, ms) }
+pub live is_in_control = @phase is :waiting | :diving
+
+pub fn preview(site: Site) {
+  @dive = Dive(site)
+  @guide = Guide()
+  enter(:choosing)
+}
+
+pub fn start(site: Site) {
+  @dive = Dive(site)
+  enter(:waiting)
+}
+
+pub fn pause() {
+  if @phase == :diving { enter(:waiting) }
+}
+
+// A key that's let go in another window is never reported, so each phase starts with nothing held.
+fn enter(next: Phase) {
+  @phase = next
+  @held = Held {}
+}
+
+pub fn press(holder: Holder, control: Control) {
+  if not @is_in_control { return }
+  @phase = :diving
+  @held.press(holder, control)
+}
+
+pub fn release(holder: Holder) { @held.release(holder) }
+
+pub fn tick(ms: Int) {
+  match @phase {
+    :choosing => {
+      @guide.lead(edit @dive, if @dive.elapsed_ms == 0 { head_start } else { ms })
+      if @dive.ending is not none { preview(@dive.site) }
+    }
+    :diving => {
+      @dive.advance(@held.controls(), ms)
+      if @dive.ending is not none { preview(@dive.site) }
+    }
+    :waiting => return
+  }
+}

@@ -1,0 +1,34 @@
+// What the player is holding down. Several keys or fingers may hold the same control at once.
+import ./diver { Controls, Side }
+
+pub type Control = inhale | kick(Side)
+pub type Holder = key(code: Text) | pointer(id: Int)
+
+// Keys go by their place on the keyboard, whatever its layout.
+pub table control_for(code: Str) -> Control? {
+  "Space" or "ArrowUp" or "KeyW" => :inhale
+  "ArrowLeft" or "KeyA"          => :kick(:left)
+  "ArrowRight" or "KeyD"         => :kick(:right)
+  else                           => none
+}
+
+pub data Hold { holder: Holder, control: Control }
+pub data Held { holds: List<Hold> = [] }
+
+pub fn Held.press(edit self, holder: Holder, control: Control) {
+  if not @holds.any(hold => hold.holder == holder) { @holds.push(Hold { holder, control }) }
+}
+
+pub fn Held.release(edit self, holder: Holder) { @holds.retain(hold => hold.holder != holder) }
+
+pub fn Held.has(self, control: Control) -> Bool { @holds.any(hold => hold.control == control) }
+
+// If both sides are held, the later one wins.
+pub fn Held.controls(self) -> Controls {
+  var controls = Controls { is_inhaling: @has(:inhale) }
+  for hold in @holds {
+    if hold.control is :kick(side) { controls.kick = side }
+  }
+
+  controls
+}
