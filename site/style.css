@@ -22,3 +22,10 @@ body { background: var(--abyss) }
 main { position: fixed; inset: 0; overflow: hidden; color: var(--foam) }
 
 #sea { position: absolute; inset: 0; width: 100%; height: 100% }
+
+.glass {
+  padding: 0.5rem 0.9rem;
+  border: 1px solid var(--glass-edge);
+  border-radius: var(--radius);
+  background: var(--glass);
+}

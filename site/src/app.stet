@@ -2,6 +2,7 @@ import browser
 import ./game
 import ./keyboard
 import ./paint/scene
+import ./views/instruments { Instruments }
 import ./views/menu { Menu }
 import ./views/pads { Pads }
 
@@ -16,7 +17,7 @@ view Page() {
       aria-label="A diver at a wreck"
       on.mount={await animate(element)}
     ></canvas>
-    if game.phase == :choosing { <Menu/> } else { <Pads/> }
+    if game.phase == :choosing { <Menu/> } else { <Instruments/> <Pads/> }
   </main>
 }
 

@@ -6,6 +6,7 @@ import ../rules/geometry { Rect }
 import ./camera
 import ./figure
 import ./fragiles
+import ./gauges
 import ./goals
 import ./loose_air
 import ./pen { Pen }
@@ -34,6 +35,8 @@ pub fn paint(pen: Pen, dive: Dive, time: F64) {
   }
 
   sea.paint_specks(pen, seen, time)
+  gauges.paint_runaway_line(pen, dive, seen)
+  gauges.paint_lung_gauge(pen, dive)
   goals.paint_pointer(pen, dive.next_ring(), seen)
 }
 

@@ -51,6 +51,7 @@ pub fn Dive.lift(self) -> F64 { breath.lift(@air, @depth()) }
 pub fn Dive.lung_volume(self) -> F64 { gas.liters(@air.lungs, @depth()) }
 pub fn Dive.murk(self) -> F64 { @silt.murk_at(@diver.at) }
 pub fn Dive.is_blinded(self) -> Bool { @murk() > blinding_murk }
+pub fn Dive.photo_count(self) -> Int { @photos.count(photo => photo.is_taken()) }
 pub fn Dive.has_every_photo(self) -> Bool { @photos.all(photo => photo.is_taken()) }
 
 pub fn Dive.next_photo(self) -> Photo? { @photos.first_where(photo => not photo.is_taken()) }

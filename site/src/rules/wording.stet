@@ -1,0 +1,18 @@
+// How the page writes its figures.
+
+pub fn clock(ms: Int) -> Text { "{ms / 60_000}:{(ms / 1000 % 60).zero_pad(2)}" }
+
+expect clock(59_999) == "0:59"
+expect clock(605_000) == "10:05"
+
+pub fn meters(depth: F64) -> Text { "{depth.to_fixed(1)} m" }
+
+pub fn lift(kilograms: F64) -> Text {
+  size = kilograms.abs().to_fixed(1)
+  sign = if size == "0.0" { "" } else if kilograms > 0.0 { "+" } else { "−" }
+  "{sign}{size} kg"
+}
+
+expect lift(1.26) == "+1.3 kg"
+expect lift(-0.4) == "−0.4 kg"
+expect lift(-0.04) == "0.0 kg"

@@ -1,0 +1,15 @@
+.instruments {
+  position: absolute;
+  inset: 0.75rem 0.75rem auto;
+  display: flex;
+  flex-wrap: wrap;
+  gap: 0.4rem;
+}
+
+.readings { display: grid; flex: 0 1 21rem; grid-template-columns: 4fr 4.4fr 3.6fr 2.4fr; gap: 0; margin: 0 }
+.supply { flex: 1 1 16rem; max-width: 21rem; margin-inline-start: auto }
+
+@media (max-width: 40rem) {
+  .readings { flex: 1 1 100% }
+  .supply { max-width: none }
+}
