@@ -2,6 +2,7 @@ import browser
 import ./game
 import ./keyboard
 import ./paint/scene
+import ./views/advice { Advice }
 import ./views/instruments { Instruments }
 import ./views/menu { Menu }
 import ./views/pads { Pads }
@@ -17,7 +18,7 @@ view Page() {
       aria-label="A diver at a wreck"
       on.mount={await animate(element)}
     ></canvas>
-    if game.phase == :choosing { <Menu/> } else { <Instruments/> <Pads/> }
+    if game.phase == :choosing { <Menu/> } else { <Instruments/> <Advice/> <Pads/> }
   </main>
 }
 

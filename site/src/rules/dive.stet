@@ -57,6 +57,13 @@ pub fn Dive.has_every_photo(self) -> Bool { @photos.all(photo => photo.is_taken(
 pub fn Dive.next_photo(self) -> Photo? { @photos.first_where(photo => not photo.is_taken()) }
 pub fn Dive.next_ring(self) -> Point { @next_photo()?.sight.ring else @site.line }
 
+pub fn Dive.label_of(self, thing: Thing) -> Text {
+  match thing {
+    :solid(index) => @site.solids[index].part.label
+    :fragile(index) => @site.fragiles[index].kind.label
+  }
+}
+
 // The shut hatch that her bubbles are rising to, if there is one.
 pub fn Dive.hatch_overhead(self) -> Pocket? {
   mouth = @diver.mouth()

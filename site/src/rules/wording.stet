@@ -16,3 +16,10 @@ pub fn lift(kilograms: F64) -> Text {
 expect lift(1.26) == "+1.3 kg"
 expect lift(-0.4) == "−0.4 kg"
 expect lift(-0.04) == "0.0 kg"
+
+// This rounds down, so it never shows a hatch as having more lift than it has.
+pub fn lift_against(kilograms: F64, grams: Int) -> Text {
+  "{((kilograms * 10.0).floor() / 10.0).to_fixed(1)} of {grams / 1000} kg"
+}
+
+expect lift_against(7.99, 8000) == "7.9 of 8 kg"

@@ -40,6 +40,7 @@ test "a dive that's been left waits for a key" {
   tab.hide()
   tab.show()
   wait(3s)
+  expect tab.is_visible("Paused. Take a breath to go on.")
   expect tab.texts(css("#lift dd")) == ["+1.2 kg"]
   hold(tab, "space", 1s)
   expect numbers(tab, "#lift dd")[0] > 1.5

@@ -1,0 +1,43 @@
+import ./dive_site { Fragile, Site }
+import ./diver { Controls }
+import ./fixtures { exhale, inhale, sandy_bottom, turtle_by }
+import ./solid { Solid }
+import ./geometry
+
+// The first three words of each thing that the coach says in ten seconds.
+fn heard(site: Site, controls: Controls) -> List<Text> {
+  var dive = Dive(site), openings = List<Text>()
+  for _ in 0..100 {
+    opening = advice(dive).split(' ').list()[..3].join(" ")
+    if openings.last() != opening { openings.push(opening) }
+    dive.advance(controls, 100)
+  }
+
+  openings
+}
+
+test "the coach warns of a fast rise before it's too late" {
+  expect heard(sandy_bottom, inhale) == ["Breathe gently around", "Her air swells", "Her air has"]
+}
+
+test "the coach tells a break from a bump, and then moves on" {
+  site = Site { ..sandy_bottom, fragiles: [Fragile(:vase, 5.0, 14.0)] }
+  expect heard(site, exhale)[1..] == ["She broke the", "She bumped the", "Breathe gently around"]
+}
+
+test "the coach leads from a ring to the line" {
+  site = Site {
+    ..sandy_bottom,
+    solids: [],
+    sights: [turtle_by(sandy_bottom.start + geometry.Point(0.0, 0.5))],
+  }
+
+  expect heard(site, exhale) == ["Steady now. Keep", "That’s every photograph."]
+}
+
+test "the coach mentions a hatch only if her bubbles can reach it" {
+  hatch = Solid(:hatch(9000), (4.0, 7.0), (6.0, 6.2))
+  deck = Solid(:deck, (0.0, 9.0), (8.0, 8.2))
+  expect heard(Site { ..sandy_bottom, solids: [hatch] }, exhale) == ["Keep breathing here,"]
+  expect heard(Site { ..sandy_bottom, solids: [hatch, deck] }, exhale) == ["Breathe gently around"]
+}
