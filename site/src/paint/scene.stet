@@ -9,6 +9,7 @@ import ./fragiles
 import ./gauges
 import ./goals
 import ./loose_air
+import ./murk
 import ./pen { Pen }
 import ./sea
 import ./wreck
@@ -29,6 +30,7 @@ pub fn paint(pen: Pen, dive: Dive, time: F64) {
   loose_air.paint_pockets(pen, dive.air, dive.site.solids, time)
   paint_fragiles(pen, dive, seen, time)
   goals.paint(pen, dive, time)
+  murk.paint(pen, dive, seen)
   figure.paint(pen, dive.diver, breath.fullness(dive.lung_volume()), time)
   for bubble in dive.air.bubbles {
     if bubble.at.y > seen.top - 1.0 { loose_air.paint_bubble(pen, bubble) }

@@ -2,7 +2,7 @@ import ./dive_site { Fragile, Site }
 import ./diver { Controls }
 import ./fixtures { exhale, inhale, sandy_bottom, turtle_by }
 import ./solid { Solid }
-import ./geometry
+import ./geometry { Point }
 
 // The first three words of each thing that the coach says in ten seconds.
 fn heard(site: Site, controls: Controls) -> List<Text> {
@@ -29,7 +29,7 @@ test "the coach leads from a ring to the line" {
   site = Site {
     ..sandy_bottom,
     solids: [],
-    sights: [turtle_by(sandy_bottom.start + geometry.Point(0.0, 0.5))],
+    sights: [turtle_by(sandy_bottom.start + Point(0.0, 0.5))],
   }
 
   expect heard(site, exhale) == ["Steady now. Keep", "That’s every photograph."]

@@ -1,0 +1,32 @@
+// The test window shows 50 pixels to a meter. At the start its top left corner is 8.25 m down.
+import test_tabs { BrowserTab, TestColor, css, wait }
+import ../playing { hold, start_dive }
+
+with test_tabs
+
+fn color(tab: BrowserTab, x: F64, y: F64) -> TestColor { tab.color_at(css("#sea"), x, y) }
+
+test "the diver is drawn at her depth, with her yellow tank on her back" {
+  // This is the foot of the tank, which the glow of her lungs doesn't reach.
+  tank = color(start_dive(), 177.0, 229.0)
+  expect (tank.r, tank.g, tank.b) == (255, 201, 60)
+}
+
+test "her gauge fills as she breathes in" {
+  tab = start_dive()
+  expect color(tab, 112.0, 245.0).g == 233 and color(tab, 112.0, 228.0).g < 120
+  hold(tab, "space", 1s)
+  expect color(tab, 112.0, 228.0).g == 233
+}
+
+test "kicking along the seabed hides the blue water until the silt settles" {
+  tab = start_dive()
+  hold(tab, "space", 100ms)
+  wait(7s)
+  expect color(tab, 600.0, 150.0).b > 110
+  hold(tab, "right", 2s)
+  wait(1s)
+  expect color(tab, 600.0, 150.0).b < 70
+  wait(12s)
+  expect color(tab, 600.0, 150.0).b > 110
+}
