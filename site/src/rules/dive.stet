@@ -19,6 +19,9 @@ const surfacing_depth = 0.3
 // She has to get this far from a thing before touching it again is a new touch.
 const parting_gap = 0.3
 
+// Her sight dims and clears over about this many seconds, so it doesn't flicker with each kick.
+const dimming_time = 0.6
+
 pub type Ending = completed | surfaced | out_of_air | called_off
 
 pub type Dive {
@@ -28,6 +31,7 @@ pub type Dive {
   pub readonly photos: List<Photo>,
   pub readonly log: DiveLog,
   pub readonly silt: Silt = Silt {},
+  pub readonly murk: F64 = 0.0,
   pub readonly elapsed_ms: Int = 0,
   pub readonly ending: Ending? = none,
 }
@@ -49,8 +53,7 @@ pub fn Dive.new(site: Site) -> Dive {
 pub fn Dive.depth(self) -> F64 { @diver.at.y }
 pub fn Dive.lift(self) -> F64 { breath.lift(@air, @depth()) }
 pub fn Dive.lung_volume(self) -> F64 { gas.liters(@air.lungs, @depth()) }
-pub fn Dive.murk(self) -> F64 { @silt.murk_at(@diver.at) }
-pub fn Dive.is_blinded(self) -> Bool { @murk() > blinding_murk }
+pub fn Dive.is_blinded(self) -> Bool { @murk > blinding_murk }
 pub fn Dive.photo_count(self) -> Int { @photos.count(photo => photo.is_taken()) }
 pub fn Dive.has_every_photo(self) -> Bool { @photos.all(photo => photo.is_taken()) }
 
@@ -100,6 +103,7 @@ fn Dive.step(edit self, controls: Controls, ms: Int) {
 
   @diver.swim(@lift(), @obstacles(), seconds)
   @silt.settle(seconds)
+  @murk += (@silt.murk_at(@diver.at) - @murk) * seconds / dimming_time
   @take_photos(ms)
   @write_log(controls)
   @ending = @find_ending()
