@@ -21,6 +21,17 @@ body { background: var(--abyss) }
 
 main { position: fixed; inset: 0; overflow: hidden; color: var(--foam) }
 
+/* The tables and the buttons take their ground from these. */
+main.dark {
+  --background: var(--abyss);
+  --card: var(--abyss);
+  --popover: var(--abyss);
+  --secondary: #173a4d;
+  --border: var(--glass-edge);
+}
+
+dialog::backdrop { background: rgb(3 30 52 / 0.45) }
+
 #sea { position: absolute; inset: 0; width: 100%; height: 100% }
 
 .glass {

@@ -1,9 +1,11 @@
 import browser
+import widgets/tooltips { Tooltips }
 import ./game
 import ./keyboard
 import ./paint/scene
 import ./views/advice { Advice }
 import ./views/instruments { Instruments }
+import ./views/logbook { Logbook }
 import ./views/menu { Menu }
 import ./views/pads { Pads }
 
@@ -18,7 +20,12 @@ view Page() {
       aria-label="A diver at a wreck"
       on.mount={await animate(element)}
     ></canvas>
-    if game.phase == :choosing { <Menu/> } else { <Instruments/> <Advice/> <Pads/> }
+    match game.phase {
+      :choosing => <Menu/>
+      :waiting | :diving => { <Instruments/> <Advice/> <Pads/> }
+      :reading_log => <Logbook dive={game.dive}/>
+    }
+    <Tooltips/>
   </main>
 }
 

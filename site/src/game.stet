@@ -10,7 +10,7 @@ const head_start = 15_000
 
 // The guide dives while the player is choosing a site. While waiting, time stands still until a
 // control is pressed.
-pub type Phase = choosing | waiting | diving
+pub type Phase = choosing | waiting | diving | reading_log
 
 pub var phase = Phase.choosing
 pub var dive = Dive(sites.all[0])
@@ -32,6 +32,12 @@ pub fn start(site: Site) {
 
 pub fn pause() {
   if @phase == :diving { enter(:waiting) }
+}
+
+pub fn open_log() { enter(:reading_log) }
+
+pub fn close_log() {
+  if @dive.ending is none { enter(:waiting) } else { preview(@dive.site) }
 }
 
 // A key that's let go in another window is never reported, so each phase starts with nothing held.
@@ -56,8 +62,8 @@ pub fn tick(ms: Int) {
     }
     :diving => {
       @dive.advance(@held.controls(), ms)
-      if @dive.ending is not none { preview(@dive.site) }
+      if @dive.ending is not none { open_log() }
     }
-    :waiting => return
+    :waiting | :reading_log => return
   }
 }

@@ -22,7 +22,7 @@ const parting_gap = 0.3
 // Her sight dims and clears over about this many seconds, so it doesn't flicker with each kick.
 const dimming_time = 0.6
 
-pub type Ending = completed | surfaced | out_of_air | called_off
+pub type Ending = completed | surfaced | out_of_air
 
 pub type Dive {
   pub readonly site: Site,
@@ -73,10 +73,6 @@ pub fn Dive.hatch_overhead(self) -> Pocket? {
   overhead = @air.pockets.filter(pocket => pocket.catches(mouth, 0.0))
   nearest = try overhead.max_by(pocket => pocket.depth())
   if nearest.hatch is none { none } else { nearest }
-}
-
-pub fn Dive.call_off(edit self) {
-  if @ending is none { @ending = :called_off }
 }
 
 pub fn Dive.advance(edit self, controls: Controls, ms: Int) {

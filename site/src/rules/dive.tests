@@ -35,7 +35,6 @@ test "a dive ends when the tank is empty, and then nothing moves" {
   expect dive.ending == :out_of_air
   ended = copy dive
   dive.advance(exhale, 1000)
-  dive.call_off()
   expect dive == ended
 }
 

@@ -7,7 +7,8 @@
 }
 
 .readings { display: grid; flex: 0 1 21rem; grid-template-columns: 4fr 4.4fr 3.6fr 2.4fr; gap: 0; margin: 0 }
-.supply { flex: 1 1 16rem; max-width: 21rem; margin-inline-start: auto }
+.supply { flex: 1 1 14rem; max-width: 21rem; margin-inline-start: auto }
+.tools { display: flex; align-items: center; padding: 0.25rem }
 
 @media (max-width: 40rem) {
   .readings { flex: 1 1 100% }

@@ -1,4 +1,5 @@
 // The figures along the top of the screen during a dive.
+import icons { Icon }
 import ../game
 import ../rules/air_account { shares_of }
 import ../rules/wording
@@ -18,5 +19,19 @@ pub view Instruments() {
       <Reading id="touches" label="Touches" value="{game.dive.log.touches.size}"/>
     </dl>
     <div class="glass supply"><AirBar shares={shares_of(game.dive.air)}/></div>
+    <div class="glass tools">
+      <Tool label="Restart" keys="R" on.click={game.start(game.dive.site)}>
+        <Icon name={icons.rotate_ccw}/>
+      </Tool>
+      <Tool label="Pause, and read the log" keys="Esc" on.click={game.open_log()}>
+        <Icon name={icons.pause}/>
+      </Tool>
+    </div>
   </header>
+}
+
+view Tool(label: Literal, keys: Literal, children: view(), ...button) {
+  <button class="ghost icon" aria-label={label} data-tip={label} data-tip-keys={keys} ...>
+    children()
+  </button>
 }

@@ -1,0 +1,18 @@
+figure { margin: 0 }
+svg { display: block; width: 100% }
+text { fill: var(--mist); font-size: 11px }
+polygon { fill: rgb(127 233 251 / 0.12) }
+polyline { fill: none; stroke: var(--lungs); stroke-width: 2; stroke-linejoin: round }
+circle { fill: var(--coral); stroke: var(--abyss); stroke-width: 1.5 }
+.rule { stroke: var(--glass-edge) }
+.breath { stroke: var(--gold) }
+
+figcaption { display: flex; justify-content: center; gap: 1rem; margin-top: -1.1rem; font-size: 0.8rem }
+.depth { color: var(--lungs) }
+.breaths { color: var(--gold) }
+.touches { color: var(--coral) }
+
+@media (max-width: 40rem) {
+  text { font-size: 19px }
+  figcaption { margin-top: 0 }
+}

@@ -1,0 +1,30 @@
+.logbook {
+  display: grid;
+  grid-template-columns: minmax(0, 1fr);
+  grid-auto-rows: max-content;
+  gap: 1rem;
+  width: min(48rem, 100% - 1rem);
+  max-width: none;
+  max-height: calc(100% - 1rem);
+  padding: 1.25rem clamp(0.9rem, 3vw, 1.75rem) 0;
+  border: 1px solid var(--glass-edge);
+  background: var(--abyss);
+  color: var(--foam);
+}
+
+.logbook > :global(*), p { margin: 0 }
+p { color: var(--mist) }
+h2 { margin: 0; font: 2rem / 1.2 var(--font-heading); outline: none }
+.summary { display: grid; grid-template-columns: repeat(5, 1fr); gap: 0 }
+
+footer {
+  position: sticky;
+  bottom: 0;
+  display: flex;
+  flex-wrap: wrap;
+  justify-content: end;
+  gap: 0.5rem;
+  padding: 0.75rem 0 1rem;
+  border-top: 1px solid var(--glass-edge);
+  background: var(--abyss);
+}

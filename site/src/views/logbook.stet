@@ -1,0 +1,58 @@
+// The log, which is both the pause screen and the end of a dive.
+import widgets/dialog
+import ../game
+import ../rules/air_account { shares_of }
+import ../rules/dive { Dive, Ending }
+import ../rules/wording
+import ./air_bar { AirBar }
+import ./depth_chart { DepthChart }
+import ./reading { Reading }
+import ./touch_table { TouchTable }
+
+table headline(ending: Ending?) -> Str {
+  none              => "The dive so far"
+  some(:completed)  => "Back at the line"
+  some(:surfaced)   => "Swept to the surface"
+  some(:out_of_air) => "The tank ran dry"
+}
+
+table lesson(ending: Ending?) -> Str? {
+  some(:surfaced)   => "Each meter up swelled her air and lifted her harder. Breathe out as soon as she starts to rise."
+  some(:out_of_air) => "The deeper she is, the more air each breath takes. Breathe slowly, and keep moving."
+  else              => none
+}
+
+// A dive can end while the player is still tapping Space or a pad. So the focus starts on the
+// heading and not on a button, and a tap outside doesn't close the log.
+pub view Logbook(dive: Dive) {
+  <dialog.AlertDialog class="logbook" aria-label="Dive log" on.close={game.close_log()}>
+    <hgroup>
+      <p>"Dive log · {dive.site.name}"</p>
+      <h2 tabindex="-1" autofocus>{headline(dive.ending)}</h2>
+      if lesson(dive.ending) is some(text) { <p>{text}</p> }
+    </hgroup>
+    <dl class="summary">
+      <Reading label="Time" value={wording.clock(dive.elapsed_ms)}/>
+      <Reading label="Shallowest" value={wording.meters(dive.log.shallowest)}/>
+      <Reading label="Deepest" value={wording.meters(dive.log.deepest)}/>
+      <Reading label="Breaths" value="{dive.log.breaths.size}"/>
+      <Reading label="Touches" value="{dive.log.touches.size}"/>
+    </dl>
+    <DepthChart dive={dive}/>
+    if dive.log.touches.is_empty() {
+      <p>"She touched nothing at all."</p>
+    } else {
+      <TouchTable dive={dive}/>
+    }
+    <AirBar shares={shares_of(dive.air)}/>
+    <footer>
+      <button on.click={game.preview(dive.site)}>"Choose a site"</button>
+      <button class.primary={dive.ending is not none} on.click={game.start(dive.site)}>
+        "Dive again"
+      </button>
+      if dive.ending is none {
+        <button class="primary" on.click={game.close_log()}>"Go on"</button>
+      }
+    </footer>
+  </dialog.AlertDialog>
+}

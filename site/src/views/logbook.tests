@@ -1,0 +1,91 @@
+import test_tabs { BrowserTab, css, wait }
+import ../playing { hold, numbers, start_dive }
+
+with test_tabs
+
+// She kicks over to the first sea fan without breathing in, and sinks through it to the seabed.
+fn sink_through_the_fan(tab: BrowserTab) {
+  hold(tab, "right", 2s)
+  wait(8s)
+}
+
+fn coordinate(tab: BrowserTab, selector: Str, name: Str) -> F64 {
+  tab.attribute(css(selector), name)?.to_float() else panic("{selector} has no {name}")
+}
+
+// The fan's top is at 14.7 m and the seabed at 16.5 m, and her belly is 0.25 m below her depth.
+test "the log lists and plots all that she touched" {
+  tab = start_dive()
+  sink_through_the_fan(tab)
+  expect tab.texts(css("#touches dd")) == ["2"]
+  tab.press("escape")
+  expect tab.texts(css(".summary dd")) == ["0:10", "13.0 m", "16.2 m", "0", "2"]
+  expect tab.texts(css("tbody td")).filter(text => text != "")
+    == ["Sea fan", "Broken", "0:03", "14.5 m", "Seabed", "Bumped", "0:05", "16.2 m"]
+  expect tab.texts(css("svg text")) == ["13 m", "17 m", "0:00", "0:10"]
+  expect coordinate(tab, "figure circle:first-of-type", "cy").is_near(43.5, 0.6)
+  expect 180.0 < coordinate(tab, "figure circle:first-of-type", "cx") < 240.0
+  profile = tab.attribute(css("figure polyline"), "points") else ""
+  expect profile.starts_with("0,0 ") and profile.ends_with(" 600,97.5")
+}
+
+test "the log counts and plots each breath, however long its key repeats" {
+  tab = start_dive()
+  hold(tab, "space", 1s)
+  wait(1s)
+  tab.key_down("space")
+  wait(500ms)
+  tab.key_repeat("space")
+  wait(500ms)
+  tab.key_up("space")
+  wait(1s)
+  tab.click("Pause, and read the log")
+  expect tab.texts(css(".summary dd"))[3] == "2"
+  expect coordinate(tab, ".breath + .breath", "x1").is_near(300.0, 4.0)
+  expect tab.is_visible("She touched nothing at all.")
+}
+
+test "the log stops time, and a key that's let go behind it doesn't stick" {
+  tab = start_dive()
+  tab.key_down("space")
+  wait(1s)
+  tab.press("escape")
+  tab.key_up("space")
+  wait(3s)
+  tab.click("Go on")
+  expect tab.texts(css("#lift dd")) == ["+1.2 kg"]
+  hold(tab, "right", 1s)
+  expect numbers(tab, "#lift dd")[0] < 0.0
+}
+
+test "the log can be read before the dive has begun" {
+  tab = start_dive()
+  tab.press("escape")
+  expect tab.texts(css(".summary dd")) == ["0:00", "13.0 m", "13.0 m", "0", "0"]
+  tab.press("escape")
+  expect tab.is_visible("Breathe in")
+}
+
+test "a held breath ends at the surface, and more taps of Space don't dismiss the log" {
+  tab = start_dive()
+  hold(tab, "space", 12s)
+  tab.press("space")
+  expect tab.is_visible("Swept to the surface") and not tab.is_visible("Go on")
+  tab.press("escape")
+  expect tab.is_visible("Dive")
+}
+
+test "starting again mends the wreck and fills the tank" {
+  tab = start_dive()
+  sink_through_the_fan(tab)
+  hold(tab, "space", 1s)
+  tab.press("r")
+  expect tab.texts(css("#depth dd, #touches dd, .in-tank dd")) == ["13.0 m", "0", "375 L"]
+}
+
+test "Space breathes, and doesn't press the button that was last clicked" {
+  tab = start_dive()
+  tab.click("Restart")
+  hold(tab, "space", 1s)
+  expect tab.texts(css("#lift dd")) == ["+1.2 kg"]
+}

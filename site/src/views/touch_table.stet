@@ -1,0 +1,38 @@
+import fields
+import extra/data_table { column }
+import ../rules/dive { Dive }
+import ../rules/wording
+
+pub data TouchRow { number: Int, thing: Text, outcome: Text, ms: Int, depth: F64 }
+pub TouchRow is fields.Fields
+
+fn row_for(dive: Dive, number: Int) -> TouchRow {
+  touch = dive.log.touches[number]
+  outcome = if touch.thing is :fragile(_) { "Broken" } else { "Bumped" }
+  TouchRow { number, thing: dive.label_of(touch.thing), outcome, ms: touch.ms, depth: touch.at.y }
+}
+
+pub view TouchTable(dive: Dive) {
+  live rows = List.filled_by(dive.log.touches.size, number => row_for(dive, number))
+  live columns = [
+    column("thing", "Touched"), column("outcome", "Result"), column("ms", "Time"),
+    column("depth", "Depth"),
+  ]
+  live touches =
+    data_table.table(@rows, row => "{row.number}", @columns, default_sort: "ms", is_paged: false)
+
+  <data_table.Table
+    table={@touches}
+    label="Everything she touched"
+    cards={false}
+    style.max-height="14rem"
+  >
+    view cell(row, field) {
+      match field {
+        "ms" => "{wording.clock(row.ms)}"
+        "depth" => "{wording.meters(row.depth)}"
+        else => "{@touches.cell_text(row, field)}"
+      }
+    }
+  </data_table.Table>
+}
