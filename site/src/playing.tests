@@ -1,5 +1,8 @@
 // Helpers for the page tests.
 import test_tabs { BrowserTab, css, open_blank_tab, wait }
+import ./rules/dive { Dive }
+import ./rules/dive_site { Site }
+import ./rules/guide { Guide, reaction_time }
 
 // A small window and few frames keep the tests quick.
 pub fn open_game() -> BrowserTab {
@@ -28,4 +31,26 @@ pub fn hold(tab: BrowserTab, key: Str, time: Duration) {
 pub fn numbers(tab: BrowserTab, selector: Str) -> List<F64> {
   tab.texts(css(selector))
     .map(text => text.cut(' ').0.replace("−", "-").to_float() else panic("{text}"))
+}
+
+// Plays the page by pressing the keys that the guide presses on a dive of her own, which is
+// returned.
+pub fn follow_guide(tab: BrowserTab, site: Site, until: fn(Dive) -> Bool) -> Dive {
+  var dive = Dive(site), guide = Guide()
+  while dive.ending is none and not until(dive) {
+    before = guide.controls
+    guide.lead(edit dive, reaction_time)
+    after = guide.controls
+    change_key(tab, "space", before.is_inhaling, after.is_inhaling)
+    change_key(tab, "left", before.kick == :left, after.kick == :left)
+    change_key(tab, "right", before.kick == :right, after.kick == :right)
+    wait(Duration.from_ms(reaction_time))
+  }
+
+  dive
+}
+
+fn change_key(tab: BrowserTab, key: Str, was_down: Bool, is_down: Bool) {
+  if is_down and not was_down { tab.key_down(key) }
+  if was_down and not is_down { tab.key_up(key) }
 }

@@ -6,6 +6,8 @@ import ./sketch { Sketch, circle, oval }
 
 const brass = "#e0b455"
 const dull_brass = "#9c7530"
+const wood = "#8f5a36"
+const dark_wood = "#573522"
 const ink = "#10202b"
 
 const turtle: Sketch = [
@@ -42,10 +44,45 @@ const wheel: Sketch = [
   :fill(brass, circle(0, 0, 12)),
 ]
 
+const gramophone: Sketch = [
+  :line(dark_wood, 6.0, "M-26 56 Q-16 90 -32 118 M30 56 Q20 90 36 118 M-21 88 H25"),
+  :fill(wood, "M-32 28 H36 V58 H-32 Z"),
+  :line(ink, 4.0, "M-26 25 H20"),
+  :line(dull_brass, 5.0, "M28 27 Q42 6 24 -8 M37 44 h9 v9 h7"),
+  :fill(brass, "M28 -8 Q0 -22 -22 -72 L-38 2 Q-4 -16 24 -3 Z"),
+  :fill("#f3d27e", oval(-32, -35, 21, 40)),
+  :fill(dull_brass, oval(-29, -33, 12, 26)),
+  :fill(dark_wood, oval(-26, -31, 5, 11)),
+]
+
+const clock: Sketch = [
+  :fill(wood, "M-30 120 V92 H-22 V-8 H-32 V-56 Q0 -92 32 -56 V-8 H22 V92 H30 V120 Z"),
+  :fill(dark_wood, "M-14 2 H14 V84 H-14 Z"),
+  :fill(brass, circle(0, -40, 25) + circle(3, 62, 9)),
+  :fill("#f4f0dc", circle(0, -40, 21)),
+  :line(brass, 2.0, "M0 3 L3 60"),
+  :line(ink, 2.5, "M-12 -52 L0 -40 L10 -35"),
+  :fill("#4fb39a", circle(-26, -60, 7) + circle(-18, -67, 5) + circle(24, 92, 6)),
+]
+
+const seahorse: Sketch = [
+  :fill(
+    "#ffe0a0",
+    "M-10 -6 L-28 -12 Q-32 2 -22 14 L-8 10 Z M-8 -40 L-10 -52 L-2 -46 L3 -54 L7 -42 Z",
+  ),
+  :line("#ffa63d", 7.0, "M6 -35 L27 -28 M-4 14 Q-12 34 -4 46 Q8 56 13 44 Q13 35 5 38"),
+  :fill("#ffa63d", "M-13 -34 Q-10 -48 4 -45 Q18 -38 3 -24 Q30 -4 0 22 L-9 22 Q-18 -4 -13 -34"),
+  :line("#d9772a", 1.6, "M-8 -16 H8 M-9 -8 H12 M-9 0 H11 M-8 8 H7 M-7 16 H1"),
+  :fill(ink, circle(2, -37, 2)),
+]
+
 table sketch_of(subject: Subject) -> Sketch {
-  :turtle => turtle
-  :bell   => bell
-  :wheel  => wheel
+  :turtle     => turtle
+  :bell       => bell
+  :wheel      => wheel
+  :gramophone => gramophone
+  :clock      => clock
+  :seahorse   => seahorse
 }
 
 pub fn paint(pen: Pen, subject: Subject, time: F64) {

@@ -7,6 +7,9 @@ pub table Subject | label: Str    | swims: Bool {
   turtle          | "turtle"      | true
   bell            | "ship’s bell" | false
   wheel           | "helm"        | false
+  gramophone      | "gramophone"  | false
+  clock           | "clock"       | false
+  seahorse        | "seahorse"    | true
 }
 
 // Something to photograph, by hovering in the ring beside it.

@@ -1,5 +1,6 @@
 // The pieces of the Marigold, in the order in which they're offered.
 import ../rules/dive_site { Site }
+import ./saloon
 import ./wheelhouse
 
-pub const all: List<Site> = [wheelhouse.site]
+pub const all: List<Site> = [wheelhouse.site, saloon.site]
