@@ -14,8 +14,8 @@ import ./pen { Pen }
 import ./sea
 import ./wreck
 
-// More pixels than this to a CSS pixel cost time and can hardly be seen.
-const sharpest = 2.0
+// Every pixel is painted several times a frame, so a very large screen gets a softer picture.
+const most_pixels = 3_500_000.0
 
 // `time` is in seconds, and moves only what's there for show.
 pub fn paint(pen: Pen, dive: Dive, time: F64) {
@@ -54,7 +54,8 @@ fn paint_fragiles(pen: Pen, dive: Dive, seen: Rect, time: F64) {
 }
 
 fn fit_to_screen(canvas: HTMLCanvasElement) {
-  ratio = min(window.device_pixel_ratio, sharpest)
+  area = F64(max(canvas.client_width * canvas.client_height, 1))
+  ratio = min(window.device_pixel_ratio, (most_pixels / area).sqrt())
   width = (F64(canvas.client_width) * ratio).to_int_clamped(low: 1)
   height = (F64(canvas.client_height) * ratio).to_int_clamped(low: 1)
   if canvas.width != width { canvas.width = width }

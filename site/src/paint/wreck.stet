@@ -13,8 +13,13 @@ pub fn paint_scenery(pen: Pen, scenery: Scenery, seen: Rect) {
     :line("rgb(8 48 72 / .55)", 0.05, scenery.rigging),
     :fill("rgb(10 58 82 / .85)", scenery.hull),
   ])
+
+  // Only the part of a room that's near the view is painted.
+  near = seen.grown(3.0)
   for room in scenery.rooms {
-    if room.overlaps(seen) { paint_room(pen, room) }
+    if room.overlaps(seen) {
+      paint_room(pen, Rect { ..room, left: max(room.left, near.left), right: min(room.right, near.right) })
+    }
   }
 }
 
