@@ -76,6 +76,44 @@ const seahorse: Sketch = [
   :fill(ink, circle(2, -37, 2)),
 ]
 
+const octopus: Sketch = [
+  :line("#c4524a", 7.0, "M-8 4 Q-34 40 -50 30 q-8 -10 3 -13 M10 4 Q36 42 54 32 q8 -10 -3 -13"),
+  :line("#c4524a", 7.0, "M-2 4 Q-12 36 -4 56 M4 4 Q6 30 14 42"),
+  :line("#f07860", 8.0, "M-12 2 Q-52 22 -58 -8 q2 -12 12 -6 M14 2 Q54 22 60 -10 q-2 -12 -12 -6"),
+  :line("#f07860", 8.0, "M-6 6 Q-14 54 -32 52 q-8 -4 -2 -10 M8 6 Q20 58 38 54 q7 -5 1 -10"),
+  :fill("#f07860", oval(5, -33, 25, 27) + oval(0, -4, 19, 14)),
+  :fill("#ffb59a", circle(14, -44, 4) + circle(0, -49, 3) + circle(20, -31, 3)),
+  :fill("#fff6dc", circle(-11, -9, 6) + circle(8, -8, 6)),
+  :line(ink, 3.0, "M-14 -9 h5 M5 -8 h5"),
+]
+
+const motorcar: Sketch = [
+  :fill("#27333c", "M-96 -6 Q-104 -62 -62 -66 H22 V-60 H-52 L-62 -6 Z"),
+  :line(brass, 3.0, "M24 -12 L20 -60 M16 -8 L0 -28 m-7 6 l14 -12"),
+  :fill("#b8483e", "M-98 -12 H-44 Q-40 6 -14 6 Q12 6 16 -14 H86 V38 H-86 Q-100 24 -98 -12"),
+  :line("#7c2d2a", 2.0, "M44 -6 v14 M54 -6 v14 M64 -6 v14"),
+  :fill(brass, "M84 -18 h8 v52 h-8 Z" + oval(99, -4, 6, 10)),
+  :line("#d8cfa8", 2.0, "M-82 46 h44 m-22 -22 v44 m-15 -37 l30 30 m0 -30 l-30 30"),
+  :line("#d8cfa8", 2.0, "M42 46 h44 m-22 -22 v44 m-15 -37 l30 30 m0 -30 l-30 30"),
+  :line(ink, 7.0, circle(-60, 46, 21) + circle(64, 46, 21)),
+  :line("#27333c", 5.0, "M-94 38 C-86 6 -38 6 -28 40 H32 C42 6 88 6 98 36"),
+]
+
+const ray: Sketch = [
+  :line("#30507a", 3.0, "M30 0 Q70 -8 104 8"),
+  :fill("#dce9f2", "M-70 4 Q-40 22 -24 24 L30 4 Z"),
+  :fill(
+    "#3f6496",
+    "M-72 3 Q-66 -10 -46 -12 Q-26 -44 22 -58 Q6 -24 40 -1 Q12 20 30 56 Q-24 42 -44 12 Z",
+  ),
+  :fill(
+    "#eaf6ff",
+    circle(-20, -18, 3) + circle(-4, -34, 3) + circle(2, -14, 3) + circle(-26, 2, 3),
+  ),
+  :fill("#eaf6ff", circle(-8, 6, 3) + circle(16, 2, 3) + circle(-14, 22, 3) + circle(6, 32, 3)),
+  :fill(ink, circle(-55, -1, 3)),
+]
+
 table sketch_of(subject: Subject) -> Sketch {
   :turtle     => turtle
   :bell       => bell
@@ -83,6 +121,9 @@ table sketch_of(subject: Subject) -> Sketch {
   :gramophone => gramophone
   :clock      => clock
   :seahorse   => seahorse
+  :octopus    => octopus
+  :motorcar   => motorcar
+  :ray        => ray
 }
 
 pub fn paint(pen: Pen, subject: Subject, time: F64) {

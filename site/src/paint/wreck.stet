@@ -18,7 +18,11 @@ pub fn paint_scenery(pen: Pen, scenery: Scenery, seen: Rect) {
   near = seen.grown(3.0)
   for room in scenery.rooms {
     if room.overlaps(seen) {
-      paint_room(pen, Rect { ..room, left: max(room.left, near.left), right: min(room.right, near.right) })
+      paint_room(pen, Rect {
+        ..room,
+        left: max(room.left, near.left),
+        right: min(room.right, near.right),
+      })
     }
   }
 }

@@ -10,6 +10,9 @@ pub table Subject | label: Str    | swims: Bool {
   gramophone      | "gramophone"  | false
   clock           | "clock"       | false
   seahorse        | "seahorse"    | true
+  octopus         | "octopus"     | true
+  motorcar        | "motorcar"    | false
+  ray             | "eagle ray"   | true
 }
 
 // Something to photograph, by hovering in the ring beside it.

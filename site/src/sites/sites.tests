@@ -21,3 +21,14 @@ test "full lungs lift her off the bottom of each site" {
     expect breath.hovering_volume(dive.air, solid.rect.top) < breath.full_lungs - 0.5
   }
 }
+
+test "nothing can pin her where she's too light to sink" {
+  dive = Dive(all[each(0..all.size)])
+  for solid in dive.site.solids { expect solid.rect.top > breath.runaway_depth(dive.air) + 1.0 }
+}
+
+test "every hatch can trap enough air to lift it" {
+  for pocket in Dive(all[each(0..all.size)]).air.pockets {
+    expect pocket.ceiling.capacity() * 1000.0 > F64(pocket.hatch?.grams else 0)
+  }
+}
