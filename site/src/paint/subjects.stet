@@ -114,6 +114,43 @@ const ray: Sketch = [
   :fill(ink, circle(-55, -1, 3)),
 ]
 
+const pufferfish: Sketch = [
+  :line(
+    "#8a6a2c",
+    2.5,
+    "M0 -41 V41 M-20 -36 L20 36 M20 -36 L-20 36 M-36 -20 L36 20 M36 -20 L-36 20",
+  ),
+  :fill("#e0a53c", "M28 0 L54 -16 Q60 0 54 16 Z"),
+  :fill("#fff4d0", circle(0, 0, 33)),
+  :fill("#f2c651", "M-33 0 a33 33 0 0 1 66 0 Q0 16 -33 0"),
+  :fill(
+    "#c98a2c",
+    "M2 6 L20 0 Q23 9 17 17 Z" + circle(4, -20, 3) + circle(17, -13, 3) + oval(-33, 6, 4, 5),
+  ),
+  :fill("#fff", circle(-16, -8, 9)),
+  :fill(ink, circle(-18, -8, 5)),
+]
+
+const harp: Sketch = [
+  :line(
+    "#fdf6dc",
+    1.2,
+    "M-24 -72 V58 M-13 -72 V42 M-2 -64 V24 M9 -50 V6 M20 -42 V-10 M31 -42 V-26",
+  ),
+  :line(wood, 12.0, "M-28 68 L42 -42"),
+  :line(brass, 9.0, "M-36 72 V-72 C0 -88 2 -28 42 -46"),
+  :fill(brass, "M-52 80 V69 H-6 V80 Z" + circle(-36, -76, 9)),
+  :fill("#e58c6a", circle(14, 4, 7) + circle(8, 14, 5) + circle(-39, 30, 5)),
+]
+
+const jellyfish: Sketch = [
+  :line("rgb(255 225 245 / .8)", 1.5, "M-32 -8 q-8 20 0 36 t-2 34 M32 -8 q8 20 0 36 t2 34"),
+  :line("rgb(255 225 245 / .8)", 1.5, "M-20 -8 q6 22 0 40 t2 40 M20 -8 q-6 22 0 40 t-2 40"),
+  :line("#f59ad0", 6.0, "M-7 -10 q-9 14 0 26 t-1 30 M7 -10 q9 16 0 30 t1 34"),
+  :fill("rgb(255 205 238 / .85)", "M-40 -10 C-42 -66 42 -66 40 -10 " + "q-10 9 -20 0 ".repeat(4)),
+  :line("#e070b8", 3.0, circle(-13, -28, 6) + circle(13, -28, 6) + circle(0, -38, 5)),
+]
+
 table sketch_of(subject: Subject) -> Sketch {
   :turtle     => turtle
   :bell       => bell
@@ -124,6 +161,9 @@ table sketch_of(subject: Subject) -> Sketch {
   :octopus    => octopus
   :motorcar   => motorcar
   :ray        => ray
+  :pufferfish => pufferfish
+  :harp       => harp
+  :jellyfish  => jellyfish
 }
 
 pub fn paint(pen: Pen, subject: Subject, time: F64) {

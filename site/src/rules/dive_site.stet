@@ -13,6 +13,9 @@ pub table Subject | label: Str    | swims: Bool {
   octopus         | "octopus"     | true
   motorcar        | "motorcar"    | false
   ray             | "eagle ray"   | true
+  pufferfish      | "pufferfish"  | true
+  harp            | "harp"        | false
+  jellyfish       | "jellyfish"   | true
 }
 
 // Something to photograph, by hovering in the ring beside it.

@@ -21,3 +21,20 @@ pub fn railing(left: F64, right: F64, deck: F64) -> Text {
 
   path
 }
+
+// The bare frames of a row of arched windows, each two meters wide.
+pub fn arcade(left: F64, windows: Int, roof: F64, deck: F64) -> Text {
+  var path = ""
+  for window in 0..windows {
+    x = left + 2.0 * F64(window)
+    path.add("M{x + 0.1} {deck} V{roof + 1.1} a0.9 0.9 0 0 1 1.8 0 V{deck} m0 -1 h-1.8 ")
+    path.add("M{x + 1.0} {deck} V{roof + 0.2} m-0.9 0.9 h1.8 m-1.54 -0.64 l0.64 0.64 l0.64 -0.64 ")
+  }
+
+  path
+}
+
+// The ribs of a glass dome.
+pub fn dome(x: F64, deck: F64) -> Text {
+  [1.0, 2.0, 2.8].map(half => "M{x - half} {deck} a{half} 2.2 0 0 1 {2.0 * half} 0 ").join("")
+}

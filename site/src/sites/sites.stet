@@ -3,5 +3,6 @@ import ../rules/dive_site { Site }
 import ./cargo_hold
 import ./saloon
 import ./wheelhouse
+import ./winter_garden
 
-pub const all: List<Site> = [wheelhouse.site, saloon.site, cargo_hold.site]
+pub const all: List<Site> = [wheelhouse.site, saloon.site, cargo_hold.site, winter_garden.site]
