@@ -1,4 +1,6 @@
 // The dive that's on the screen, and who is steering it.
+import storage
+import ./rules/awards { Records }
 import ./rules/dive { Dive }
 import ./rules/dive_site { Site }
 import ./rules/guide { Guide }
@@ -17,6 +19,9 @@ pub var dive = Dive(sites.all[0])
 pub var held = Held {}
 var guide = Guide()
 
+live saved_records = storage.slot("records", Records {})
+
+pub live records = @saved_records.value
 pub live is_in_control = @phase is :waiting | :diving
 
 pub fn preview(site: Site) {
@@ -35,6 +40,12 @@ pub fn pause() {
 }
 
 pub fn open_log() { enter(:reading_log) }
+
+fn finish() {
+  ended = @dive
+  @saved_records.change(it => it.note(ended))
+  open_log()
+}
 
 pub fn close_log() {
   if @dive.ending is none { enter(:waiting) } else { preview(@dive.site) }
@@ -62,7 +73,7 @@ pub fn tick(ms: Int) {
     }
     :diving => {
       @dive.advance(@held.controls(), ms)
-      if @dive.ending is not none { open_log() }
+      if @dive.ending is not none { finish() }
     }
     :waiting | :reading_log => return
   }

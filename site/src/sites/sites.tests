@@ -32,3 +32,8 @@ test "every hatch can trap enough air to lift it" {
     expect pocket.ceiling.capacity() * 1000.0 > F64(pocket.hatch?.grams else 0)
   }
 }
+
+test "each site leads to the next, and the last to none" {
+  expect all.map(site => after(site)?.name else "")
+    == ["The Saloon", "The Hold", "The Winter Garden", ""]
+}

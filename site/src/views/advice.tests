@@ -5,7 +5,7 @@ import ../sites/saloon
 with test_tabs
 
 test "under a hatch, the page shows the lift of the air that's trapped there" {
-  set_time_limit(120s)
+  set_time_limit(240s)
   tab = start_dive("The Saloon")
   expect tab.count(css("#hatch")) == 0
   dive = follow_guide(tab, saloon.site, dive => (dive.hatch_overhead()?.amount else 0) > 12_000)

@@ -4,8 +4,10 @@ import ../game
 import ../rules/air_account { shares_of }
 import ../rules/dive { Dive, Ending }
 import ../rules/wording
+import ../sites/sites
 import ./air_bar { AirBar }
 import ./depth_chart { DepthChart }
+import ./keepsakes { Keepsakes }
 import ./reading { Reading }
 import ./touch_table { TouchTable }
 
@@ -31,6 +33,7 @@ pub view Logbook(dive: Dive) {
       <h2 tabindex="-1" autofocus>{headline(dive.ending)}</h2>
       if lesson(dive.ending) is some(text) { <p>{text}</p> }
     </hgroup>
+    <Keepsakes dive={dive}/>
     <dl class="summary">
       <Reading label="Time" value={wording.clock(dive.elapsed_ms)}/>
       <Reading label="Shallowest" value={wording.meters(dive.log.shallowest)}/>
@@ -45,14 +48,26 @@ pub view Logbook(dive: Dive) {
       <TouchTable dive={dive}/>
     }
     <AirBar shares={shares_of(dive.air)}/>
-    <footer>
-      <button on.click={game.preview(dive.site)}>"Choose a site"</button>
-      <button class.primary={dive.ending is not none} on.click={game.start(dive.site)}>
-        "Dive again"
-      </button>
-      if dive.ending is none {
-        <button class="primary" on.click={game.close_log()}>"Go on"</button>
-      }
-    </footer>
+    <Choices dive={dive}/>
   </dialog.AlertDialog>
+}
+
+view Choices(dive: Dive) {
+  next = if dive.ending == :completed { sites.after(dive.site) } else { none }
+
+  <footer>
+    <button on.click={game.preview(dive.site)}>"Choose a site"</button>
+    <button
+      class.primary={dive.ending is not none and next is none}
+      on.click={game.start(dive.site)}
+    >
+      "Dive again"
+    </button>
+    if next is some(site) {
+      <button class="primary" on.click={game.start(site)}>"Next site"</button>
+    }
+    if dive.ending is none {
+      <button class="primary" on.click={game.close_log()}>"Go on"</button>
+    }
+  </footer>
 }

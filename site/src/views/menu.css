@@ -16,6 +16,7 @@ p { margin: 0 }
 small, .blurb, .depth { color: var(--mist) }
 .blurb { min-height: 2lh }
 .primary { height: 3rem; font-size: 1.1rem }
+.stars { color: var(--gold); letter-spacing: 0.1em }
 
 .sites { display: grid; gap: 0.375rem }
 

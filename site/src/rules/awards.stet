@@ -1,0 +1,33 @@
+// The three stars that a dive can earn, and the most that each site has given.
+import json { Json }
+import ./dive { Dive }
+
+pub table Award | label: Str {
+  finished      | "Brought every photograph back"
+  thrifty       | "Came back with half the tank"
+  untouched     | "Came back without a touch"
+}
+
+pub fn Award.is_earned(self, dive: Dive) -> Bool {
+  if dive.ending != :completed { return false }
+  match self {
+    :finished => true
+    :thrifty => dive.air.tank * 2 >= dive.air.total
+    :untouched => dive.log.touches.is_empty()
+  }
+}
+
+pub type Stars = Int where 0 <= it <= 3
+
+pub data Records { stars_by_site: Map<Text, Stars> = Map() }
+pub Records is Json
+
+pub fn Records.stars_at(self, site: Str) -> Stars { @stars_by_site.get(site) else 0 }
+
+pub fn Records.note(edit self, dive: Dive) {
+  // No dive ever costs the player a star.
+  claim every site, stars in old @stars_by_site { @stars_at(site) >= stars }
+
+  stars = Award.all.count(award => award.is_earned(dive))
+  if stars > @stars_at(dive.site.name) { @stars_by_site[dive.site.name] = stars }
+}
