@@ -41,3 +41,12 @@ test "leaving the tab lets go of the keys" {
   tab.show()
   expect not is_lit(tab, "Breathe in")
 }
+
+test "muting is remembered" {
+  tab = start_dive()
+  tab.press("m")
+  tab.reload()
+  tab.click("Dive")
+  tab.click("Unmute")
+  expect tab.is_visible("Mute")
+}

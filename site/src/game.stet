@@ -1,11 +1,13 @@
 // The dive that's on the screen, and who is steering it.
 import storage
 import ./rules/awards { Records }
+import ./rules/cues { Snapshot }
 import ./rules/dive { Dive }
 import ./rules/dive_site { Site }
 import ./rules/guide { Guide }
 import ./rules/held { Control, Held, Holder }
 import ./sites/sites
+import ./sound
 
 // The guide's dive is joined this many milliseconds in, when she's among things worth seeing.
 const head_start = 15_000
@@ -31,6 +33,7 @@ pub fn preview(site: Site) {
 }
 
 pub fn start(site: Site) {
+  sound.wake()
   @dive = Dive(site)
   enter(:waiting)
 }
@@ -67,14 +70,21 @@ pub fn release(holder: Holder) { @held.release(holder) }
 
 pub fn tick(ms: Int) {
   match @phase {
-    :choosing => {
-      @guide.lead(edit @dive, if @dive.elapsed_ms == 0 { head_start } else { ms })
-      if @dive.ending is not none { preview(@dive.site) }
-    }
-    :diving => {
-      @dive.advance(@held.controls(), ms)
-      if @dive.ending is not none { finish() }
-    }
+    :choosing => advance_guide(ms)
+    :diving => advance_player(ms)
     :waiting | :reading_log => return
   }
+}
+
+fn advance_guide(ms: Int) {
+  if @dive.ending is not none { preview(@dive.site) }
+  @guide.lead(edit @dive, if @dive.elapsed_ms == 0 { head_start } else { ms })
+}
+
+fn advance_player(ms: Int) {
+  before = Snapshot(@dive)
+  @dive.advance(@held.controls(), ms)
+  sound.play_breath(before.breath_until(@dive), ms)
+  for cue in before.cues_until(@dive) { sound.play(cue) }
+  if @dive.ending is not none { finish() }
 }

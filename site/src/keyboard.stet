@@ -1,12 +1,14 @@
 import widgets/shortcuts { Command }
 import ./game
 import ./rules/held { control_for }
+import ./sound
 
-type Shortcut = open_log | restart
+type Shortcut = open_log | restart | mute
 
 const commands: List<Command<Shortcut>> = [
   Command { id: :open_log, label: "Pause, and read the log", keys: "escape" },
   Command { id: :restart, label: "Start the dive again", keys: "r" },
+  Command { id: :mute, label: "Mute or unmute", keys: "m" },
 ]
 
 var listener = shortcuts.Listener()
@@ -20,6 +22,7 @@ pub fn key_down(event: KeyEvent) {
     match shortcut {
       :open_log => game.open_log()
       :restart => game.start(game.dive.site)
+      :mute => sound.toggle_mute()
     }
   }
 }

@@ -3,6 +3,7 @@ import icons { Icon }
 import ../game
 import ../rules/air_account { shares_of }
 import ../rules/wording
+import ../sound
 import ./air_bar { AirBar }
 import ./reading { Reading }
 
@@ -20,6 +21,13 @@ pub view Instruments() {
     </dl>
     <div class="glass supply"><AirBar shares={shares_of(game.dive.air)}/></div>
     <div class="glass tools">
+      <Tool
+        label={if sound.is_muted { "Unmute" } else { "Mute" }}
+        keys="M"
+        on.click={sound.toggle_mute()}
+      >
+        <Icon name={if sound.is_muted { icons.volume_x } else { icons.volume_2 }}/>
+      </Tool>
       <Tool label="Restart" keys="R" on.click={game.start(game.dive.site)}>
         <Icon name={icons.rotate_ccw}/>
       </Tool>
