@@ -1,13 +1,17 @@
 // The aids that are drawn in the water, where the player is already looking.
 import browser
+import math { tau }
 import ../rules/breath { fullness }
 import ../rules/dive { Dive }
 import ../rules/geometry { Point, Rect }
-import ./pen { Pen, block, caption, close_up, marks, shade }
+import ./pen { Pen, block, caption, close_up, marks, shade, tint }
 import ./sketch
 
 // This is in centimeters.
 const gauge_height = 90.0
+
+// This is in milliseconds.
+const ripple_time = 700
 
 // The gauge fills as her lungs do, and its notch is the level at which she would hover.
 pub fn paint_lung_gauge(pen: Pen, dive: Dive) {
@@ -20,6 +24,18 @@ pub fn paint_lung_gauge(pen: Pen, dive: Dive) {
       :line("#fff", 3.0, "M-13 {-notch - 4.0} h26"),
     ])
   })
+}
+
+// A ring spreads from her at each touch, since a bump leaves nothing else to see.
+pub fn paint_touch_ripple(pen: Pen, dive: Dive) {
+  touch = dive.log.touches.last() else return
+  spread = F64(dive.elapsed_ms - touch.ms) / F64(ripple_time)
+  if spread >= 1.0 { return }
+  pen.stroke_style = tint("255 143 120", 1.0 - spread)
+  pen.line_width = 0.06
+  pen.begin_path()
+  pen.ellipse(touch.at.x, touch.at.y, 1.0 + 0.6 * spread, 0.4 + 0.6 * spread, 0, 0, tau)
+  pen.stroke()
 }
 
 pub fn paint_runaway_line(pen: Pen, dive: Dive, seen: Rect) {

@@ -2,7 +2,7 @@
 import browser
 import ../rules/breath
 import ../rules/dive { Dive }
-import ../rules/geometry { Rect }
+import ../rules/geometry { Point, Rect }
 import ./camera
 import ./figure
 import ./fragiles
@@ -31,6 +31,7 @@ pub fn paint(pen: Pen, dive: Dive, time: F64) {
   paint_fragiles(pen, dive, seen, time)
   goals.paint(pen, dive, time)
   murk.paint(pen, dive, seen)
+  sea.paint_gloom(pen, seen, dive.diver.at + Point(1.5 * dive.diver.heading, 0.0))
   figure.paint(pen, dive.diver, breath.fullness(dive.lung_volume()), time)
   for bubble in dive.air.bubbles {
     if bubble.at.y > seen.top - 1.0 { loose_air.paint_bubble(pen, bubble) }
@@ -38,6 +39,7 @@ pub fn paint(pen: Pen, dive: Dive, time: F64) {
 
   sea.paint_specks(pen, seen, time)
   gauges.paint_runaway_line(pen, dive, seen)
+  gauges.paint_touch_ripple(pen, dive)
   gauges.paint_lung_gauge(pen, dive)
   goals.paint_pointer(pen, dive.next_ring(), seen)
 }

@@ -1,4 +1,4 @@
-// The test window shows 50 pixels to a meter. At the start its top left corner is 8.25 m down.
+// The test window shows 50 pixels to a meter. At the start its top left corner is 8.75 m down.
 import test_tabs { BrowserTab, TestColor, css, wait }
 import ../playing { hold, start_dive }
 
@@ -8,15 +8,15 @@ fn color(tab: BrowserTab, x: F64, y: F64) -> TestColor { tab.color_at(css("#sea"
 
 test "the diver is drawn at her depth, with her yellow tank on her back" {
   // This is the foot of the tank, which the glow of her lungs doesn't reach.
-  tank = color(start_dive(), 177.0, 229.0)
+  tank = color(start_dive(), 177.0, 204.0)
   expect (tank.r, tank.g, tank.b) == (255, 201, 60)
 }
 
 test "her gauge fills as she breathes in" {
   tab = start_dive()
-  expect color(tab, 112.0, 245.0).g == 233 and color(tab, 112.0, 228.0).g < 120
+  expect color(tab, 112.0, 220.0).g == 233 and color(tab, 112.0, 203.0).g < 120
   hold(tab, "space", 1s)
-  expect color(tab, 112.0, 228.0).g == 233
+  expect color(tab, 112.0, 203.0).g == 233
 }
 
 test "kicking along the seabed hides the blue water until the silt settles" {

@@ -76,6 +76,17 @@ fn paint_shoal(pen: Pen, home: Point, time: F64) {
   }
 }
 
+// Less daylight gets down to the deep sites, where she sees little beyond her own torch.
+pub fn paint_gloom(pen: Pen, seen: Rect, torch: Point) {
+  darkness = ((torch.y - 14.0) / 22.0).clamp(0.0, 0.75)
+  if darkness == 0.0 { return }
+  gloom = pen.create_radial_gradient(torch.x, torch.y, 1.8, torch.x, torch.y, 7.0)
+  gloom.add_color_stop(0, tint("2 10 30", 0.0))
+  gloom.add_color_stop(1, tint("2 10 30", darkness))
+  pen.fill_style = gloom
+  fill_area(pen, seen)
+}
+
 // These specks hang nearly still, which gives the eye something to judge her drift by.
 pub fn paint_specks(pen: Pen, seen: Rect, time: F64) {
   for x in marks(seen.left - 1.5, seen.right, 1.3) {
