@@ -43,6 +43,12 @@ test "a hatch stays shut on a tie, opens with one more unit, and lets its air go
   expect (air.pockets[0].amount, air.sky) == (0, 16_001)
 }
 
+test "even a great gulp of air goes up through the hatchway, and not along the deck" {
+  var air = Air(50_000, hatchway)
+  blow(edit air, 40_000, Point(5.0, 12.0), seconds: 3)
+  expect air.bubbles.map(bubble => (bubble.at.x, bubble.amount)) == [(5.0, 40_000)]
+}
+
 test "the air from one hatch swells enough to lift a heavier one above it" {
   upper = [
     Solid(:hatch(10_000), (4.0, 6.0), (4.8, 5.0)),

@@ -22,6 +22,9 @@ const parting_gap = 0.3
 // Her sight dims and clears over about this many seconds, so it doesn't flicker with each kick.
 const dimming_time = 0.6
 
+// No room of the wreck is taller than this many meters.
+const room_height = 4.7
+
 pub type Ending = completed | surfaced | out_of_air
 
 pub type Dive {
@@ -67,10 +70,10 @@ pub fn Dive.label_of(self, thing: Thing) -> Text {
   }
 }
 
-// The shut hatch that her bubbles are rising to, if there is one.
+// The shut hatch that her bubbles are rising to, if it's near enough for her to see.
 pub fn Dive.hatch_overhead(self) -> Pocket? {
   mouth = @diver.mouth()
-  overhead = @air.pockets.filter(pocket => pocket.catches(mouth, 0.0))
+  overhead = @air.pockets.filter(pocket => pocket.catches(mouth, mouth.y - room_height))
   nearest = try overhead.max_by(pocket => pocket.depth())
   if nearest.hatch is none { none } else { nearest }
 }

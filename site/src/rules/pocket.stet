@@ -40,9 +40,11 @@ pub fn Pocket.push_on_hatch(edit self, ms: Int) {
   if edit @hatch is some(hatch) and gas.outlifts(@amount, depth, hatch.grams) { hatch.swing += ms }
 }
 
-// The air that there's no room for. An open hatch holds none.
+// The air that there's no room for. A hatch lifts before its hatchway is full, so it keeps all of
+// its air until it's open, and then none.
 pub fn Pocket.excess(self) -> Amount {
   if @is_open() { return @amount }
+  if @hatch is not none { return 0 }
   max(@amount - gas.amount_to_fill(@ceiling.capacity(), @depth()), 0)
 }
 

@@ -21,14 +21,14 @@ pub const site = Site {
     Solid(:seabed, (0.0, 44.0), (35.2, 37.0)),
     Solid(:deck, (9.0, 30.4), (25.8, 26.3)),
     Solid(:hatch(15_000), (30.4, 33.4), (25.8, 25.92)),
-    Solid(:deck, (33.4, 36.0), (25.8, 26.3)),
+    Solid(:deck, (33.4, 37.0), (25.8, 26.3)),
     Solid(:deck, (10.0, 30.4), (30.0, 30.45)),
     Solid(:hatch(9000), (30.4, 33.4), (30.0, 30.12)),
-    Solid(:deck, (33.4, 35.6), (30.0, 30.45)),
-    Solid(:deck, (10.0, 36.0), (34.6, 35.2)),
+    Solid(:deck, (33.4, 36.6), (30.0, 30.45)),
+    Solid(:deck, (10.0, 37.0), (34.6, 35.2)),
     Solid(:bulkhead, (9.6, 10.0), (26.3, 31.3)),
     Solid(:bulkhead, (9.6, 10.0), (33.3, 35.2)),
-    Solid(:bulkhead, (35.6, 36.0), (26.3, 34.6)),
+    Solid(:bulkhead, (36.6, 37.0), (26.3, 34.6)),
     Solid(:beam, (19.6, 19.9), (30.45, 31.6)),
     Solid(:beam, (29.6, 29.85), (30.45, 30.8)),
     Solid(:beam, (23.4, 23.7), (26.3, 27.0)),
@@ -59,8 +59,8 @@ pub const site = Site {
     hull: bow,
     rigging: anchor_chain + railing(9.0, 29.0, 25.8) + mast(15.0, 25.8) + mast(26.0, 25.8),
     rooms: [
-      Rect { left: 9.6, right: 36.0, top: 25.9, bottom: 30.0 },
-      Rect { left: 9.6, right: 36.0, top: 30.0, bottom: 34.6 },
+      Rect { left: 9.6, right: 37.0, top: 25.9, bottom: 30.0 },
+      Rect { left: 9.6, right: 37.0, top: 30.0, bottom: 34.6 },
     ],
   },
   route: [
@@ -78,6 +78,6 @@ pub const site = Site {
     Point(31.9, 27.7),
     Point(31.9, 24.5),
     ray.ring,
-    Point(38.2, 24.6),
+    Point(39.2, 24.6),
   ],
 }

@@ -1,5 +1,6 @@
 import ../rules/breath
 import ../rules/dive { Dive }
+import ../rules/geometry { Rect }
 import ../rules/guide { Guide }
 
 fn guided(site: Site) -> Dive {
@@ -36,4 +37,14 @@ test "every hatch can trap enough air to lift it" {
 test "each site leads to the next, and the last to none" {
   expect all.map(site => after(site)?.name else "")
     == ["The Saloon", "The Hold", "The Winter Garden", ""]
+}
+
+// A hatch lets its air go straight up, and never by its spill point.
+test "no ceiling spills into the inside of a solid" {
+  site = all[each(0..all.size)]
+  for pocket in Dive(site).air.pockets {
+    if pocket.hatch is not none { continue }
+    spill = Rect.around(pocket.ceiling.spill, 0.0, 0.0)
+    expect not site.solids.any(solid => solid.rect.overlaps(spill))
+  }
 }
