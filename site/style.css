@@ -34,6 +34,11 @@ dialog::backdrop { background: rgb(3 30 52 / 0.45) }
 
 #sea { position: absolute; inset: 0; width: 100%; height: 100% }
 
+/* On a phone the menu takes the bottom of the screen, so the guide dives above it. */
+@media (max-width: 40rem) {
+  #sea.behind-menu { height: max(100% - 26rem, 35%) }
+}
+
 .glass {
   padding: 0.5rem 0.9rem;
   border: 1px solid var(--glass-edge);

@@ -16,6 +16,7 @@ view Page() {
   <main class="dark" on.keydown={keyboard.key_down(event)} on.keyup={keyboard.key_up(event)}>
     <canvas
       id="sea"
+      class.behind-menu={game.phase == :choosing}
       role="img"
       aria-label="A diver at a wreck"
       on.mount={await animate(element)}

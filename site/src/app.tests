@@ -1,5 +1,5 @@
-import test_tabs { BrowserTab, css, open_tab, wait }
-import ./playing { start_dive }
+import test_tabs { BrowserTab, css, open_blank_tab, open_tab, wait }
+import ./playing { open_game, start_dive }
 
 with test_tabs
 
@@ -49,4 +49,26 @@ test "muting is remembered" {
   tab.click("Dive")
   tab.click("Unmute")
   expect tab.is_visible("Mute")
+}
+
+test "on a phone, a finger breathes and everything fits" {
+  tab = open_blank_tab()
+  tab.add_touch_screen()
+  tab.resize(360, 700)
+  tab.set_frame_rate(10)
+  tab.visit("/")
+  tab.tap("Dive")
+  wait(200ms)
+  tab.finger_down("Breathe in", 20.0, 20.0)
+  wait(1s)
+  expect tab.texts(css("#lift dd")) == ["+1.2 kg"]
+  tab.finger_up()
+  expect not is_lit(tab, "Breathe in")
+  expect not tab.overflows_horizontally(css(".pads"))
+  expect not tab.overflows_horizontally(css(".instruments"))
+}
+
+test "clicking about at random breaks nothing" {
+  set_time_limit(240s)
+  expect open_game().run_random_steps(40) succeeds
 }

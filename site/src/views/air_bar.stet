@@ -1,8 +1,10 @@
 import ../rules/air_account { Share }
 
+const title: Literal = "Where the air is, in liters at surface pressure"
+
 // The whole tankful as one bar, divided by where the air is now.
 pub view AirBar(shares: List<Share>) {
-  <div class="air" role="group" aria-label="Where the air is, in liters at the surface">
+  <div class="air" role="group" aria-label={title} data-tip={title}>
     <div class="bar">
       for share in shares {
         <i class="in-{share.place.name}" style.flex-grow={share.liters}></i>

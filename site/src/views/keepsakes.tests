@@ -11,6 +11,7 @@ test "a clean dive earns its photographs and three stars, which outlast a reload
   expect tab.is_visible("Back at the line")
   expect tab.texts(css(".print")) == ["turtle", "ship’s bell", "helm"]
   expect tab.count(css(".earned")) == 3
+  wait(1s)
   tab.click("Next site")
   expect tab.texts(css("#depth dd, #photos dd")) == ["20.0 m", "0 of 3"]
   tab.reload()

@@ -17,6 +17,8 @@ p { color: var(--mist) }
 h2 { margin: 0; font: 2rem / 1.2 var(--font-heading); outline: none }
 .summary { display: grid; grid-template-columns: repeat(5, 1fr); gap: 0 }
 
+footer[inert] button { opacity: 0.4 }
+
 footer {
   position: sticky;
   bottom: 0;
@@ -27,4 +29,9 @@ footer {
   padding: 0.75rem 0 1rem;
   border-top: 1px solid var(--glass-edge);
   background: var(--abyss);
+}
+
+@media (max-width: 40rem) {
+  .logbook :global(:is(table, th button)) { font-size: 0.8rem }
+  .logbook :global(:is(td, th)) { padding-inline: 0.25rem }
 }

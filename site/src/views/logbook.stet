@@ -52,10 +52,19 @@ pub view Logbook(dive: Dive) {
   </dialog.AlertDialog>
 }
 
+// On a phone these appear just where the breath pad was, so at the end of a dive they ignore the
+// first moment's taps.
 view Choices(dive: Dive) {
+  var is_fresh = dive.ending is not none
+
+  task settle {
+    await sleep(1s)
+    @is_fresh = false
+  }
+
   next = if dive.ending == :completed { sites.after(dive.site) } else { none }
 
-  <footer>
+  <footer inert={@is_fresh}>
     <button on.click={game.preview(dive.site)}>"Choose a site"</button>
     <button
       class.primary={dive.ending is not none and next is none}

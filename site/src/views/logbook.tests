@@ -1,4 +1,4 @@
-import test_tabs { BrowserTab, css, wait }
+import test_tabs { BrowserTab, becomes_true, css, wait }
 import ../playing { hold, numbers, start_dive }
 
 with test_tabs
@@ -88,4 +88,15 @@ test "Space breathes, and doesn't press the button that was last clicked" {
   tab.click("Restart")
   hold(tab, "space", 1s)
   expect tab.texts(css("#lift dd")) == ["+1.2 kg"]
+}
+
+test "the buttons wait a moment after a dive ends, in case the player is still tapping" {
+  tab = start_dive("The Winter Garden")
+  tab.key_down("space")
+  expect becomes_true(10s, () => tab.is_visible("Swept to the surface"))
+  tab.key_up("space")
+  expect tab.count(css("footer[inert]")) == 1
+  wait(1s)
+  tab.click("Dive again")
+  expect tab.texts(css("#depth dd")) == ["6.5 m"]
 }

@@ -33,6 +33,14 @@ small, .blurb, .depth { color: var(--mist) }
 .sites button:hover { background: rgb(255 255 255 / 0.07) }
 .sites button[aria-pressed="true"] { border-color: var(--lungs); background: rgb(110 235 255 / 0.14) }
 
+@media (max-height: 30rem) {
+  .menu { gap: 0.4rem; padding: 0.5rem 6rem 0.5rem 1.25rem; font-size: 0.85rem }
+  h1 { font-size: 1.8rem }
+  em { display: inline }
+  .sites { gap: 0.2rem }
+  .sites button { min-height: 0; padding-block: 0.35rem; font-size: inherit }
+}
+
 @media (max-width: 40rem) {
   .menu {
     inset: auto 0 0;
@@ -40,7 +48,7 @@ small, .blurb, .depth { color: var(--mist) }
     width: 100%;
     max-height: 100%;
     padding: 2.5rem 1.25rem 1rem;
-    background: linear-gradient(transparent, rgb(4 22 36 / 0.88) 5rem);
+    background: linear-gradient(transparent, var(--abyss) 4.5rem);
   }
 
   h1 { font-size: 2.2rem }

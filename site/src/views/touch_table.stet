@@ -15,8 +15,10 @@ fn row_for(dive: Dive, number: Int) -> TouchRow {
 pub view TouchTable(dive: Dive) {
   live rows = List.filled_by(dive.log.touches.size, number => row_for(dive, number))
   live columns = [
-    column("thing", "Touched"), column("outcome", "Result"), column("ms", "Time"),
-    column("depth", "Depth"),
+    column("thing", "Touched", width: 125),
+    column("outcome", "Result", width: 75),
+    column("ms", "Time", width: 60),
+    column("depth", "Depth", width: 70),
   ]
   live touches =
     data_table.table(@rows, row => "{row.number}", @columns, default_sort: "ms", is_paged: false)
