@@ -19,6 +19,16 @@ test "her gauge fills as she breathes in" {
   expect color(tab, 112.0, 203.0).g == 233
 }
 
+// She kicks only while she's high above the silt, and too little to scroll the view sideways. Once
+// she's on the seabed, the view is 89 pixels lower.
+test "a sea fan that she sinks through is left as a stump" {
+  tab = start_dive()
+  expect color(tab, 310.0, 327.0).r > 45
+  hold(tab, "right", 2s)
+  wait(8s)
+  expect color(tab, 310.0, 238.0).r < 30 and color(tab, 310.0, 273.0).r > 100
+}
+
 test "kicking along the seabed hides the blue water until the silt settles" {
   tab = start_dive()
   hold(tab, "space", 100ms)

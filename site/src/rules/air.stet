@@ -31,6 +31,7 @@ spec fn in_pockets(pockets: [Pocket]) -> Int { pockets.sum(pocket => pocket.amou
 // A full tank, and an empty pocket under each ceiling.
 pub fn Air.new(total: Amount, solids: [Solid]) -> Air {
   claim result.total == total and result.tank == total
+  claim every pocket in result.pockets { pocket.swing() == 0 }
 
   var pockets = List<Pocket>()
   for found in ceiling.ceilings_of(solids) {

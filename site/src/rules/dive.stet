@@ -38,9 +38,10 @@ pub type Dive {
   pub readonly elapsed_ms: Int = 0,
   pub readonly ending: Ending? = none,
 }
+  claim @air.total == @site.tank
 
 pub fn Dive.new(site: Site) -> Dive {
-  claim result.air.total == site.tank
+  claim every pocket in result.air.pockets { pocket.swing() == 0 }
 
   var air = Air(site.tank, site.solids)
   breath.trim(edit air, site.start.y)

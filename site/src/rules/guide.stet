@@ -1,5 +1,5 @@
-// A diver who knows the way. She has only the player's controls, and is no quicker on them than a
-// person, so her dives show that each site can be done.
+// A diver who knows the way. She has only the player's controls, and changes them only a few
+// times a second, so her dives show that each site can be done.
 import ./breath
 import ./dive { Dive }
 import ./diver { Controls, Side }

@@ -19,11 +19,14 @@ pub fn Pocket.swing(self) -> Int { @hatch?.swing else 0 }
 
 pub fn Pocket.is_open(self) -> Bool { @swing() >= full_swing }
 
-// The rule for hatches, from one moment to the next. One that has moved was holding air that
-// displaced more than its weight of water.
+// The rule for hatches, from one moment to the next. A hatch keeps its place and its weight, and
+// one that has moved was holding air that displaced more than that weight of water.
 pub spec fn obeys_hatch_rule(before: Pocket, after: Pocket) -> Bool {
   hatch = before.hatch else return after.hatch is none
-  after.hatch == hatch or gas.outlifts(before.amount, gas.depth_at(before.depth()), hatch.grams)
+  had_lift = gas.outlifts(before.amount, gas.depth_at(before.depth()), hatch.grams)
+  identical(after.ceiling, before.ceiling)
+    and after.hatch?.grams == hatch.grams
+    and (after.hatch == hatch or had_lift)
 }
 
 pub fn Pocket.push_on_hatch(edit self, ms: Int) {
