@@ -40,3 +40,17 @@ test "kicking along the seabed hides the blue water until the silt settles" {
   wait(12s)
   expect color(tab, 600.0, 150.0).b > 110
 }
+
+// On the seabed her vest has shrunk to 6.1 liters, so she needs 4.6 in her lungs, which is 69%.
+test "the notch on her gauge climbs as she sinks" {
+  tab = start_dive()
+  hold(tab, "space", 100ms)
+  wait(8s)
+  expect color(tab, 112.0, 275.0).r > 120 and color(tab, 112.0, 284.0).r < 40
+}
+
+// This view starts 2.25 m down.
+test "in the winter garden, the line of no return is drawn at 2.49 m" {
+  tab = start_dive("The Winter Garden")
+  expect color(tab, 200.0, 11.0).r > 200 and color(tab, 200.0, 15.0).r < 150
+}
