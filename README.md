@@ -40,10 +40,10 @@ times faster than a real diver, and her tank is small.
 ## The rules
 
 The rules are in site/src/rules, which has no vars or views. These are **proved**, for calls that
-return. A sum would panic if it overflowed, which takes millions of tankfuls.
+return. A sum would panic if it overflowed, which takes far more air than any tank holds.
 
 1. **The same amount of air always takes more room at a shallower depth.** That holds for every amount
-   but none, and every two depths down to 60 m that are a millimeter or more apart (gas.stet).
+   above zero, and every two depths down to 60 m that are a millimeter or more apart (gas.stet).
    Converting to and from floating-point meters and liters is only tested.
 2. **Every unit of air is in the tank, the diver, a bubble, a pocket or the sky.** None of those is
    ever negative, and together they're exactly what the tank was filled with. No air returns to the
