@@ -3,6 +3,8 @@ import widgets/tooltips { Tooltips }
 import ./game
 import ./keyboard
 import ./paint/scene
+import ./rules/dive { Dive }
+import ./rules/pocket { full_swing }
 import ./views/advice { Advice }
 import ./views/instruments { Instruments }
 import ./views/logbook { Logbook }
@@ -11,6 +13,9 @@ import ./views/pads { Pads }
 
 // A longer gap between frames counts as this many milliseconds, so a stall doesn't wreck a dive.
 const longest_frame = 100
+
+// The page never asks for so much time at once that `advance` can't vouch for a hatch.
+claim before Dive.advance(ms: ms) { ms < full_swing }
 
 view Page() {
   <main class="dark" on.keydown={keyboard.key_down(event)} on.keyup={keyboard.key_up(event)}>

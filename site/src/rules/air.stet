@@ -2,7 +2,7 @@
 import ./ceiling
 import ./gas { Amount }
 import ./geometry { Point }
-import ./pocket { Hatch, Pocket, obeys_hatch_rule }
+import ./pocket { Hatch, Pocket, full_swing, has_lift, obeys_hatch_rule }
 import ./solid { Solid }
 
 // This is in meters a second.
@@ -24,6 +24,18 @@ pub type Air {
   pub readonly sky: Amount = 0,
 }
   claim @total == @tank + @lungs + @vest + in_bubbles(@bubbles) + in_pockets(@pockets) + @sky
+  // A hatch that's partway up has enough air under it to hold it there.
+  claim every pocket in @pockets {
+    pocket.swing() == 0 or pocket.swing() >= full_swing or has_lift(pocket)
+  }
+  // Air never goes back into the tank, or comes back from the sky.
+  claim every method {
+    @total == old @total and @tank <= old @tank and @sky >= old @sky
+  }
+  claim every method {
+    @pockets.size == old @pockets.size
+      and every i, before in old @pockets { obeys_hatch_rule(before, @pockets[i]) }
+  }
 
 spec fn in_bubbles(bubbles: [Bubble]) -> Int { bubbles.sum(bubble => bubble.amount) }
 spec fn in_pockets(pockets: [Pocket]) -> Int { pockets.sum(pocket => pocket.amount) }
@@ -78,17 +90,21 @@ fn release(edit bubbles: List<Bubble>, added: Bubble) {
 }
 
 // Lets the loose air act for some milliseconds.
-pub fn Air.drift(edit self, ms: Int) {
-  claim @total == old @total and @tank == old @tank and @sky >= old @sky
-  claim @pockets.size == old @pockets.size
-  claim every i, before in old @pockets { obeys_hatch_rule(before, @pockets[i]) }
+pub fn Air.drift(edit self, ms: Size) {
+  claim @tank == old @tank and @lungs == old @lungs and @vest == old @vest
+
+  // Each hatch that has enough air swings for just that long, unless it's open already.
+  claim every i, before in old @pockets {
+    @pockets[i].swing() - before.swing()
+      == if has_lift(before) and not before.is_open() { ms } else { 0 }
+  }
 
   @push_on_hatches(ms)
   @spill_pockets()
   @raise_bubbles(bubble_speed * F64(ms) / 1000.0)
 }
 
-fn Air.push_on_hatches(edit self, ms: Int) {
+fn Air.push_on_hatches(edit self, ms: Size) {
   for edit pocket in @pockets { pocket.push_on_hatch(ms) }
 }
 

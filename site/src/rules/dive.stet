@@ -7,7 +7,7 @@ import ./diver { Controls, Diver }
 import ./gas
 import ./geometry { Point, Rect }
 import ./photo { Photo, is_in_ring }
-import ./pocket { Pocket, obeys_hatch_rule }
+import ./pocket { Pocket, full_swing, has_lift, is_same_pocket_later, obeys_hatch_rule }
 import ./silt { Silt, blinding_murk }
 
 // No step is longer than this many milliseconds, so nothing jumps through a wall.
@@ -39,6 +39,22 @@ pub type Dive {
   pub readonly ending: Ending? = none,
 }
   claim @air.total == @site.tank
+  claim every method { identical(@site, old @site) }
+  // Air never goes back into the tank or comes back from the sky, and her vest stays sealed.
+  claim every method {
+    @air.tank <= old @air.tank and @air.sky >= old @air.sky and @air.vest == old @air.vest
+  }
+  // A hatch never shuts again, and it takes time to open.
+  claim every method {
+    hatches_only_rise(old @air, @air, @elapsed_ms - old @elapsed_ms)
+  }
+
+spec fn hatches_only_rise(before: Air, after: Air, ms: Int) -> Bool {
+  after.pockets.size == before.pockets.size and every i, pocket in before.pockets {
+    is_same_pocket_later(pocket, after.pockets[i])
+      and after.pockets[i].swing() <= pocket.swing() + ms
+  }
+}
 
 pub fn Dive.new(site: Site) -> Dive {
   claim every pocket in result.air.pockets { pocket.swing() == 0 }
@@ -80,18 +96,31 @@ pub fn Dive.hatch_overhead(self) -> Pocket? {
 }
 
 pub fn Dive.advance(edit self, controls: Controls, ms: Int) {
+  claim @elapsed_ms <= old @elapsed_ms + max(ms, 0)
+  claim if @ending is none { @elapsed_ms == old @elapsed_ms + max(ms, 0) }
+  claim if old @ending is not none { identical(self, old self) }
+
+  // A hatch that moves in a frame has enough air at its start or at its end. Only in a call as long
+  // as a whole swing could that air both come and go.
+  claim every i, before in old @air.pockets {
+    if ms < full_swing and @air.pockets[i].hatch != before.hatch {
+      has_lift(before) or has_lift(@air.pockets[i])
+    }
+  }
+
   for done in 0..ms by longest_step {
+    invariant @elapsed_ms <= old @elapsed_ms + done
+    invariant hatches_only_rise(old @air, @air, @elapsed_ms - old @elapsed_ms)
+
     if @ending is none { @step(controls, min(ms - done, longest_step)) }
   }
 }
 
-fn Dive.step(edit self, controls: Controls, ms: Int) {
-  claim @air.total == old @air.total
-  claim @air.pockets.size == old @air.pockets.size
+fn Dive.step(edit self, controls: Controls, ms: Size) {
   claim every i, before in old @air.pockets { obeys_hatch_rule(before, @air.pockets[i]) }
-
-  // Air never goes back into the tank, or comes back from the sky.
-  claim @air.tank <= old @air.tank and @air.sky >= old @air.sky
+  claim every i, before in old @air.pockets {
+    if has_lift(before) and not before.is_open() { @air.pockets[i].swing() == before.swing() + ms }
+  }
 
   seconds = F64(ms) / 1000.0
   @elapsed_ms += ms

@@ -19,24 +19,31 @@ pub fn Pocket.swing(self) -> Int { @hatch?.swing else 0 }
 
 pub fn Pocket.is_open(self) -> Bool { @swing() >= full_swing }
 
-// The rule for hatches, from one moment to the next. A hatch keeps its place and its weight, and
-// one that has moved was holding air that displaced more than that weight of water.
-pub spec fn obeys_hatch_rule(before: Pocket, after: Pocket) -> Bool {
-  hatch = before.hatch else return after.hatch is none
-  had_lift = gas.outlifts(before.amount, gas.depth_at(before.depth()), hatch.grams)
-  identical(after.ceiling, before.ceiling)
-    and after.hatch?.grams == hatch.grams
-    and (after.hatch == hatch or had_lift)
+// Whether this is a hatch whose air displaces more than its weight of water.
+pub spec fn has_lift(pocket: Pocket) -> Bool {
+  hatch = pocket.hatch else return false
+  pocket.amount * 10_000 > hatch.grams * (10_000 + gas.depth_at(pocket.ceiling.space.top))
 }
 
-pub fn Pocket.push_on_hatch(edit self, ms: Int) {
+// A pocket keeps its place. Its hatch keeps its weight, never swings back, and stops when open.
+pub spec fn is_same_pocket_later(before: Pocket, after: Pocket) -> Bool {
+  identical(after.ceiling, before.ceiling)
+    and after.hatch?.grams == before.hatch?.grams
+    and after.swing() >= before.swing()
+    and (after.hatch == before.hatch or before.swing() < full_swing)
+}
+
+// The rule for hatches, from one moment to the next.
+pub spec fn obeys_hatch_rule(before: Pocket, after: Pocket) -> Bool {
+  is_same_pocket_later(before, after) and (after.hatch == before.hatch or has_lift(before))
+}
+
+pub fn Pocket.push_on_hatch(edit self, ms: Size) {
   claim obeys_hatch_rule(old self, self)
   claim if old @amount == 0 { @hatch == old @hatch }
 
   // Enough air does lift it.
-  claim if old @hatch is some(hatch) and hatch.swing < full_swing {
-    if gas.outlifts(@amount, gas.depth_at(@depth()), hatch.grams) { @swing() == hatch.swing + ms }
-  }
+  claim if has_lift(old self) and old @swing() < full_swing { @swing() == old @swing() + ms }
 
   if @is_open() { return }
   depth = gas.depth_at(@depth())
