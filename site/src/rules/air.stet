@@ -40,10 +40,20 @@ pub type Air {
 spec fn in_bubbles(bubbles: [Bubble]) -> Int { bubbles.sum(bubble => bubble.amount) }
 spec fn in_pockets(pockets: [Pocket]) -> Int { pockets.sum(pocket => pocket.amount) }
 
+// A pocket lies under its own solid, and has a hatch only if that's a hatch, of just that weight.
+pub spec fn fits_the_wreck(pocket: Pocket, solids: [Solid]) -> Bool {
+  if not ceiling.is_an_underside(pocket.ceiling, solids) { return false }
+  match solids[pocket.ceiling.solid].part {
+    :hatch(grams) => pocket.hatch?.grams == grams
+    else => pocket.hatch is none
+  }
+}
+
 // A full tank, and an empty pocket under each ceiling.
 pub fn Air.new(total: Amount, solids: [Solid]) -> Air {
   claim result.total == total and result.tank == total
   claim every pocket in result.pockets { pocket.swing() == 0 }
+  claim every pocket in result.pockets { fits_the_wreck(pocket, solids) }
 
   var pockets = List<Pocket>()
   for found in ceiling.ceilings_of(solids) {

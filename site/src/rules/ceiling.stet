@@ -17,7 +17,15 @@ pub data Ceiling { solid: Int, space: Rect, spill: Point }
 
 pub fn Ceiling.capacity(self) -> F64 { @space.width() * @space.height() * liters_per_square_meter }
 
+// Whether a ceiling is at the depth of the underside of the solid that it names.
+pub spec fn is_an_underside(ceiling: Ceiling, solids: [Solid]) -> Bool {
+  roof = solids.get(ceiling.solid) else return false
+  identical(ceiling.space.top, roof.rect.bottom)
+}
+
 pub fn ceilings_of(solids: [Solid]) -> List<Ceiling> {
+  claim every ceiling in result { is_an_underside(ceiling, solids) }
+
   var ceilings = List<Ceiling>()
   for index in 0..solids.size { ceilings.append(ceilings_under(index, solids)) }
   ceilings
@@ -25,6 +33,8 @@ pub fn ceilings_of(solids: [Solid]) -> List<Ceiling> {
 
 // Whatever hangs from a solid's underside divides it into bays.
 fn ceilings_under(index: Int, solids: [Solid]) -> List<Ceiling> {
+  claim every ceiling in result { is_an_underside(ceiling, solids) }
+
   roof = solids[index].rect
   lips = solids.map(solid => solid.rect).filter(rect => hangs_from(rect, roof))
 

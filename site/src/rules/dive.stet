@@ -1,5 +1,5 @@
 // One dive, from the first breath to its end.
-import ./air { Air }
+import ./air { Air, fits_the_wreck }
 import ./breath
 import ./dive_log { DiveLog, Thing, Touch }
 import ./dive_site { Site }
@@ -39,6 +39,7 @@ pub type Dive {
   pub readonly ending: Ending? = none,
 }
   claim @air.total == @site.tank
+  claim every pocket in @air.pockets { fits_the_wreck(pocket, @site.solids) }
   claim every method { identical(@site, old @site) }
   // Air never goes back into the tank or comes back from the sky, and her vest stays sealed.
   claim every method {

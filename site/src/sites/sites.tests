@@ -1,6 +1,7 @@
+import ../rules/air { Air }
 import ../rules/breath
 import ../rules/dive { Dive }
-import ../rules/geometry { Rect }
+import ../rules/geometry { Point, Rect }
 import ../rules/guide { Guide }
 
 fn guided(site: Site) -> Dive {
@@ -46,5 +47,55 @@ test "no ceiling spills into the inside of a solid" {
     if pocket.hatch is not none { continue }
     spill = Rect.around(pocket.ceiling.spill, 0.0, 0.0)
     expect not site.solids.any(solid => solid.rect.overlaps(spill))
+  }
+}
+
+// The page draws a hatch once for each of its pockets, and gives its weight in whole kilograms.
+test "each hatch has one pocket, as wide as itself, and weighs whole kilograms" {
+  dive = Dive(all[each(0..all.size)])
+  for index, solid in dive.site.solids {
+    :hatch(grams) = solid.part else continue
+    pockets = dive.air.pockets.filter(pocket => pocket.ceiling.solid == index)
+    expect pockets.map(pocket => (pocket.ceiling.space.left, pocket.ceiling.space.right))
+      == [(solid.rect.left, solid.rect.right)]
+    expect grams > 0 and grams % 1000 == 0
+  }
+}
+
+// Points all over the lowest ten meters of a site. The odd start keeps them off the solids' edges.
+fn open_water(site: Site) -> List<Point> {
+  var points = List<Point>()
+  for column in 0..(site.width / 0.2).to_int_clamped() {
+    for row in 0..7 {
+      point = Point(0.013 + 0.2 * F64(column), site.seabed() - 0.713 - 1.5 * F64(row))
+      if not site.solids.any(solid => solid.rect.overlaps(Rect.around(point, 0.0, 0.0))) {
+        points.push(point)
+      }
+    }
+  }
+
+  points
+}
+
+fn nearest_solid_above(point: Point, site: Site) -> Rect? {
+  site.solids
+    .map(solid => solid.rect)
+    .filter(rect => rect.left < point.x < rect.right and rect.bottom < point.y)
+    .max_by(rect => rect.bottom)
+}
+
+test "a bubble from anywhere ends under the nearest solid above it, or else in the sky" {
+  site = all[each(0..all.size)]
+  points = open_water(site)
+  var air = Air(points.size, site.solids)
+  air.inhale(points.size)
+  for point in points { air.exhale(1, point) }
+  for _ in 0..1200 { air.drift(20) }
+
+  roofs = points.map(point => nearest_solid_above(point, site))
+  expect air.sky == roofs.count(roof => roof is none)
+  for index, solid in site.solids {
+    pockets = air.pockets.filter(pocket => pocket.ceiling.solid == index)
+    expect pockets.sum(pocket => pocket.amount) == roofs.count(roof => roof == solid.rect)
   }
 }
