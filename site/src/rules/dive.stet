@@ -3,7 +3,7 @@ import ./air { Air, fits_the_wreck }
 import ./breath
 import ./dive_log { DiveLog, Thing, Touch }
 import ./dive_site { Site }
-import ./diver { Controls, Diver }
+import ./diver { Controls, Diver, reaches_into }
 import ./gas
 import ./geometry { Point, Rect }
 import ./photo { Photo, is_in_ring }
@@ -49,6 +49,21 @@ pub type Dive {
   claim every method {
     hatches_only_rise(old @air, @air, @elapsed_ms - old @elapsed_ms)
   }
+  // She never gets into a solid, unless it's a hatch that has opened.
+  claim every method {
+    every index, solid in @site.solids {
+      if reaches_into(@diver.at, solid.rect) {
+        has_opened(@air, index) or reaches_into(old @diver.at, solid.rect)
+      }
+    }
+  }
+
+// Whether the solid at this position in the site's list is a hatch that has swung all the way.
+spec fn has_opened(air: Air, solid: Int) -> Bool {
+  any pocket in air.pockets {
+    pocket.ceiling.solid == solid and pocket.swing() >= full_swing
+  }
+}
 
 spec fn hatches_only_rise(before: Air, after: Air, ms: Int) -> Bool {
   after.pockets.size == before.pockets.size and every i, pocket in before.pockets {
@@ -140,12 +155,18 @@ fn Dive.step(edit self, controls: Controls, ms: Size) {
 }
 
 fn Dive.is_open_hatch(self, solid: Int) -> Bool {
+  claim result == has_opened(@air, solid)
+
   @site.solids[solid].part is :hatch(_)
     and @air.pockets.any(pocket => pocket.ceiling.solid == solid and pocket.is_open())
 }
 
 // The site's two ends stop her too, though there's nothing there to touch.
 fn Dive.obstacles(self) -> List<Rect> {
+  claim every index, solid in @site.solids {
+    has_opened(@air, index) or any rect in result { identical(rect, solid.rect) }
+  }
+
   var obstacles: List<Rect> = [edge_at(0.0), edge_at(@site.width)]
   for index, solid in @site.solids {
     if not @is_open_hatch(index) { obstacles.push(solid.rect) }

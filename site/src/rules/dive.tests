@@ -75,10 +75,14 @@ test "the line ends the dive only once she has every photograph" {
   expect dive.ending == :completed
 }
 
-test "she can't swim off the end of the site" {
+test "she can't swim off either end of the site" {
   var dive = Dive(sandy_bottom)
   sip_air(edit dive, 8, kick: :left)
   expect dive.diver.body().left.is_near(0.0, 0.01)
+
+  dive = Dive(Site { ..sandy_bottom, start: Point(25.0, 10.0) })
+  sip_air(edit dive, 8, kick: :right)
+  expect dive.diver.body().right.is_near(30.0, 0.01)
 }
 
 test "a fast screen and a slow one give nearly the same dive" {
@@ -139,4 +143,13 @@ test "however she swims, she's never inside the wreck" (moves: List<(Controls, u
     expect not dive.obstacles().any(obstacle => obstacle.overlaps(dive.diver.body()))
     expect dive.lung_volume() < breath.full_lungs + 0.1
   }
+}
+
+// The proof says that no step ends inside a solid, but not that no step jumps over one.
+test "a thin hatch stops her at the end of the fastest rise, however long a frame is" {
+  depth = each(1.0, 1.2, 1.4, 1.6, 1.8)
+  lid = Solid(:hatch(900_000), (0.0, 30.0), (depth - 0.1, depth))
+  var dive = Dive(Site { ..sandy_bottom, start: Point(5.0, 35.0), solids: [lid] })
+  dive.advance(inhale, 60_000)
+  expect dive.depth().is_near(depth + 0.25, 0.01)
 }

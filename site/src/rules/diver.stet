@@ -35,6 +35,14 @@ pub data Diver {
   blocked_moves: List<Point> = [],
 }
 
+// Whether her body, which is 1.7 m by 0.5 m, would reach into a rectangle from a place.
+pub spec fn reaches_into(at: Point, rect: Rect) -> Bool {
+  at.x - 0.85 < rect.right
+    and rect.left < at.x + 0.85
+    and at.y - 0.25 < rect.bottom
+    and rect.top < at.y + 0.25
+}
+
 fn body_at(at: Point) -> Rect { Rect.around(at, length, thickness) }
 
 pub fn Diver.body(self) -> Rect { body_at(@at) }
@@ -64,6 +72,10 @@ pub fn Diver.turn_toward(edit self, target: Point) {
 
 // She moves along one axis at a time, so that she slides along whatever stops her.
 pub fn Diver.swim(edit self, lift: F64, obstacles: [Rect], seconds: F64) {
+  claim every obstacle in obstacles {
+    if reaches_into(@at, obstacle) { reaches_into(old @at, obstacle) }
+  }
+
   thrust = if @is_kicking() { kick_thrust * @facing.sign } else { 0.0 }
   @kick_remaining = max(@kick_remaining - seconds, 0.0)
   @heading += (@facing.sign - @heading) * seconds / turn_time

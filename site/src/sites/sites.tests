@@ -1,6 +1,8 @@
 import ../rules/air { Air }
 import ../rules/breath
 import ../rules/dive { Dive }
+import ../rules/fixtures { inhale }
+import ../rules/gas
 import ../rules/geometry { Point, Rect }
 import ../rules/guide { Guide }
 
@@ -98,4 +100,33 @@ test "a bubble from anywhere ends under the nearest solid above it, or else in t
     pockets = air.pockets.filter(pocket => pocket.ceiling.solid == index)
     expect pockets.sum(pocket => pocket.amount) == roofs.count(roof => roof == solid.rect)
   }
+}
+
+test "she starts each site clear of everything" {
+  dive = Dive(all[each(0..all.size)])
+  surroundings = dive.diver.body().grown(0.3)
+  expect not dive.site.solids.any(solid => solid.rect.overlaps(surroundings))
+  expect not dive.site.fragiles.any(fragile => fragile.rect().overlaps(surroundings))
+}
+
+test "each seabed spans its site, and is shallow enough for the gas law" {
+  site = all[each(0..all.size)]
+  [seabed] = site.solids.filter(solid => solid.part == :seabed) else panic("expected one")
+  expect seabed.rect.left <= 0.0 and seabed.rect.right >= site.width
+  expect gas.liters(1000, seabed.rect.top - 0.001) > gas.liters(1000, seabed.rect.top)
+}
+
+// The lower hatch's air would go on to lift the upper one, so here that's far heavier.
+test "in the hold, she passes through the open hatch and is stopped by the shut one" {
+  var site = cargo_hold.site
+  site.solids[2].part = :hatch(900_000)
+  var dive = Dive(site), guide = Guide()
+  while dive.ending is none and dive.air.pockets.all(pocket => not pocket.is_open()) {
+    guide.lead(edit dive, 300)
+  }
+
+  expect dive.depth() > 30.45
+  dive.advance(inhale, 20_000)
+  expect dive.depth().is_near(25.92 + 0.25, 0.01)
+  expect dive.log.touches.map(touch => touch.thing) == [:solid(2)]
 }
