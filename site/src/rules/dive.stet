@@ -1,13 +1,14 @@
 // One dive, from the first breath to its end.
 import ./air { Air, fits_the_wreck }
 import ./breath
-import ./dive_log { DiveLog, Thing, Touch }
+import ./dive_log { DiveLog, Thing, Touch, keeps_touches, mentions }
 import ./dive_site { Site }
-import ./diver { Controls, Diver, reaches_into }
+import ./dive_specs { has_logged_contacts, has_opened, hatches_only_rise, is_happening, place_of }
+import ./diver { Controls, Diver, is_in_contact, reaches_into }
 import ./gas
 import ./geometry { Point, Rect }
 import ./photo { Photo, is_in_ring }
-import ./pocket { Pocket, full_swing, has_lift, is_same_pocket_later, obeys_hatch_rule }
+import ./pocket { Pocket, full_swing, has_lift, obeys_hatch_rule }
 import ./silt { Silt, blinding_murk }
 
 // No step is longer than this many milliseconds, so nothing jumps through a wall.
@@ -57,23 +58,14 @@ pub type Dive {
       }
     }
   }
-
-// Whether the solid at this position in the site's list is a hatch that has swung all the way.
-spec fn has_opened(air: Air, solid: Int) -> Bool {
-  any pocket in air.pockets {
-    pocket.ceiling.solid == solid and pocket.swing() >= full_swing
-  }
-}
-
-spec fn hatches_only_rise(before: Air, after: Air, ms: Int) -> Bool {
-  after.pockets.size == before.pockets.size and every i, pocket in before.pockets {
-    is_same_pocket_later(pocket, after.pockets[i])
-      and after.pockets[i].swing() <= pocket.swing() + ms
-  }
-}
+  // Whenever she has moved, all that she's touching is in the log, and it stays there.
+  claim every pub method { identical(@diver, old @diver) or has_logged_contacts(self) }
+  claim every method { keeps_touches(old @log.touches, @log.touches) }
 
 pub fn Dive.new(site: Site) -> Dive {
   claim every pocket in result.air.pockets { pocket.swing() == 0 }
+  claim identical(result.site, site) and identical(result.diver.at, site.start)
+  claim result.log.touches.is_empty()
 
   var air = Air(site.tank, site.solids)
   breath.trim(edit air, site.start.y)
@@ -138,6 +130,10 @@ fn Dive.step(edit self, controls: Controls, ms: Size) {
     if has_lift(before) and not before.is_open() { @air.pockets[i].swing() == before.swing() + ms }
   }
 
+  // The log misses no touch, and makes none up.
+  claim has_logged_contacts(self)
+  claim every i in old @log.touches.size..@log.touches.size { is_happening(self, @log.touches[i]) }
+
   seconds = F64(ms) / 1000.0
   @elapsed_ms += ms
   @air.drift(ms)
@@ -187,10 +183,23 @@ fn Dive.take_photos(edit self, ms: Int) {
 }
 
 fn Dive.write_log(edit self, controls: Controls) {
+  claim has_logged_contacts(self)
+  claim every i in old @log.touches.size..@log.touches.size { is_happening(self, @log.touches[i]) }
+
   @log.note_depth(@elapsed_ms, @depth())
   @log.note_breath(@elapsed_ms, controls.is_inhaling)
   body = @diver.body()
-  for (thing, rect) in @things() {
+  things = @things()
+  for done, (thing, rect) in things {
+    invariant every listed in things[..done] {
+      if is_in_contact(@diver, listed.1) { mentions(@log.touches, listed.0) }
+    }
+
+    invariant keeps_touches(old @log.touches, @log.touches)
+    invariant every i in old @log.touches.size..@log.touches.size {
+      is_happening(self, @log.touches[i])
+    }
+
     if @diver.is_touching(rect) {
       @log.note_touch(Touch { ms: @elapsed_ms, at: @diver.at, thing })
     } else if not body.grown(parting_gap).overlaps(rect) {
@@ -201,6 +210,20 @@ fn Dive.write_log(edit self, controls: Controls) {
 
 // All that's still there to touch.
 fn Dive.things(self) -> List<(Thing, Rect)> {
+  claim every index, solid in @site.solids {
+    has_opened(@air, index) or any listed in result {
+      listed.0 == :solid(index) and identical(listed.1, solid.rect)
+    }
+  }
+
+  claim every index, fragile in @site.fragiles {
+    mentions(@log.touches, :fragile(index)) or any listed in result {
+      listed.0 == :fragile(index) and identical(listed.1, fragile.rect())
+    }
+  }
+
+  claim every listed in result { identical(place_of(self, listed.0), some(listed.1)) }
+
   var things = List<(Thing, Rect)>()
   for index, solid in @site.solids {
     if not @is_open_hatch(index) { things.push((:solid(index), solid.rect)) }

@@ -2,7 +2,7 @@ import ./dive_site { Fragile }
 import ./diver { Side }
 import ./fixtures { exhale, inhale, sandy_bottom, turtle_by }
 import ./geometry { Point }
-import ./solid { Solid }
+import ./solid { Part, Solid }
 
 fn sip_air(edit dive: Dive, seconds: Int, kick: Side? = none) {
   for _ in 0..seconds * 5 {
@@ -114,6 +114,67 @@ test "a fragile thing breaks once, and one that she just misses doesn't" {
   dive.advance(exhale, 20_000)
   expect dive.log.touches.map(touch => touch.thing) == [:fragile(1), :solid(0), :solid(0)]
   expect dive.log.touches[0].at.y.is_near(12.65, 0.03)
+}
+
+fn touched(dive: Dive) -> List<Text> { dive.log.touches.map(touch => dive.label_of(touch.thing)) }
+
+const named_parts: List<(Part, Text)> = [
+  (:seabed, "Seabed"), (:deck, "Deck"), (:bulkhead, "Bulkhead"), (:beam, "Beam"), (:crate, "Crate"),
+  (:hatch(900_000), "Hatch"),
+]
+
+// A place above her, below her and on each side, with the controls that take her there.
+const approaches: List<(Rect, Controls)> = [
+  (Rect { left: 3.0, right: 7.0, top: 9.0, bottom: 9.4 }, inhale),
+  (Rect { left: 3.0, right: 7.0, top: 10.6, bottom: 11.0 }, exhale),
+  (Rect { left: 3.4, right: 3.8, top: 8.0, bottom: 14.0 }, Controls { kick: :left }),
+  (Rect { left: 6.2, right: 6.6, top: 8.0, bottom: 14.0 }, Controls { kick: :right }),
+]
+
+test "a bump on any part of the wreck, from any side, is logged once and by name" {
+  (part, name) = named_parts[each(0..named_parts.size)]
+  (rect, controls) = approaches[each(0..approaches.size)]
+  var dive = Dive(Site { ..sandy_bottom, solids: sandy_bottom.solids + [Solid { part, rect }] })
+  dive.advance(controls, 500)
+  expect touched(dive) == []
+  dive.advance(controls, 2500)
+  expect touched(dive) == [name]
+}
+
+test "two things that she meets in the same instant are both logged" {
+  fragiles: List<Fragile> = [Fragile(:lantern, 4.5, 8.0), Fragile(:chandelier, 5.5, 7.55)]
+  var dive = Dive(Site { ..sandy_bottom, fragiles })
+  dive.advance(inhale, 3000)
+  expect touched(dive) == ["Lantern", "Chandelier"]
+  expect dive.log.touches[0].ms == dive.log.touches[1].ms
+  expect dive.log.touches[0].at.y.is_near(9.25, 0.02)
+}
+
+test "a small bounce on the seabed is still one touch" {
+  var dive = Dive(sandy_bottom)
+  dive.advance(exhale, 20_000)
+  while dive.depth() > 13.72 { dive.advance(inhale, 20) }
+  dive.advance(exhale, 10_000)
+  expect dive.depth().is_near(13.75, 0.001) and touched(dive) == ["Seabed"]
+}
+
+test "the log agrees with someone who watches every step" (moves: List<(Controls, u8)>) {
+  var dive = Dive(sandy_bottom)
+  var depths: List<F64> = [10.0], breaths = List<Int>(), was_inhaling = false
+  for (controls, steps) in moves {
+    for _ in 0..steps {
+      if dive.ending is not none { break }
+      dive.advance(controls, 20)
+      if controls.is_inhaling and not was_inhaling { breaths.push(depths.size * 20) }
+      was_inhaling = controls.is_inhaling
+      depths.push(dive.diver.at.y)
+    }
+  }
+
+  expect dive.log.breaths == breaths
+  expect depths.min() == dive.log.shallowest and depths.max() == dive.log.deepest
+  expect dive.log.profile.size == dive.elapsed_ms / 250 + 1
+  expect dive.log.profile.all(sample => sample.depth == depths[sample.ms / 20])
 }
 
 const cabin = Site {

@@ -20,7 +20,16 @@ pub type DiveLog {
   was_inhaling: Bool = false,
   in_contact: List<Thing> = [],
 }
-  claim every thing in @in_contact { @touches.any(touch => touch.thing == thing) }
+  claim every thing in @in_contact { mentions(@touches, thing) }
+
+pub spec fn mentions(touches: [Touch], thing: Thing) -> Bool {
+  any touch in touches { touch.thing == thing }
+}
+
+// Whether every earlier touch is still there, unchanged and in its place.
+pub spec fn keeps_touches(before: [Touch], after: [Touch]) -> Bool {
+  after.size >= before.size and every i, touch in before { identical(after[i], touch) }
+}
 
 pub fn DiveLog.new(depth: F64) -> DiveLog {
   DiveLog { profile: [Sample { ms: 0, depth }], shallowest: depth, deepest: depth }
@@ -39,8 +48,8 @@ pub fn DiveLog.note_breath(edit self, ms: Int, is_inhaling: Bool) {
 
 // A touch is written down once, however long it lasts.
 pub fn DiveLog.note_touch(edit self, touch: Touch) {
-  claim @touches.any(logged => logged.thing == touch.thing)
-  claim identical(@touches[..old @touches.size], old @touches[..])
+  claim mentions(@touches, touch.thing)
+  claim keeps_touches(old @touches, @touches)
 
   if @in_contact.has(touch.thing) { return }
   @touches.push(touch)

@@ -43,6 +43,11 @@ pub spec fn reaches_into(at: Point, rect: Rect) -> Bool {
     and rect.top < at.y + 0.25
 }
 
+// She touches whatever she's in, and whatever she has just been kept out of.
+pub spec fn is_in_contact(diver: Diver, rect: Rect) -> Bool {
+  reaches_into(diver.at, rect) or any at in diver.blocked_moves { reaches_into(at, rect) }
+}
+
 fn body_at(at: Point) -> Rect { Rect.around(at, length, thickness) }
 
 pub fn Diver.body(self) -> Rect { body_at(@at) }
@@ -53,6 +58,8 @@ pub fn Diver.kick_progress(self) -> F64 { 1.0 - @kick_remaining / kick_time }
 
 // She never gets inside anything solid, so trying to counts as touching it.
 pub fn Diver.is_touching(self, rect: Rect) -> Bool {
+  claim result == is_in_contact(self, rect)
+
   @body().overlaps(rect) or @blocked_moves.any(at => body_at(at).overlaps(rect))
 }
 
@@ -93,4 +100,16 @@ fn Diver.move_by(edit self, offset: Point, obstacles: [Rect]) -> Bool {
   is_blocked = obstacles.any(obstacle => obstacle.overlaps(body))
   if is_blocked { @blocked_moves.push(goal) } else { @at = goal }
   not is_blocked
+}
+
+// Unless she ends up touching an obstacle, she moves just as she would in open water.
+pub proof fn nothing_stops_her_untouched(diver: Diver, lift: F64, obstacles: [Rect], seconds: F64) {
+  spec after = after_swimming(diver, lift, obstacles, seconds)
+  claim identical(after, after_swimming(diver, lift, [], seconds))
+    or any obstacle in obstacles { is_in_contact(after, obstacle) }
+}
+
+fn after_swimming(take diver: Diver, lift: F64, obstacles: [Rect], seconds: F64) -> Diver {
+  diver.swim(lift, obstacles, seconds)
+  diver
 }

@@ -1,0 +1,53 @@
+// The terms that dive.stet's claims use. None of this runs. Keep it apart from the code that it
+// judges, however alike they look, so that one slip can't change both.
+import ./air { Air }
+import ./dive { Dive }
+import ./dive_log { Thing, Touch, mentions }
+import ./diver { is_in_contact }
+import ./geometry { Rect }
+import ./pocket { full_swing, is_same_pocket_later }
+
+// Whether the solid at this position in the site's list is a hatch that has swung all the way.
+pub spec fn has_opened(air: Air, solid: Int) -> Bool {
+  any pocket in air.pockets {
+    pocket.ceiling.solid == solid and pocket.swing() >= full_swing
+  }
+}
+
+// No hatch has swung back, or swung for more than `ms` milliseconds.
+pub spec fn hatches_only_rise(before: Air, after: Air, ms: Int) -> Bool {
+  after.pockets.size == before.pockets.size and every i, pocket in before.pockets {
+    is_same_pocket_later(pocket, after.pockets[i])
+      and after.pockets[i].swing() <= pocket.swing() + ms
+  }
+}
+
+// Whether the log has every solid and fragile thing that she's touching, apart from open hatches.
+pub spec fn has_logged_contacts(dive: Dive) -> Bool {
+  has_solids = every index, solid in dive.site.solids {
+    if is_in_contact(dive.diver, solid.rect) and not has_opened(dive.air, index) {
+      mentions(dive.log.touches, :solid(index))
+    }
+  }
+
+  has_solids and every index, fragile in dive.site.fragiles {
+    if is_in_contact(dive.diver, fragile.rect()) { mentions(dive.log.touches, :fragile(index)) }
+  }
+}
+
+// Where a thing is, unless it's an open hatch or the site has no such thing.
+pub spec fn place_of(dive: Dive, thing: Thing) -> Rect? {
+  match thing {
+    :solid(index) if has_opened(dive.air, index) => none
+    :solid(index) => dive.site.solids.get(index)?.rect
+    :fragile(index) => dive.site.fragiles.get(index)?.rect()
+  }
+}
+
+// Whether a touch names something that she's touching now, and gives this time and her place.
+pub spec fn is_happening(dive: Dive, touch: Touch) -> Bool {
+  rect = place_of(dive, touch.thing) else return false
+  is_in_contact(dive.diver, rect)
+    and touch.ms == dive.elapsed_ms
+    and identical(touch.at, dive.diver.at)
+}
