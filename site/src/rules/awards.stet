@@ -28,6 +28,15 @@ pub fn Records.note(edit self, dive: Dive) {
   // No dive ever costs the player a star.
   claim every site, stars in old @stars_by_site { @stars_at(site) >= stars }
 
+  // Only a finished dive earns any, at its own site, and one with a touch never earns all three.
+  claim every site, stars in @stars_by_site {
+    if stars != (old self).stars_at(site) {
+      site == dive.site.name
+        and dive.ending == :completed
+        and (stars < 3 or dive.log.touches.is_empty())
+    }
+  }
+
   stars = Award.all.count(award => award.is_earned(dive))
   if stars > @stars_at(dive.site.name) { @stars_by_site[dive.site.name] = stars }
 }
