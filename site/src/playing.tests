@@ -2,6 +2,7 @@
 import test_tabs { BrowserTab, css, open_blank_tab, wait }
 import ./rules/dive { Dive }
 import ./rules/dive_site { Site }
+import ./rules/diver { Controls }
 import ./rules/guide { Guide, reaction_time }
 
 // A small window and few frames keep the tests quick.
@@ -34,20 +35,24 @@ pub fn numbers(tab: BrowserTab, selector: Str) -> List<F64> {
 }
 
 // Plays the page by pressing the keys that the guide presses on a dive of her own, which is
-// returned.
+// returned. No key is left down.
 pub fn follow_guide(tab: BrowserTab, site: Site, until: fn(Dive) -> Bool) -> Dive {
   var dive = Dive(site), guide = Guide()
   while dive.ending is none and not until(dive) {
     before = guide.controls
     guide.lead(edit dive, reaction_time)
-    after = guide.controls
-    change_key(tab, "space", before.is_inhaling, after.is_inhaling)
-    change_key(tab, "left", before.kick == :left, after.kick == :left)
-    change_key(tab, "right", before.kick == :right, after.kick == :right)
+    change_keys(tab, before, guide.controls)
     wait(Duration.from_ms(reaction_time))
   }
 
+  change_keys(tab, guide.controls, Controls {})
   dive
+}
+
+fn change_keys(tab: BrowserTab, before: Controls, after: Controls) {
+  change_key(tab, "space", before.is_inhaling, after.is_inhaling)
+  change_key(tab, "left", before.kick == :left, after.kick == :left)
+  change_key(tab, "right", before.kick == :right, after.kick == :right)
 }
 
 fn change_key(tab: BrowserTab, key: Str, was_down: Bool, is_down: Bool) {
