@@ -34,6 +34,8 @@ test "a bump costs a star, just as a break does" {
 
 test "a site keeps its best dive" {
   var records = Records {}
+  records.note(dived(Site { ..doorstep, tank: 30_000, fragiles: [Fragile(:vase, 5.0, 10.5)] }))
+  expect records.stars_at("Doorstep") == 1
   records.note(dived(Site { ..doorstep, tank: 30_000 }))
   expect records.stars_at("Doorstep") == 2
   records.note(dived(doorstep))

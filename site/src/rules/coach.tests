@@ -1,4 +1,4 @@
-import ./dive_site { Fragile, Site }
+import ./dive_site { Fragile, Sight, Site }
 import ./diver { Controls }
 import ./fixtures { exhale, inhale, sandy_bottom, turtle_by }
 import ./solid { Solid }
@@ -41,4 +41,22 @@ test "the coach mentions a hatch only while it's near and her bubbles can reach 
   expect heard(Site { ..sandy_bottom, solids: [hatch] }, exhale)
     == ["Keep breathing here,", "Breathe gently around"]
   expect heard(Site { ..sandy_bottom, solids: [hatch, deck] }, exhale) == ["Breathe gently around"]
+}
+
+test "the coach names the first photograph that's still to take" {
+  harp = Sight { ..turtle_by(Point(20.0, 10.0)), subject: :harp }
+  sights: List<Sight> = [turtle_by(Point(5.0, 10.5)), harp, turtle_by(Point(25.0, 10.0))]
+  var dive = Dive(Site { ..sandy_bottom, sights })
+  dive.advance(exhale, 3000)
+  expect advice(dive) == "Next, photograph the harp." and dive.next_ring() == harp.ring
+}
+
+// Trimming her takes 21.5 liters.
+test "the coach warns when less than a tenth of the tank is left" {
+  expect heard(Site { ..sandy_bottom, tank: 23_800 }, exhale)[0] == "The tank is"
+  expect heard(Site { ..sandy_bottom, tank: 23_900 }, exhale)[0] == "Breathe gently around"
+}
+
+test "the coach explains the silt once it blinds her" {
+  expect heard(sandy_bottom, Controls { kick: :right }).last() == "Her fins stirred"
 }

@@ -1,5 +1,6 @@
 import ./dive_site { Fragile, Site }
 import ./fixtures { exhale, sandy_bottom }
+import ./solid { Solid }
 
 test "sinking through a vase is one smash and then one thud" {
   var dive = Dive(Site { ..sandy_bottom, fragiles: [Fragile(:vase, 5.0, 14.0)] })
@@ -12,4 +13,16 @@ test "sinking through a vase is one smash and then one thud" {
   }
 
   expect heard == [:smash, :thud]
+}
+
+test "a hatch creaks once, as it starts to lift" {
+  var dive = Dive(Site { ..sandy_bottom, solids: [Solid(:hatch(1500), (4.0, 7.0), (8.8, 9.0))] })
+  var swings_heard = List<Int>()
+  for _ in 0..500 {
+    before = Snapshot(dive)
+    dive.advance(exhale, 20)
+    if before.cues_until(dive).has(:creak) { swings_heard.push(dive.air.pockets[0].swing()) }
+  }
+
+  expect swings_heard == [20]
 }

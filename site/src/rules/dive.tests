@@ -75,6 +75,43 @@ test "the line ends the dive only once she has every photograph" {
   expect dive.ending == :completed
 }
 
+test "the line doesn't end the dive with one photograph missing, or from outside its ring" {
+  start = sandy_bottom.start
+  var dive = Dive(
+    each(
+      Site { ..sandy_bottom, line: start, sights: [turtle_by(start), turtle_by(Point(5.8, 10.0))] },
+      Site { ..sandy_bottom, line: Point(5.0, 9.1), sights: [turtle_by(start)] },
+    )
+  )
+
+  sip_air(edit dive, 4)
+  expect dive.photo_count() == 1 and dive.ending is none
+}
+
+test "she surfaces in the step that takes her to 0.3 m" {
+  var dive = Dive(sandy_bottom)
+  while dive.ending is none {
+    expect dive.depth() > 0.3
+    dive.advance(inhale, 20)
+  }
+
+  expect dive.ending == :surfaced and dive.depth() <= 0.3
+}
+
+test "a kick stirs the silt on a deck too, under her fins" {
+  deck = Solid(:deck, (0.0, 30.0), (10.6, 11.0))
+  var dive = Dive(Site { ..sandy_bottom, solids: sandy_bottom.solids + [deck] })
+  dive.advance(Controls { kick: :right }, 100)
+  expect dive.silt.clouds.map(cloud => cloud.source) == [Point(4.3, 10.6)]
+}
+
+test "with her face against a wall, her bubbles stay on her side of it" {
+  wall = Solid(:bulkhead, (6.0, 6.3), (1.0, 14.0))
+  var dive = Dive(Site { ..sandy_bottom, solids: [wall] })
+  sip_air(edit dive, 3, kick: :right)
+  expect dive.air.bubbles.size > 10 and dive.air.bubbles.all(bubble => bubble.at.x < 6.0)
+}
+
 test "she can't swim off either end of the site" {
   var dive = Dive(sandy_bottom)
   sip_air(edit dive, 8, kick: :left)

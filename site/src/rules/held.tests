@@ -17,3 +17,14 @@ test "the later of two sides wins, until it's let go" {
   held.release(:key("KeyD"))
   expect held.controls().kick == :left
 }
+
+test control_for {
+  "Space"      => :inhale
+  "ArrowUp"    => :inhale
+  "KeyW"       => :inhale
+  "ArrowLeft"  => :kick(:left)
+  "KeyA"       => :kick(:left)
+  "ArrowRight" => :kick(:right)
+  "KeyD"       => :kick(:right)
+  "KeyR"       => none
+}
