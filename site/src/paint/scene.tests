@@ -1,6 +1,9 @@
 // The test window shows 50 pixels to a meter. At the start its top left corner is 8.75 m down.
 import test_tabs { BrowserTab, TestColor, css, wait }
 import ../playing { hold, start_dive }
+import ../rules/geometry { Point }
+import ../sites/sites
+import ./camera
 
 with test_tabs
 
@@ -53,4 +56,22 @@ test "the notch on her gauge climbs as she sinks" {
 test "in the winter garden, the line of no return is drawn at 2.49 m" {
   tab = start_dive("The Winter Garden")
   expect color(tab, 200.0, 11.0).r > 200 and color(tab, 200.0, 15.0).r < 150
+}
+
+// Even in the hold's gloom, iron, wood and brass have about as much red in them as green. The water
+// and the rooms have less than half as much.
+test "every solid that can stop her is drawn where it is" {
+  site = sites.all[each(0..sites.all.size)]
+  tab = start_dive(site.name)
+
+  // This shows the whole of each site, apart from the hold's upper hatch.
+  tab.resize(2200, 475)
+  wait(100ms)
+  seen = camera.view_of(site, site.start, 2200.0 / 475.0)
+  for solid in site.solids {
+    if solid.part == :seabed or not solid.rect.overlaps(seen) { continue }
+    middle = (solid.rect.center() - Point(seen.left, seen.top)) * 50.0
+    pixel = color(tab, middle.x, middle.y)
+    expect pixel.r * 4 > pixel.g * 3
+  }
 }

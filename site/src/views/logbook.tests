@@ -29,6 +29,18 @@ test "the log lists and plots all that she touched" {
   expect profile.starts_with("0,0 ") and profile.ends_with(" 600,97.5")
 }
 
+// She sinks to the saloon's deck, plows along it to the doorway's sill, and floats up from there.
+test "the log lists each break and bump inside the wreck, in order" {
+  set_time_limit(240s)
+  tab = start_dive("The Saloon")
+  hold(tab, "right", 17s)
+  hold(tab, "space", 9s)
+  tab.press("escape")
+  expect tab.texts(css("tbody td:first-child"))
+    == ["Tea service", "Deck", "Tea service", "Tea service", "Porcelain vase", "Bulkhead", "Deck"]
+  expect tab.count(css("figure circle")) == 7
+}
+
 test "the log counts and plots each breath, however long its key repeats" {
   tab = start_dive()
   hold(tab, "space", 1s)
