@@ -31,7 +31,6 @@ footer {
   background: var(--abyss);
 }
 
-@media (max-width: 40rem) {
-  .logbook :global(:is(table, th button)) { font-size: 0.8rem }
-  .logbook :global(:is(td, th)) { padding-inline: 0.25rem }
-}
+/* The table's columns are narrow enough for a phone, whatever the screen. */
+.logbook :global(:is(table, th button)) { font-size: 0.8rem }
+.logbook :global(:is(td, th)) { padding-inline: 0.25rem }

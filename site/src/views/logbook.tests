@@ -41,6 +41,17 @@ test "the log lists each break and bump inside the wreck, in order" {
   expect tab.count(css("figure circle")) == 7
 }
 
+test "the list of touches doesn't cut a word short, on a wide screen or a phone" {
+  tab = start_dive()
+  sink_through_the_fan(tab)
+  tab.press("escape")
+  for width in [1280, 360] {
+    tab.resize(width, 800)
+    wait(100ms)
+    expect not tab.overflows_horizontally(css("td", text: "Bumped"))
+  }
+}
+
 test "the log counts and plots each breath, however long its key repeats" {
   tab = start_dive()
   hold(tab, "space", 1s)
