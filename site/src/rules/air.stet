@@ -37,8 +37,8 @@ pub type Air {
       and every i, before in old @pockets { obeys_hatch_rule(before, @pockets[i]) }
   }
 
-spec fn in_bubbles(bubbles: [Bubble]) -> Int { bubbles.sum(bubble => bubble.amount) }
-spec fn in_pockets(pockets: [Pocket]) -> Int { pockets.sum(pocket => pocket.amount) }
+pub spec fn in_bubbles(bubbles: [Bubble]) -> Int { bubbles.sum(bubble => bubble.amount) }
+pub spec fn in_pockets(pockets: [Pocket]) -> Int { pockets.sum(pocket => pocket.amount) }
 
 // A pocket lies under its own solid, and has a hatch only if that's a hatch, of just that weight.
 pub spec fn fits_the_wreck(pocket: Pocket, solids: [Solid]) -> Bool {

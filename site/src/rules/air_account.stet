@@ -1,5 +1,5 @@
 // Where the air is, in the whole liters that the page shows.
-import ./air { Air }
+import ./air { Air, in_bubbles, in_pockets }
 
 pub table Place | label: Str {
   tank          | "Tank"
@@ -29,6 +29,18 @@ pub fn shares_of(air: Air) -> List<Share> {
   claim every share in result {
     (share.liters * 1000 - amount_in(air, share.place)).abs() < 1000
   }
+
+  // The same again, without the helpers that the code uses.
+  spec amounts = [
+    air.tank,
+    air.lungs + air.vest,
+    in_bubbles(air.bubbles),
+    in_pockets(air.pockets),
+    air.sky,
+  ]
+  claim result.map(share => share.place) == [:tank, :diver, :bubbles, :pockets, :sky]
+  claim every i, share in result { (share.liters * 1000 - amounts[i]).abs() < 1000 }
+  claim (result.sum(share => share.liters) * 1000 - air.total).abs() <= 500
 
   var counted = 0
   tank = next_share(air, :tank, edit counted)
