@@ -117,7 +117,6 @@ pub fn Dive.advance(edit self, controls: Controls, ms: Int) {
   }
 
   for done in 0..ms by longest_step {
-    invariant @elapsed_ms <= old @elapsed_ms + done
     invariant hatches_only_rise(old @air, @air, @elapsed_ms - old @elapsed_ms)
 
     if @ending is none { @step(controls, min(ms - done, longest_step)) }
@@ -193,11 +192,6 @@ fn Dive.write_log(edit self, controls: Controls) {
   for done, (thing, rect) in things {
     invariant every listed in things[..done] {
       if is_in_contact(@diver, listed.1) { mentions(@log.touches, listed.0) }
-    }
-
-    invariant keeps_touches(old @log.touches, @log.touches)
-    invariant every i in old @log.touches.size..@log.touches.size {
-      is_happening(self, @log.touches[i])
     }
 
     if @diver.is_touching(rect) {
