@@ -46,33 +46,57 @@ return. A sum would panic if it overflowed, which takes far more air than any ta
    above zero, and every two depths down to 60 m that are a millimeter or more apart (gas.stet).
    Converting to and from floating-point meters and liters is only tested.
 2. **Every unit of air is in the tank, the diver, a bubble, a pocket or the sky.** None of those is
-   ever negative, and together they're exactly what the tank was filled with. No air returns to the
-   tank or comes back from the sky (air.stet, dive.stet). The five rounded figures for the page add up
-   to the tankful too, and each is within a liter of the truth (air_account.stet). Which ceiling
-   catches a bubble is only tested.
-3. **A hatch lifts only when its trapped air outweighs it in lift.** Hatches start shut. In any step of
-   a dive in which one moves, its air displaced more than its weight of water, and a tie isn't enough
-   (pocket.stet, dive.stet). That she can't swim through a shut one is only tested.
+   ever negative, and together they're exactly what the tank was filled with. However long a dive
+   goes on, no air returns to the tank or comes back from the sky, and her vest stays sealed (air.stet,
+   dive.stet). The five rounded figures for the page add up to the tankful too, and each is within a
+   liter of the truth (air_account.stet). Which ceiling catches a bubble, and when a pocket spills,
+   are only tested.
+3. **A hatch lifts only when its trapped air outweighs it in lift.** Hatches start shut, with the
+   weight and depth that their site gives them. In any step of a dive in which one moves, its air
+   displaced more than its weight of water, and a tie isn't enough. With that much air it does lift,
+   and it never swings back. If it moves in one of the player's frames, it had the air at that frame's
+   start or end (pocket.stet, dive.stet, app.stet). That each hatch has a pocket under it is only
+   tested.
+4. **A shut hatch stops her, and so does the rest of the wreck.** No step takes her into a solid, unless
+   that very solid is a hatch that has opened fully (dive.stet). It's only tested that she starts clear
+   of the wreck, that she's too slow to jump over a solid in one step, and that an open hatch lets her
+   through.
+5. **The log has everything she touched.** After each step, it names every solid and fragile thing
+   that she's in or was just kept out of, apart from open hatches. Each new entry is such a touch, with
+   the right time and place, and no entry is ever lost or changed (dive.stet). An obstacle can't change
+   her course unless she touches it (diver.stet), though the two ends of a site aren't things, and
+   aren't logged. It's only tested how far a fragile thing reaches, and when touching something again
+   gets a second entry.
+6. **Stars are kept, and have to be earned.** Recording a dive never lowers a site's stars. It raises
+   only its own site's, only if it was finished, and never to three if its log has a touch
+   (awards.stet).
 
-It's also proved that recording a dive never lowers a site's stars.
+A step is at most 20 ms. Most of the claims about change are on the types `Air` and `Dive`, so a method
+that's added later has to keep them too. They don't stop the page from replacing a whole dive, as it
+does to start again. The claim about frames relies on Stet's experimental model of a page.
 
 The rest is **only tested**:
 
-- how she breathes, moves and collides, and that on full lungs she rises ever faster
-- silt, photographs, advice, and which stars a dive earns
-- that the log shows her depth, her breaths and everything that she touched
+- how she breathes and moves, and that on full lungs she rises ever faster
+- silt, photographs, advice, how a dive ends, and just which stars it earns
+- the log's depths and breaths, and that the page lists and plots what's in the log
 - that every site can be finished with three stars, by a guide who has only the player's controls.
   She's the diver behind the menu
-- the controls and figures on the page, and chosen pixels of the drawing
+- the controls and figures on the page
+- chosen pixels of the drawing. Those include the wreck's solids at each site, one hatch while it's
+  shut, swinging and open, and the width of one bubble at three depths
 
 The rest of the drawing was checked by eye. The sound's code runs in the tests, but nobody has listened
-to it.
+to it. Any index, sum or range that the compiler can't prove safe is **checked at run time**.
+
+One oddity breaks none of these rules. When the bays on both sides of a beam are full, further air
+passes back and forth under it as bubbles, where real air would make one deeper pocket.
 
 ## The code
 
 | In site/src | |
 |-|-|
-| rules/ | The simulation. Start at dive.stet |
+| rules/ | The simulation. Start at dive.stet, whose claims use the terms in dive_specs.stet |
 | sites/ | The four dive sites, as data |
 | paint/ | The canvas. Start at scene.stet |
 | views/ | The menu, the instruments and the log |
