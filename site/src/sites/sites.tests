@@ -130,3 +130,13 @@ test "in the hold, she passes through the open hatch and is stopped by the shut 
   expect dive.depth().is_near(25.92 + 0.25, 0.01)
   expect dive.log.touches.map(touch => touch.thing) == [:solid(2)]
 }
+
+// The two bays hold 98 liters down to their beam, and 262 down to the top of the left doorway.
+test "air that overfills both bays of the wheelhouse gathers under its ceiling" {
+  var air = Air(150_000, wheelhouse.site.solids)
+  air.inhale(150_000)
+  air.exhale(150_000, Point(25.0, 14.0))
+  for _ in 0..500 { air.drift(20) }
+  expect air.bubbles.map(bubble => bubble.amount) == []
+  expect air.pockets.sum(pocket => pocket.amount) == 150_000
+}
