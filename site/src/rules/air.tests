@@ -59,3 +59,42 @@ test "the air from one hatch swells enough to lift a heavier one above it" {
   blow(edit air, 16_001, Point(5.0, 12.0))
   expect air.pockets.count(pocket => pocket.is_open()) == 2
 }
+
+type Decimeters = Int where 1 <= it <= 6
+
+// A deck whose underside is at 10 m, with a beam of each length hanging from it, a meter apart.
+fn ribbed_deck(beams: [Decimeters]) -> List<Solid> {
+  var solids: List<Solid> = [Solid(:deck, (0.0, 1.25 * F64(beams.size) + 1.0), (9.5, 10.0))]
+  for index, length in beams {
+    left = 1.25 * F64(index) + 1.0
+    solids.push(Solid(:beam, (left, left + 0.25), (10.0, 10.0 + F64(length) / 10.0)))
+  }
+
+  solids
+}
+
+// Air is trapped down to the longest beam on a bay's left or the longest on its right, whichever is
+// shorter. Each decimeter of a bay holds 3 liters from the surface, and a film holds 1.2.
+fn brimful(beams: [Decimeters], bay: Int) -> Int {
+  max(3000 * min(beams[..bay].max() else 0, beams[bay..].max() else 0), 1200)
+}
+
+test "under any beams, air fills its bay to the brim and comes to rest" (
+  lengths: List<Decimeters>,
+  choice: u8,
+) {
+  // Six beams can't trap all of this air.
+  beams = lengths[..min(lengths.size, 6)]
+  bay = Int(choice) % (beams.size + 1)
+  var air = Air(120_000, ribbed_deck(beams))
+  mouth = Point(1.25 * F64(bay) + 0.5, 11.0)
+  for _ in 0..11 { blow(edit air, 10_000, mouth, seconds: 1) }
+  blow(edit air, 10_000, mouth)
+
+  expect air.bubbles.size == 0 and air.sky > 0
+  for other in 0..=beams.size {
+    expect air.pockets[other].amount < brimful(beams, other) + 10
+  }
+
+  expect air.pockets[bay].amount > brimful(beams, bay) - 10
+}
