@@ -30,7 +30,8 @@ remembers your best at each site. A dive is lost if she surfaces or the tank run
   at which she would hover.
 - The air in her lungs and her sealed vest swells as she rises, and lifts her faster. Above the dashed
   line, even empty lungs won't stop her.
-- Her bubbles gather under ceilings. To open a hatch, breathe under it.
+- Her bubbles gather under ceilings. A full bay spills into the next, and once both are full they deepen
+  together. To open a hatch, breathe under it.
 - A kick near a floor stirs up silt, and she can't take a photograph until it thins. Glide in.
 - Coral, china and lamps break at a touch. What she photographs is behind her, out of reach.
 
@@ -88,9 +89,6 @@ The rest is **only tested**:
 
 The rest of the drawing was checked by eye. The sound's code runs in the tests, but nobody has listened
 to it. Any index, sum or range that the compiler can't prove safe is **checked at run time**.
-
-One oddity breaks none of these rules. When the bays on both sides of a beam are full, further air
-passes back and forth under it as bubbles, where real air would make one deeper pocket.
 
 ## The code
 

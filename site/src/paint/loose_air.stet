@@ -8,17 +8,17 @@ import ../rules/gas
 import ../rules/geometry { Point, Rect }
 import ../rules/pocket { Pocket, full_swing }
 import ../rules/solid { Solid }
-import ./pen { Pen, block, caption, disc, marks, scatter, shade }
+import ./pen { Pen, block, caption, disc, fill_area, marks, scatter, shade }
 import ./sketch
 
 pub fn paint_pockets(pen: Pen, air: Air, solids: [Solid], time: F64) {
   for pocket in air.pockets {
     if pocket.hatch is not none { paint_hatch(pen, pocket, solids[pocket.ceiling.solid].rect) }
-    if pocket.amount > 0 { paint_pocket(pen, pocket, time) }
+    if pocket.amount > 0 { paint_pocket(pen, pocket, air.pockets, time) }
   }
 }
 
-fn paint_pocket(pen: Pen, pocket: Pocket, time: F64) {
+fn paint_pocket(pen: Pen, pocket: Pocket, pockets: [Pocket], time: F64) {
   space = pocket.ceiling.space
   thickness = pocket.liters() / liters_per_square_meter / space.width()
   ripple = min(thickness / 2.0, 0.012)
@@ -31,6 +31,17 @@ fn paint_pocket(pen: Pen, pocket: Pocket, time: F64) {
   pen.line_to(space.right, space.top)
   pen.fill_style = "#dcf8ff"
   pen.fill()
+
+  // Air that joins two bays goes on under the beam between them.
+  for spill in pocket.ceiling.spills {
+    if pocket.joined_at(spill, pockets) is none { continue }
+    fill_area(pen, Rect {
+      left: min(space.left, spill.x),
+      right: max(space.right, spill.x),
+      top: spill.y,
+      bottom: space.top + thickness,
+    })
+  }
 }
 
 // A hatch turns on a hinge at its right end.

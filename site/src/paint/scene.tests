@@ -1,6 +1,7 @@
 // The test window shows 50 pixels to a meter. At the start its top left corner is 8.75 m down.
 import test_tabs { BrowserTab, TestColor, css, wait }
-import ../playing { hold, start_dive }
+import ../playing { follow_guide, hold, start_dive }
+import ../rules/fixtures { exhale, inhale }
 import ../rules/geometry { Point }
 import ../sites/sites
 import ./camera
@@ -73,5 +74,28 @@ test "every solid that can stop her is drawn where it is" {
     middle = (solid.rect.center() - Point(seen.left, seen.top)) * 50.0
     pixel = color(tab, middle.x, middle.y)
     expect pixel.r * 4 > pixel.g * 3
+  }
+}
+
+// The guide takes her into the wheelhouse, where deep breaths fill both bays past their beam.
+test "air that joins two bays is drawn level, and goes on under the beam between them" {
+  set_time_limit(240s)
+  tab = start_dive()
+  tab.resize(380, 240)
+  var dive = follow_guide(tab, sites.all[0], dive => dive.diver.at.x > 25.0)
+  while dive.air.pockets.sum(pocket => pocket.amount) < 150_000 {
+    hold(tab, "space", 1500ms)
+    dive.advance(inhale, 1500)
+    wait(1500ms)
+    dive.advance(exhale, 1500)
+  }
+
+  tab.resize(760, 475)
+  wait(1s)
+  dive.advance(exhale, 1000)
+  seen = camera.view_of(dive.site, dive.diver.at, 1.6)
+  for x in [25.0, 26.52, 28.0] {
+    expect color(tab, (x - seen.left) * 50.0, (12.1 - seen.top) * 50.0).r > 190
+    expect color(tab, (x - seen.left) * 50.0, (12.3 - seen.top) * 50.0).r < 110
   }
 }

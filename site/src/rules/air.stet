@@ -118,14 +118,39 @@ fn Air.push_on_hatches(edit self, ms: Size) {
   for edit pocket in @pockets { pocket.push_on_hatch(ms) }
 }
 
+// A hatch lifts before its hatchway is full, so it keeps all of its air until it's open, and then
+// none.
 fn Air.spill_pockets(edit self) {
-  for edit pocket in @pockets {
+  for index in 0..@pockets.size {
+    pocket = @pockets[index]
     if pocket.amount == 0 { continue }
-    amount = pocket.excess()
-    at = if pocket.is_open() { pocket.ceiling.space.center() } else { pocket.ceiling.spill }
-    pocket.amount -= amount
-    release(edit @bubbles, Bubble { at, amount })
+    if pocket.is_open() {
+      @let_out(index, Bubble { at: pocket.ceiling.space.center(), amount: pocket.amount })
+    } else if pocket.hatch is none {
+      for spill in pocket.ceiling.spills { @overflow(index, spill) }
+    }
   }
+}
+
+// Air that gets past the end of a bay rises from there, unless the next bay is full too.
+fn Air.overflow(edit self, index: Int, spill: Point) {
+  require @pockets[index].hatch is none
+
+  pocket = @pockets[index]
+  if pocket.joined_at(spill, @pockets) is some(other) {
+    amount = pocket.surplus_over(@pockets[other], spill.y)
+    @pockets[index].amount -= amount
+    @pockets[other].amount += amount
+  } else {
+    @let_out(index, Bubble { at: spill, amount: max(pocket.amount_below(spill.y), 0) })
+  }
+}
+
+fn Air.let_out(edit self, index: Int, bubble: Bubble) {
+  require @pockets[index].hatch is none or @pockets[index].is_open()
+
+  @pockets[index].amount -= bubble.amount
+  release(edit @bubbles, bubble)
 }
 
 fn Air.raise_bubbles(edit self, meters: F64) {

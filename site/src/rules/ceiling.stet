@@ -12,10 +12,14 @@ const film = 0.04
 const clearance = 0.1
 
 // A stretch of the underside of one solid, which is given by its position in the site's list. Air
-// can fill `space`, and any more escapes at `spill`.
-pub data Ceiling { solid: Int, space: Rect, spill: Point }
+// can fill `space`, and any more gets past an end to one of the `spills`, the shallower first.
+pub data Ceiling { solid: Int, space: Rect, spills: List<Point> }
 
-pub fn Ceiling.capacity(self) -> F64 { @space.width() * @space.height() * liters_per_square_meter }
+pub fn Ceiling.liters_down_to(self, depth: F64) -> F64 {
+  @space.width() * (depth - @space.top) * liters_per_square_meter
+}
+
+pub fn Ceiling.capacity(self) -> F64 { @liters_down_to(@space.bottom) }
 
 // Whether a ceiling is at the depth of the underside of the solid that it names.
 pub spec fn is_an_underside(ceiling: Ceiling, solids: [Solid]) -> Bool {
@@ -58,8 +62,12 @@ fn hangs_from(lip: Rect, roof: Rect) -> Bool {
 // One end of a bay, and where air that got past it would go.
 type End { x: F64, spill: Point }
 
-// Air leaves by whichever end is shallower.
 fn bay(solid: Int, top: F64, left: End, right: End) -> Ceiling {
-  spill = if left.spill.y < right.spill.y { left.spill } else { right.spill }
-  Ceiling { solid, space: Rect { left: left.x, right: right.x, top, bottom: spill.y }, spill }
+  spills: List<Point> = if left.spill.y < right.spill.y {
+    [left.spill, right.spill]
+  } else {
+    [right.spill, left.spill]
+  }
+
+  Ceiling { solid, space: Rect { left: left.x, right: right.x, top, bottom: spills[0].y }, spills }
 }

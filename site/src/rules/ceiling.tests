@@ -5,7 +5,7 @@ fn ceilings_of_first(solids: [Solid]) -> List<Ceiling> {
 test "a bare plate holds only a film of air" {
   [ceiling] = ceilings_of([Solid(:deck, (0.0, 5.0), (9.0, 10.0))]) else panic("expected one")
   expect ceiling.capacity().is_near(3.0, 0.001)
-  expect ceiling.spill.x > 5.0
+  expect ceiling.spills[0].x > 5.0
 }
 
 test "a beam divides a ceiling into bays, which spill under the beam and not the walls" {
@@ -19,7 +19,7 @@ test "a beam divides a ceiling into bays, which spill under the beam and not the
     Rect { left: 1.0, right: 4.0, top: 10.0, bottom: 10.5 },
     Rect { left: 4.5, right: 9.0, top: 10.0, bottom: 10.5 },
   ]
-  expect bays.map(ceiling => ceiling.spill) == [Point(4.6, 10.5), Point(3.9, 10.5)]
+  expect bays.map(ceiling => ceiling.spills[0]) == [Point(4.6, 10.5), Point(3.9, 10.5)]
 }
 
 test "the deck on each side of a hatch traps air under it" {

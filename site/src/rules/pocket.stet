@@ -50,12 +50,29 @@ pub fn Pocket.push_on_hatch(edit self, ms: Size) {
   if edit @hatch is some(hatch) and gas.outlifts(@amount, depth, hatch.grams) { hatch.swing += ms }
 }
 
-// The air that there's no room for. A hatch lifts before its hatchway is full, so it keeps all of
-// its air until it's open, and then none.
-pub fn Pocket.excess(self) -> Amount {
-  if @is_open() { return @amount }
-  if @hatch is not none { return 0 }
-  max(@amount - gas.amount_to_fill(@ceiling.capacity(), @depth()), 0)
+// The air that lies below a depth. If the pocket doesn't reach that far, it's negative.
+pub fn Pocket.amount_below(self, depth: F64) -> Int {
+  @amount - gas.amount_to_fill(@ceiling.liters_down_to(depth), @depth())
+}
+
+// The position of the bay beyond one of this one's spills, if both are full to the beam between
+// them. Their air is then one body.
+pub fn Pocket.joined_at(self, spill: Point, pockets: [Pocket]) -> Int? {
+  if @amount_below(spill.y) < 0 { return none }
+  pockets.find_where(other => {
+    other.ceiling.solid == @ceiling.solid
+      and other.hatch is none
+      and other.ceiling.space.left <= spill.x <= other.ceiling.space.right
+      and other.amount_below(spill.y) >= 0
+  })
+}
+
+// The air to give a bay that it's joined to below `depth`, if that one is to reach as far down.
+pub fn Pocket.surplus_over(self, other: Pocket, depth: F64) -> Amount {
+  width = @ceiling.space.width()
+  shared = F64(@amount_below(depth) + other.amount_below(depth))
+  kept = (shared * width / (width + other.ceiling.space.width())).ceil().to_int_clamped(low: 0)
+  max(@amount_below(depth) - kept, 0)
 }
 
 // Whether a bubble meets this ceiling as it rises from `start` to the depth `end`.

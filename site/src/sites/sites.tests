@@ -47,7 +47,7 @@ test "no ceiling spills into the inside of a solid" {
   site = all[each(0..all.size)]
   for pocket in Dive(site).air.pockets {
     if pocket.hatch is not none { continue }
-    spill = Rect.around(pocket.ceiling.spill, 0.0, 0.0)
+    spill = Rect.around(pocket.ceiling.spills[0], 0.0, 0.0)
     expect not site.solids.any(solid => solid.rect.overlaps(spill))
   }
 }
@@ -64,15 +64,17 @@ test "each hatch has one pocket, as wide as itself, and weighs whole kilograms" 
   }
 }
 
+fn solid_at(point: Point, site: Site) -> Int? {
+  site.solids.find_where(solid => solid.rect.overlaps(Rect.around(point, 0.0, 0.0)))
+}
+
 // Points all over the lowest ten meters of a site. The odd start keeps them off the solids' edges.
 fn open_water(site: Site) -> List<Point> {
   var points = List<Point>()
   for column in 0..(site.width / 0.2).to_int_clamped() {
     for row in 0..7 {
       point = Point(0.013 + 0.2 * F64(column), site.seabed() - 0.713 - 1.5 * F64(row))
-      if not site.solids.any(solid => solid.rect.overlaps(Rect.around(point, 0.0, 0.0))) {
-        points.push(point)
-      }
+      if solid_at(point, site) is none { points.push(point) }
     }
   }
 
@@ -139,4 +141,24 @@ test "air that overfills both bays of the wheelhouse gathers under its ceiling" 
   for _ in 0..500 { air.drift(20) }
   expect air.bubbles.map(bubble => bubble.amount) == []
   expect air.pockets.sum(pocket => pocket.amount) == 150_000
+}
+
+test "a whole tankful under any ceiling comes to rest, and none of it goes through a solid" {
+  set_time_limit(120s)
+  site = all[each(0..all.size)]
+  for pocket in Air(0, site.solids).pockets {
+    mouth = pocket.ceiling.space.center()
+    if solid_at(mouth, site) is not none { continue }
+    var air = Air(site.tank, site.solids)
+    air.inhale(site.tank)
+    for _ in 0..400 {
+      air.exhale(site.tank / 100, mouth)
+      air.drift(100)
+      for solid in air.bubbles.filter_map(bubble => solid_at(bubble.at, site)) {
+        expect air.pockets.any(hatch => hatch.ceiling.solid == solid and hatch.is_open())
+      }
+    }
+
+    expect air.lungs == 0 and air.bubbles.is_empty()
+  }
 }
