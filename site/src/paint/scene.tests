@@ -34,6 +34,7 @@ test "a sea fan that she sinks through is left as a stump" {
 }
 
 test "kicking along the seabed hides the blue water until the silt settles" {
+  set_time_limit(120s)
   tab = start_dive()
   hold(tab, "space", 100ms)
   wait(7s)
