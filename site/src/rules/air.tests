@@ -98,3 +98,16 @@ test "under any beams, air fills its bay to the brim and comes to rest" (
 
   expect air.pockets[bay].amount > brimful(beams, bay) - 10
 }
+
+// Half a second's breath is a column 75 cm tall, which is six or seven bubbles.
+test "pockets that are spilling don't break her breath into more bubbles" {
+  var air = Air(50_000, ribbed_deck([3, 2]))
+  blow(edit air, 10_000, Point(2.0, 11.0))
+  air.inhale(10_000)
+  for _ in 0..1000 {
+    air.drift(4)
+    air.exhale(10, Point(2.0, 10.75))
+  }
+
+  expect 6 <= air.bubbles.count(bubble => bubble.at.x == 2.0) <= 7
+}
