@@ -111,3 +111,25 @@ test "pockets that are spilling don't break her breath into more bubbles" {
 
   expect 6 <= air.bubbles.count(bubble => bubble.at.x == 2.0) <= 7
 }
+
+type StepLength = Int where 2 <= it <= 20
+
+test "however fast the screen, and whatever is spilling, bubbles are over a decimeter apart" (
+  lengths: List<Decimeters>,
+  choice: u8,
+  ms: StepLength,
+) {
+  beams = lengths[..min(lengths.size, 6)]
+  mouth = Point(1.25 * F64(Int(choice) % (beams.size + 1)) + 0.5, 11.0)
+  var air = Air(120_000, ribbed_deck(beams))
+  air.inhale(120_000)
+  for _ in 0..3000 / ms {
+    air.drift(ms)
+    air.exhale(40 * ms, mouth)
+  }
+
+  expect air.bubbles.size > 5
+  for index, bubble in air.bubbles {
+    expect air.bubbles[..index].all(other => other.at.distance_to(bubble.at) > 0.1)
+  }
+}
