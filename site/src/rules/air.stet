@@ -8,7 +8,7 @@ import ./solid { Solid }
 // This is in meters a second.
 const bubble_speed = 1.5
 
-// New air joins the latest bubble while it's this near, so a fast screen makes no more bubbles.
+// New air joins any bubble that's this near, so a fast screen makes no more bubbles.
 const joining_distance = 0.12
 
 pub data Bubble { at: Point, amount: Amount }
@@ -92,11 +92,8 @@ fn release(edit bubbles: List<Bubble>, added: Bubble) {
   claim in_bubbles(bubbles) == in_bubbles(old bubbles) + added.amount
 
   if added.amount == 0 { return }
-  if bubbles.last() is some(latest) and latest.at.distance_to(added.at) < joining_distance {
-    bubbles[bubbles.size - 1].amount += added.amount
-  } else {
-    bubbles.push(added)
-  }
+  near = bubbles.find_last_where(bubble => bubble.at.distance_to(added.at) < joining_distance)
+  if near is some(index) { bubbles[index].amount += added.amount } else { bubbles.push(added) }
 }
 
 // Lets the loose air act for some milliseconds.
