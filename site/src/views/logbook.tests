@@ -123,3 +123,13 @@ test "the buttons wait a moment after a dive ends, in case the player is still t
   tab.click("Dive again")
   expect tab.texts(css("#depth dd")) == ["6.5 m"]
 }
+
+test "a tap that's over before the next frame is still a breath" {
+  tab = start_dive()
+  tab.press("space")
+  wait(300ms)
+  tab.click("Breathe in")
+  wait(300ms)
+  tab.press("escape")
+  expect tab.texts(css(".summary dd"))[3] == "2"
+}
