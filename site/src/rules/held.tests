@@ -28,3 +28,15 @@ test control_for {
   "KeyD"       => :kick(:right)
   "KeyR"       => none
 }
+
+test "the next frame hears of every press, whenever it's let go" (presses: List<(Control, Bool)>) {
+  var held = Held {}, last_kick: Side? = none
+  for finger, (control, is_let_go) in presses {
+    held.press(:pointer(finger), control)
+    if is_let_go { held.release(:pointer(finger)) }
+    if control is :kick(side) { last_kick = side }
+  }
+
+  expect held.controls().is_inhaling == presses.any(((control, _)) => control == :inhale)
+  expect held.controls().kick == last_kick
+}
