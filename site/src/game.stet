@@ -82,8 +82,11 @@ fn advance_guide(ms: Int) {
 }
 
 fn advance_player(ms: Int) {
+  // A coarse clock can give two frames the same time, and the second mustn't use up a tap.
+  if ms == 0 { return }
   before = Snapshot(@dive)
   @dive.advance(@held.controls(), ms)
+  @held.end_frame()
   sound.play_breath(before.breath_until(@dive), ms)
   for cue in before.cues_until(@dive) { sound.play(cue) }
   if @dive.ending is not none { finish() }

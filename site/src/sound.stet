@@ -39,7 +39,7 @@ fn white_noise(context: AudioContext) -> AudioBuffer {
 // Breathing in hisses, and breathing out gurgles. `liters` is negative for a breath out.
 pub fn play_breath(liters: F64, ms: Int) {
   out = @speaker else return
-  if @is_muted or ms == 0 { return }
+  if @is_muted { return }
 
   // The hiss dies away unless it's renewed, so it stops whenever the dive does.
   now = out.context.current_time

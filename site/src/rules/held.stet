@@ -13,10 +13,14 @@ pub table control_for(code: Str) -> Control? {
 }
 
 pub data Hold { holder: Holder, control: Control }
-pub data Held { holds: List<Hold> = [] }
+
+// `pressed` has all that has gone down since the last frame, even if it's been let go already.
+pub data Held { holds: List<Hold> = [], pressed: List<Control> = [] }
 
 pub fn Held.press(edit self, holder: Holder, control: Control) {
-  if not @holds.any(hold => hold.holder == holder) { @holds.push(Hold { holder, control }) }
+  if @holds.any(hold => hold.holder == holder) { return }
+  @holds.push(Hold { holder, control })
+  @pressed.push(control)
 }
 
 pub fn Held.release(edit self, holder: Holder) { @holds.retain(hold => hold.holder != holder) }
@@ -25,10 +29,15 @@ pub fn Held.has(self, control: Control) -> Bool { @holds.any(hold => hold.contro
 
 // If both sides are held, the later one wins.
 pub fn Held.controls(self) -> Controls {
-  var controls = Controls { is_inhaling: @has(:inhale) }
-  for hold in @holds {
-    if hold.control is :kick(side) { controls.kick = side }
+  var controls = Controls {}
+  for control in @holds.map(hold => hold.control) + @pressed {
+    match control {
+      :inhale => controls.is_inhaling = true
+      :kick(side) => controls.kick = side
+    }
   }
 
   controls
 }
+
+pub fn Held.end_frame(edit self) { @pressed.clear() }

@@ -3,6 +3,7 @@ test "she breathes in until the last key or finger lets go" {
   held.press(:key("Space"), :inhale)
   held.press(:key("Space"), :inhale)
   held.press(:pointer(1), :inhale)
+  held.end_frame()
   held.release(:key("Space"))
   expect held.controls().is_inhaling
   held.release(:pointer(1))
@@ -14,6 +15,7 @@ test "the later of two sides wins, until it's let go" {
   held.press(:key("KeyA"), :kick(:left))
   held.press(:key("KeyD"), :kick(:right))
   expect held.controls().kick == :right
+  held.end_frame()
   held.release(:key("KeyD"))
   expect held.controls().kick == :left
 }
@@ -39,4 +41,9 @@ test "the next frame hears of every press, whenever it's let go" (presses: List<
 
   expect held.controls().is_inhaling == presses.any(((control, _)) => control == :inhale)
   expect held.controls().kick == last_kick
+
+  // The frame after that hears only of what's still held.
+  held.end_frame()
+  expect held.controls().is_inhaling == presses.has((:inhale, false))
+  expect (held.controls() == Controls {}) == presses.all(((_, is_let_go)) => is_let_go)
 }
