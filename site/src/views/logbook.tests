@@ -133,3 +133,30 @@ test "a tap that's over before the next frame is still a breath" {
   tab.press("escape")
   expect tab.texts(css(".summary dd"))[3] == "2"
 }
+
+// Space is still down afterward.
+fn sweep_to_the_surface() -> BrowserTab {
+  tab = start_dive("The Winter Garden")
+  tab.key_down("space")
+  expect becomes_true(10s, () => tab.is_visible("Swept to the surface"))
+  tab
+}
+
+fn shows_headline(tab: BrowserTab) -> Bool {
+  tab.count(css("dialog h2")) == 1 and tab.bounding_box(css("dialog h2")).y > 0.0
+}
+
+test "the breath that swept her to the surface doesn't scroll the lesson away" {
+  tab = sweep_to_the_surface()
+  for _ in 0..15 {
+    tab.key_repeat("space")
+    wait(100ms)
+  }
+
+  expect shows_headline(tab)
+
+  // A new press is meant for the log.
+  tab.key_up("space")
+  tab.press("space")
+  expect becomes_true(5s, () => not shows_headline(tab))
+}
