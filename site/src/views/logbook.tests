@@ -160,3 +160,31 @@ test "the breath that swept her to the surface doesn't scroll the lesson away" {
   tab.press("space")
   expect becomes_true(5s, () => not shows_headline(tab))
 }
+
+const dive_keys: List<Text> = ["space", "up", "w", "left", "a", "right", "d", "r", "m", "escape"]
+
+test "no key that comes just too late for a dive takes its log away" {
+  tab = sweep_to_the_surface()
+  tab.key_up("space")
+  for key in dive_keys { tab.press(key) }
+  wait(1s)
+  expect shows_headline(tab)
+}
+
+test "no key that's still down from a paused dive takes its log away" {
+  set_time_limit(120s)
+  tab = start_dive()
+  for key in dive_keys {
+    tab.key_down(key)
+    if key != "escape" { tab.press("escape") }
+    for _ in 0..5 {
+      wait(100ms)
+      tab.key_repeat(key)
+    }
+
+    expect shows_headline(tab)
+    tab.key_up(key)
+    tab.press("escape")
+    expect tab.is_visible("Breathe in")
+  }
+}
