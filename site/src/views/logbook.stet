@@ -3,6 +3,7 @@ import widgets/dialog
 import ../game
 import ../rules/air_account { shares_of }
 import ../rules/dive { Dive, Ending }
+import ../rules/held { control_for }
 import ../rules/wording
 import ../sites/sites
 import ./air_bar { AirBar }
@@ -25,9 +26,30 @@ table lesson(ending: Ending?) -> Str? {
 }
 
 // A dive can end while the player is still tapping Space or a pad. So the focus starts on the
-// heading and not on a button, and a tap outside doesn't close the log.
+// heading and not on a button, a tap outside doesn't close the log, and for a moment it's too
+// fresh to take a tap or one of the dive's keys.
 pub view Logbook(dive: Dive) {
-  <dialog.AlertDialog class="logbook" aria-label="Dive log" on.close={game.close_log()}>
+  var is_fresh = dive.ending is not none
+  var takes_keys = false
+
+  task settle {
+    await sleep(1s)
+    @is_fresh = false
+  }
+
+  // Until a key goes down anew, any that repeats is left over from the dive.
+  fn screen_key(key: KeyEvent) {
+    if not @is_fresh and not key.repeat { @takes_keys = true }
+    is_for_diving = key.key == "Escape" or control_for(key.code) is not none
+    if is_for_diving and not @takes_keys { key.prevent_default() }
+  }
+
+  <dialog.AlertDialog
+    class="logbook"
+    aria-label="Dive log"
+    on.keydown={screen_key(event)}
+    on.close={game.close_log()}
+  >
     <hgroup>
       <p>"Dive log · {dive.site.name}"</p>
       <h2 tabindex="-1" autofocus>{headline(dive.ending)}</h2>
@@ -48,23 +70,15 @@ pub view Logbook(dive: Dive) {
       <TouchTable dive={dive}/>
     }
     <AirBar shares={shares_of(dive.air)}/>
-    <Choices dive={dive}/>
+    <Choices dive={dive} inert={@is_fresh}/>
   </dialog.AlertDialog>
 }
 
-// On a phone these appear just where the breath pad was, so at the end of a dive they ignore the
-// first moment's taps.
-view Choices(dive: Dive) {
-  var is_fresh = dive.ending is not none
-
-  task settle {
-    await sleep(1s)
-    @is_fresh = false
-  }
-
+// On a phone these appear just where the breath pad was.
+view Choices(dive: Dive, ...footer) {
   next = if dive.ending == :completed { sites.after(dive.site) } else { none }
 
-  <footer inert={@is_fresh}>
+  <footer ...>
     <button on.click={game.preview(dive.site)}>"Choose a site"</button>
     <button
       class.primary={dive.ending is not none and next is none}

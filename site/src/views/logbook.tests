@@ -114,9 +114,7 @@ test "Space breathes, and doesn't press the button that was last clicked" {
 }
 
 test "the buttons wait a moment after a dive ends, in case the player is still tapping" {
-  tab = start_dive("The Winter Garden")
-  tab.key_down("space")
-  expect becomes_true(10s, () => tab.is_visible("Swept to the surface"))
+  tab = sweep_to_the_surface()
   tab.key_up("space")
   expect tab.count(css("footer[inert]")) == 1
   wait(1s)
