@@ -1,4 +1,4 @@
-import test_tabs { css, wait }
+import test_tabs { css, role, wait }
 import ../playing { hold, numbers, start_dive }
 
 with test_tabs
@@ -44,4 +44,11 @@ test "a dive that's been left waits for a key" {
   expect tab.texts(css("#lift dd")) == ["+1.2 kg"]
   hold(tab, "space", 1s)
   expect numbers(tab, "#lift dd")[0] > 1.5
+}
+
+test "the keyboard can find out what the air's figures mean" {
+  tab = start_dive()
+  tab.press("tab")
+  wait(500ms)
+  expect tab.texts(role(:tooltip)) == ["Where the air is, in liters at surface pressure"]
 }
