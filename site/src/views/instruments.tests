@@ -52,3 +52,16 @@ test "the keyboard can find out what the air's figures mean" {
   wait(500ms)
   expect tab.texts(role(:tooltip)) == ["Where the air is, in liters at surface pressure"]
 }
+
+test "Tab reaches every tooltip, during a dive and in its log" {
+  tab = start_dive()
+  if each(false, true) { tab.press("escape") }
+  var tips = Set<Text>()
+  for _ in 0..8 {
+    tab.press("tab")
+    wait(400ms)
+    for tip in tab.texts(role(:tooltip)) { tips.add(tip) }
+  }
+
+  expect tips.size == tab.count(css("[data-tip], [title]")) and tips.size > 0
+}
