@@ -1,5 +1,10 @@
-import test_tabs { BrowserTab, css, open_blank_tab, open_tab, wait }
+import test_tabs { BoundingBox, BrowserTab, css, open_blank_tab, open_tab, wait }
+import ./paint/camera
 import ./playing { open_game, start_dive }
+import ./rules/dive_site { Site }
+import ./rules/diver { Diver }
+import ./rules/geometry { Point }
+import ./sites/saloon
 
 with test_tabs
 
@@ -51,14 +56,20 @@ test "muting is remembered" {
   expect tab.is_visible("Mute")
 }
 
-test "on a phone, a finger breathes and everything fits" {
+fn dive_on_a_phone(width: Int, height: Int, site: Str = "The Wheelhouse") -> BrowserTab {
   tab = open_blank_tab()
   tab.add_touch_screen()
-  tab.resize(360, 700)
+  tab.resize(width, height)
   tab.set_frame_rate(10)
   tab.visit("/")
+  tab.tap(site)
   tab.tap("Dive")
   wait(200ms)
+  tab
+}
+
+test "on a phone, a finger breathes and everything fits" {
+  tab = dive_on_a_phone(360, 700)
   tab.finger_down("Breathe in", 20.0, 20.0)
   wait(1s)
   expect tab.texts(css("#lift dd")) == ["+1.2 kg"]
@@ -66,6 +77,30 @@ test "on a phone, a finger breathes and everything fits" {
   expect not is_lit(tab, "Breathe in")
   expect not tab.overflows_horizontally(css(".pads"))
   expect not tab.overflows_horizontally(css(".instruments"))
+}
+
+// The places at which a panel or a pad would be in front of some of her body.
+fn hidden_among(places: [Point], site: Site, tab: BrowserTab) -> List<Point> {
+  canvas = tab.bounding_box(css("#sea"))
+  panels = tab.bounding_boxes(css(".glass, .pads button"))
+  places.filter(at => {
+    seen = camera.view_of(site, at, canvas.width / canvas.height)
+    scale = canvas.width / seen.width()
+    body = Diver { at }.body()
+    on_screen = BoundingBox {
+      x: (body.left - seen.left) * scale,
+      y: (body.top - seen.top) * scale,
+      width: body.width() * scale,
+      height: body.height() * scale,
+    }
+
+    panels.any(panel => panel.overlaps(on_screen))
+  })
+}
+
+test "on a phone on its side, she can be seen as she photographs the seahorse" {
+  tab = dive_on_a_phone(640, 360, site: "The Saloon")
+  expect hidden_among([saloon.site.sights[2].ring], saloon.site, tab) == []
 }
 
 test "clicking about at random breaks nothing" {
