@@ -5,6 +5,7 @@ import ./rules/dive_site { Site }
 import ./rules/diver { Diver }
 import ./rules/geometry { Point }
 import ./sites/saloon
+import ./sites/sites
 
 with test_tabs
 
@@ -101,6 +102,27 @@ fn hidden_among(places: [Point], site: Site, tab: BrowserTab) -> List<Point> {
 test "on a phone on its side, she can be seen as she photographs the seahorse" {
   tab = dive_on_a_phone(640, 360, site: "The Saloon")
   expect hidden_among([saloon.site.sights[2].ring], saloon.site, tab) == []
+}
+
+const phones: List<(Int, Int)> = [
+  (320, 568), (360, 640), (375, 667), (300, 740), (390, 844), (768, 1024),
+]
+
+// The hold's figures are the widest.
+test "on any phone, either way up, nothing hides her on the way through any site" {
+  set_time_limit(120s)
+  tab = dive_on_a_phone(360, 640, site: "The Hold")
+  for (short, long) in phones {
+    for (width, height) in [(short, long), (long, short)] {
+      tab.resize(width, height)
+      for site in sites.all {
+        hidden = hidden_among(site.route + [site.start, site.line], site, tab)
+        expect (width, hidden) == (width, [])
+      }
+
+      expect not tab.overflows_horizontally(css(".instruments, .glass"))
+    }
+  }
 }
 
 test "clicking about at random breaks nothing" {
