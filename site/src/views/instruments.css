@@ -10,7 +10,17 @@
 .supply { flex: 1 1 14rem; max-width: 21rem; margin-inline-start: auto }
 .tools { display: flex; align-items: center; padding: 0.25rem }
 
-@media (max-width: 40rem) {
+/* A phone on its side has room for only one thin row above her. */
+@media (orientation: landscape) and (max-width: 46rem), (orientation: landscape) and (max-height: 24rem) {
+  .instruments { inset: 0.25rem 0.25rem auto; flex-wrap: nowrap; gap: 0.25rem }
+  .readings, .supply { flex: 0 1 17rem; align-content: center; padding: 0.25rem 0.4rem }
+  .tools { padding: 0 }
+  .instruments :global(dl) { column-gap: 0.25rem }
+  .instruments :global(dt) { font-size: 0.65rem }
+  .instruments :global(dd) { font-size: 0.8rem; white-space: nowrap }
+}
+
+@media (orientation: portrait) and (max-width: 40rem) {
   .instruments { display: grid; grid-template-columns: minmax(0, 1fr) auto }
   .supply { max-width: none; margin: 0 }
   .tools { flex-direction: column; grid-area: 1 / 2 / span 2; padding: 0 }
