@@ -69,8 +69,9 @@ return. A sum would panic if it overflowed, which takes far more air than any ta
    aren't logged. It's only tested how far a fragile thing reaches, and when touching something again
    gets a second entry.
 6. **Stars are kept, and have to be earned.** Recording a dive never lowers a site's stars. It raises
-   only its own site's, only if it was finished, and never to three if its log has a touch
-   (awards.stet).
+   only its own site's, only if it was finished, and never to three if its log has a touch. A finished
+   dive leaves its site with just the stars that it earned, or the old best if that's more
+   (awards.stet). That the page records the player's dives, and not the guide's, is only tested.
 
 A step is at most 20 ms. Most of the claims about change are on the types `Air` and `Dive`, so a method
 that's added later has to keep them too. They don't stop the page from replacing a whole dive, as it
@@ -79,7 +80,7 @@ does to start again. The claim about frames relies on Stet's experimental model 
 The rest is **only tested**:
 
 - how she breathes and moves, and that on full lungs she rises ever faster
-- silt, photographs, advice, how a dive ends, and just which stars it earns
+- silt, photographs, advice, how a dive ends, and which stars the log lights
 - the log's depths and breaths, and that the page lists and plots what's in the log
 - that every site can be finished with three stars, by a guide who has only the player's controls.
   She's the diver behind the menu

@@ -37,6 +37,13 @@ pub fn Records.note(edit self, dive: Dive) {
     }
   }
 
+  // A finished dive does get its stars: one, another for half the tank, and another for no touch.
+  spec extras = [dive.air.tank >= dive.site.tank - dive.air.tank, dive.log.touches.size == 0]
+  spec best = (old @stars_by_site).get(dive.site.name) else 0
+  claim if dive.ending == :completed {
+    @stars_by_site.get(dive.site.name) == max(best, 1 + extras.count(is_earned => is_earned))
+  }
+
   stars = Award.all.count(award => award.is_earned(dive))
   if stars > @stars_at(dive.site.name) { @stars_by_site[dive.site.name] = stars }
 }
