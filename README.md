@@ -10,6 +10,20 @@ one has been tried only in Chromium.
     stet test           # the page tests need Chromium
     stet prove
 
+## Questions for the owner
+
+The spec doesn't settle these.
+
+1. **Should a hatch's lid be something to touch?** Today a hatch blocks its hatchway for all 0.7 s of
+   its swing, so she can lose a star on one that's drawn nearly open. The lid itself, swinging or lying
+   open, is only a picture, which she passes through unlogged. It could be solid wherever it's drawn.
+2. **Should a touch follow the drawing?** She and each fragile thing are boxes. So the empty corner of a
+   sea fan's box breaks it, and the tip of a kicking fin breaks nothing. They could have closer outlines.
+3. **Should iron stop silt?** A cloud spreads through decks and walls, so a kick on the wheelhouse's roof
+   makes the water under it blinding. It could stay on its own side.
+4. **Should she feel a pocket of air?** A deep one can cover her, and she floats in it as she does in
+   water. It could hold her down off the ceiling.
+
 ## How to play
 
 | Key | What it does |
@@ -50,14 +64,14 @@ return. A sum would panic if it overflowed, which takes far more air than any ta
    ever negative, and together they're exactly what the tank was filled with. However long a dive
    goes on, no air returns to the tank or comes back from the sky, and her vest stays sealed (air.stet,
    dive.stet). The five rounded figures for the page add up to the tankful too, and each is within a
-   liter of the truth (air_account.stet). Which ceiling catches a bubble, and when a pocket spills,
-   are only tested.
+   liter of the truth (air_account.stet). Which ceiling catches a bubble, when a pocket spills, and that
+   loose air comes to rest, are only tested.
 3. **A hatch lifts only when its trapped air outweighs it in lift.** Hatches start shut, with the
    weight and depth that their site gives them. In any step of a dive in which one moves, its air
    displaced more than its weight of water, and a tie isn't enough. With that much air it does lift,
    and it never swings back. If it moves in one of the player's frames, it had the air at that frame's
-   start or end (pocket.stet, dive.stet, app.stet). That each hatch has a pocket under it is only
-   tested.
+   start or end (pocket.stet, dive.stet, app.stet). It's only tested that each hatch has a pocket under
+   it, with room for that much air, and that its depth is turned into millimeters correctly.
 4. **A shut hatch stops her, and so does the rest of the wreck.** No step takes her into a solid, unless
    that very solid is a hatch that has opened fully (dive.stet). It's only tested that she starts clear
    of the wreck, that she's too slow to jump over a solid in one step, and that an open hatch lets her
@@ -74,8 +88,9 @@ return. A sum would panic if it overflowed, which takes far more air than any ta
    (awards.stet). That the page records the player's dives, and not the guide's, is only tested.
 
 A step is at most 20 ms. Most of the claims about change are on the types `Air` and `Dive`, so a method
-that's added later has to keep them too. They don't stop the page from replacing a whole dive, as it
-does to start again. The claim about frames relies on Stet's experimental model of a page.
+that's added later has to keep them too. They don't bind a plain function in the same file, or stop the
+page from replacing a whole dive, as it does to start again. The claim about frames relies on Stet's
+experimental model of a page.
 
 The rest is **only tested**:
 
@@ -84,7 +99,7 @@ The rest is **only tested**:
 - the log's depths and breaths, and that the page lists and plots what's in the log
 - that every site can be finished with three stars, by a guide who has only the player's controls.
   She's the diver behind the menu
-- the controls and figures on the page
+- the controls and figures on the page, and that on a phone none of them hides her on the guide's route
 - chosen pixels of the drawing. Those include the wreck's solids at each site, one hatch while it's
   shut, swinging and open, and the width of one bubble at three depths
 
