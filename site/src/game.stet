@@ -83,7 +83,7 @@ fn advance_guide(ms: Int) {
 
 fn advance_player(ms: Int) {
   // A coarse clock can give two frames the same time, and the second mustn't use up a tap.
-  if ms == 0 { return }
+  if ms <= 0 { return }
   before = Snapshot(@dive)
   @dive.advance(@held.controls(), ms)
   @held.end_frame()

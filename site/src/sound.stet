@@ -38,6 +38,8 @@ fn white_noise(context: AudioContext) -> AudioBuffer {
 
 // Breathing in hisses, and breathing out gurgles. `liters` is negative for a breath out.
 pub fn play_breath(liters: F64, ms: Int) {
+  require ms > 0
+
   out = @speaker else return
   if @is_muted { return }
 
