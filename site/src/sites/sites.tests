@@ -1,7 +1,8 @@
 import ../rules/air { Air }
 import ../rules/breath
 import ../rules/dive { Dive }
-import ../rules/fixtures { inhale }
+import ../rules/diver { Controls }
+import ../rules/fixtures { exhale, inhale }
 import ../rules/gas
 import ../rules/geometry { Point, Rect }
 import ../rules/guide { Guide }
@@ -161,4 +162,30 @@ test "a whole tankful under any ceiling comes to rest, and none of it goes throu
 
     expect air.lungs == 0 and air.bubbles.is_empty()
   }
+}
+
+fn touched(dive: Dive) -> List<Text> { dive.log.touches.map(touch => dive.label_of(touch.thing)) }
+
+// What the log has after one step from a place where she's level, still and facing right.
+fn touched_at(site: Site, start: Point) -> List<Text> {
+  var dive = Dive(Site { ..site, start })
+  dive.advance(exhale, 20)
+  touched(dive)
+}
+
+test "a sea fan and a tea service stay whole with 30 cm of water between them and her fins" {
+  expect touched_at(wheelhouse.site, each(Point(7.75, 14.5), Point(24.65, 14.55))) == []
+}
+
+test "a sea fan breaks with her belly in its crown" {
+  expect touched_at(wheelhouse.site, Point(6.2, 14.9)) == ["Sea fan"]
+}
+
+test "a chandelier breaks when a kick sweeps her fin up among its crystals" {
+  var dive = Dive(Site { ..saloon.site, start: Point(7.4, 19.57) })
+  dive.advance(exhale, 20)
+  expect touched(dive) == []
+  dive.advance(Controls { kick: :right }, 20)
+  dive.advance(exhale, 420)
+  expect touched(dive) == ["Chandelier"]
 }
