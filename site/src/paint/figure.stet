@@ -1,9 +1,9 @@
 // The diver. She's drawn in centimeters, facing right, with her hips at the origin.
 import browser
-import math { tau }
 import ../rules/diver { Diver }
-import ../rules/geometry { Point }
-import ./pen { Pen, close_up, glow }
+import ../rules/geometry { Frame, Point }
+import ../rules/pose { Leg, Pose }
+import ./pen { Pen, glow, in_frame }
 import ./sketch { Sketch, circle, oval }
 
 const suit = "#101c2b"
@@ -43,13 +43,10 @@ const lungs: Sketch = [
 
 // `fullness` goes from 0 for empty lungs to 1 for full ones.
 pub fn paint(pen: Pen, diver: Diver, fullness: F64, time: F64) {
-  stroke = 0.3 * (diver.kick_progress() * tau).sin() + 0.04 * (time * 1.3).sin()
-  close_up(pen, diver.at, () => {
-    pen.scale(diver.heading, 1)
-    pen.rotate((diver.velocity.y * 0.14).clamp(-0.4, 0.2))
-    paint_torch_beam(pen)
-    paint_leg(pen, -stroke - 0.1, far_suit, "#c9982a")
-    paint_leg(pen, stroke, suit, "#ffc93c")
+  pose = pose_at(diver, time)
+  in_frame(pen, pose.trunk, () => paint_torch_beam(pen))
+  for (frame, part) in legs(pose) { in_frame(pen, frame, () => sketch.paint(pen, part)) }
+  in_frame(pen, pose.trunk, () => {
     sketch.paint(pen, trunk)
     paint_lungs(pen, fullness)
     paint_ponytail(pen, 3.0 * (time * 2.0).sin() - 9.0 * diver.velocity.y.clamp(-1.0, 1.0))
@@ -57,6 +54,8 @@ pub fn paint(pen: Pen, diver: Diver, fullness: F64, time: F64) {
     sketch.paint(pen, arm)
   })
 }
+
+fn pose_at(diver: Diver, time: F64) -> Pose { Pose(diver, sway: 0.04 * (time * 1.3).sin()) }
 
 fn paint_torch_beam(pen: Pen) {
   beam = pen.create_radial_gradient(85, 15, 0, 85, 15, 380)
@@ -66,21 +65,21 @@ fn paint_torch_beam(pen: Pen) {
   for spread in [70, 100, 130] { pen.fill(Path2D("M85 15 l380 -{spread} v{2 * spread} Z")) }
 }
 
-// Each joint bends a little further than the one before it.
-fn paint_leg(pen: Pen, stroke: F64, color: Str, fin_color: Str) {
-  pen.save()
-  pen.rotate(stroke * 0.6 - 0.08)
-  sketch.paint(pen, [:line(color, 15.0, "M-2 0 H-29")])
-  pen.translate(-31, 0)
-  pen.rotate(0.5 + stroke * 0.6)
-  sketch.paint(pen, [:line(color, 10.5, "M0 0 H-27")])
-  pen.translate(-27, 0)
-  pen.rotate(stroke - 0.35)
-  sketch.paint(pen, [
+fn legs(pose: Pose) -> List<(Frame, Sketch)> {
+  parts_of(pose.far_leg, far_suit, "#c9982a") + parts_of(pose.near_leg, suit, "#ffc93c")
+}
+
+fn parts_of(leg: Leg, color: Str, fin_color: Str) -> List<(Frame, Sketch)> {
+  fin: Sketch = [
     :fill(fin_color, "M0 -5 Q-18 -5 -35 -9 Q-31 0 -35 7 Q-18 5 0 5 Z"),
     :line(color, 8.0, "M1 0 H-8"),
-  ])
-  pen.restore()
+  ]
+
+  [
+    (leg.thigh, [:line(color, 15.0, "M-2 0 H-29")]),
+    (leg.shin, [:line(color, 10.5, "M0 0 H-27")]),
+    (leg.fin, fin),
+  ]
 }
 
 // Her lungs shine through her suit, so that each breath can be seen without looking away.

@@ -1,8 +1,8 @@
 // The things that break. Each is drawn in centimeters, with its base at the origin.
 import browser
 import ../rules/dive_site { Fragile, FragileKind }
-import ../rules/geometry { Point }
-import ./pen { Pen, close_up, marks, scatter }
+import ../rules/geometry { Frame, Point }
+import ./pen { Pen, close_up, in_frame, marks, scatter }
 import ./sketch { Sketch, circle, oval }
 
 const china = "#eef6f7"
@@ -85,14 +85,15 @@ table shard_color(kind: FragileKind) -> Str {
   else     => china
 }
 
-pub fn paint_whole(pen: Pen, fragile: Fragile, time: F64) {
-  close_up(pen, fragile.base, () => {
-    if fragile.kind.hangs or fragile.kind == :sea_fan {
-      pen.rotate(0.03 * (time + fragile.base.x).sin())
-    }
+fn frame_at(fragile: Fragile, time: F64) -> Frame {
+  sways = fragile.kind.hangs or fragile.kind == :sea_fan
+  Frame { origin: fragile.base }.turned(
+    if sways { 0.03 * (time + fragile.base.x).sin() } else { 0.0 }
+  )
+}
 
-    sketch.paint(pen, sketch_of(fragile.kind))
-  })
+pub fn paint_whole(pen: Pen, fragile: Fragile, time: F64) {
+  in_frame(pen, frame_at(fragile, time), () => sketch.paint(pen, sketch_of(fragile.kind)))
 }
 
 // What's left is a stump. `age` is the seconds since it broke.

@@ -2,7 +2,7 @@
 // meters.
 import browser
 import math { tau }
-import ../rules/geometry { Point, Rect }
+import ../rules/geometry { Frame, Point, Rect }
 
 pub type Pen = CanvasRenderingContext2D
 
@@ -43,10 +43,12 @@ pub fn glow(pen: Pen, center: Point, radius: F64, rgb: Str, opacity: F64) {
 pub fn tint(rgb: Str, opacity: F64) -> Text { "rgb({rgb} / {opacity.to_fixed(3)})" }
 
 // Runs `paint` with the origin moved to a point, and with the pen drawing in centimeters.
-pub fn close_up(pen: Pen, origin: Point, paint: fn()) {
+pub fn close_up(pen: Pen, origin: Point, paint: fn()) { in_frame(pen, Frame { origin }, paint) }
+
+pub fn in_frame(pen: Pen, frame: Frame, paint: fn()) {
+  Frame { origin, across, down } = frame
   pen.save()
-  pen.translate(origin.x, origin.y)
-  pen.scale(0.01, 0.01)
+  pen.transform(across.x, across.y, down.x, down.y, origin.x, origin.y)
   paint()
   pen.restore()
 }
