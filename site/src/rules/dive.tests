@@ -251,3 +251,11 @@ test "a thin hatch stops her at the end of the fastest rise, however long a fram
   dive.advance(inhale, 60_000)
   expect dive.depth().is_near(depth + 0.25, 0.01)
 }
+
+// Whether a dive would log a fragile thing, if a step left her just so.
+pub fn breaks(diver: Diver, fragile: Fragile) -> Bool {
+  var dive = Dive(Site { ..sandy_bottom, solids: [], fragiles: [fragile] })
+  dive.diver = diver
+  dive.write_log(exhale)
+  not dive.log.touches.is_empty()
+}
