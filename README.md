@@ -10,20 +10,6 @@ one has been tried only in Chromium.
     stet test           # the page tests need Chromium
     stet prove
 
-## Questions for the owner
-
-The spec doesn't settle these.
-
-1. **Should a hatch's lid be something to touch?** Today a hatch blocks its hatchway for all 0.7 s of
-   its swing, so she can lose a star on one that's drawn nearly open. The lid itself, swinging or lying
-   open, is only a picture, which she passes through unlogged. It could be solid wherever it's drawn.
-2. **Should a touch follow the drawing?** She and each fragile thing are boxes. So the empty corner of a
-   sea fan's box breaks it, and the tip of a kicking fin breaks nothing. They could have closer outlines.
-3. **Should iron stop silt?** A cloud spreads through decks and walls, so a kick on the wheelhouse's roof
-   makes the water under it blinding. It could stay on its own side.
-4. **Should she feel a pocket of air?** A deep one can cover her, and she floats in it as she does in
-   water. It could hold her down off the ceiling.
-
 ## How to play
 
 | Key | What it does |
@@ -47,10 +33,19 @@ remembers your best at each site. A dive is lost if she surfaces or the tank run
 - Her bubbles gather under ceilings. A full bay spills into the next, and once both are full they deepen
   together. To open a hatch, breathe under it.
 - A kick near a floor stirs up silt, and she can't take a photograph until it thins. Glide in.
-- Coral, china and lamps break at a touch. What she photographs is behind her, out of reach.
+- Coral, china and lamps break where she's drawn to touch them, to within 10 cm. Her body, tank, camera
+  and fins count, and her hair, torch beam, gauge and bubbles don't. A small gap in a thing, as between
+  branches, is part of it. What she photographs is behind her, out of reach.
 
 The page counts air in liters at surface pressure. The numbers suit a game, so she responds several
 times faster than a real diver, and her tank is small.
+
+## Limits of the game
+
+- Against decks, walls, beams, crates, hatches and the seabed she's a level box, 1.7 m by 0.5 m, however
+  she tilts or kicks.
+- Silt spreads through iron.
+- She floats in a pocket of air just as she does in water.
 
 ## The rules
 

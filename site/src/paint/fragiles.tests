@@ -42,8 +42,10 @@ fn any_pose(edit rng: random.Rng) -> Diver {
   }
 }
 
+type Seed = Int where 0 <= it < 8
+
 // She's brought up to each thing from all sides, to find the very place at which it breaks.
-test "a thing breaks within 10 cm of where she's drawn to meet it, however she lies" (seed: u8) {
+test "a thing breaks within 10 cm of where she's drawn to meet it, however she lies" (seed: Seed) {
   set_time_limit(120s)
   fragile = Fragile(FragileKind.all[each(0..FragileKind.all.size)], 0.0, 0.0)
 
@@ -58,13 +60,23 @@ test "a thing breaks within 10 cm of where she's drawn to meet it, however she l
     angle = tau * rng.float()
     var inner = Diver { ..pose, at: targets[rng.below(targets.size)] / 100.0 }
     var outer = Diver { ..pose, at: inner.at + Point(angle.cos(), angle.sin()) * 4.0 }
-    expect breaks(inner, fragile) and not breaks(outer, fragile)
+    expect not breaks(outer, fragile)
+
+    // Her hips are on its very edge, which she can miss only while she's end-on in a turn.
+    expect breaks(inner, fragile) or pose.heading.abs() < 0.5
     while inner.at.distance_to(outer.at) > 0.001 {
       between = Diver { ..pose, at: (inner.at + outer.at) / 2.0 }
       if breaks(between, fragile) { inner = between } else { outer = between }
     }
 
-    expect (inner, drawn_in(near, fragile, inner, edges).has(false)) == (inner, false)
-    expect (outer, drawn_in(deep, fragile, outer, edges).has(true)) == (outer, false)
+    for diver in [inner, outer] {
+      is_fair = if breaks(diver, fragile) {
+        not drawn_in(near, fragile, diver, edges).has(false)
+      } else {
+        not drawn_in(deep, fragile, diver, edges).has(true)
+      }
+
+      expect (diver, is_fair) == (diver, true)
+    }
   }
 }

@@ -7,6 +7,7 @@ import ./dive_specs { has_logged_contacts, has_opened, hatches_only_rise, is_hap
 import ./diver { Controls, Diver, is_in_contact, reaches_into }
 import ./gas
 import ./geometry { Point, Rect }
+import ./outlines { is_brushing }
 import ./photo { Photo, is_in_ring }
 import ./pocket { Pocket, full_swing, has_lift, obeys_hatch_rule }
 import ./silt { Silt, blinding_murk }
@@ -200,19 +201,26 @@ fn Dive.write_log(edit self, controls: Controls) {
       @log.note_clear_of(thing)
     }
   }
+
+  spec bumped = @log.touches
+  for index, fragile in @site.fragiles {
+    invariant keeps_touches(bumped, @log.touches)
+    invariant every i in bumped.size..@log.touches.size { is_happening(self, @log.touches[i]) }
+    invariant every i in 0..index {
+      if is_brushing(@diver, @site.fragiles[i]) { mentions(@log.touches, :fragile(i)) }
+    }
+
+    if @log.first_touch(:fragile(index)) is none and is_brushing(@diver, fragile) {
+      @log.note_touch(Touch { ms: @elapsed_ms, at: @diver.at, thing: :fragile(index) })
+    }
+  }
 }
 
-// All that's still there to touch.
+// All that's there for her box to bump.
 fn Dive.things(self) -> List<(Thing, Rect)> {
   claim every index, solid in @site.solids {
     has_opened(@air, index) or any listed in result {
       listed.0 == :solid(index) and identical(listed.1, solid.rect)
-    }
-  }
-
-  claim every index, fragile in @site.fragiles {
-    mentions(@log.touches, :fragile(index)) or any listed in result {
-      listed.0 == :fragile(index) and identical(listed.1, fragile.rect())
     }
   }
 
@@ -221,10 +229,6 @@ fn Dive.things(self) -> List<(Thing, Rect)> {
   var things = List<(Thing, Rect)>()
   for index, solid in @site.solids {
     if not @is_open_hatch(index) { things.push((:solid(index), solid.rect)) }
-  }
-
-  for index, fragile in @site.fragiles {
-    if @log.first_touch(:fragile(index)) is none { things.push((:fragile(index), fragile.rect())) }
   }
 
   things

@@ -142,15 +142,16 @@ test "lying on the seabed is one touch, and landing again is another" {
   expect dive.log.touches.map(touch => touch.thing) == [:solid(0), :solid(0)]
 }
 
+// Her camera hangs 0.37 m below her as she sinks, and meets the nearer vase's shoulder at 13.25 m.
 test "a fragile thing breaks once, and one that she just misses doesn't" {
-  fragiles: List<Fragile> = [Fragile(:vase, 6.15, 14.0), Fragile(:vase, 6.1, 14.0)]
+  fragiles: List<Fragile> = [Fragile(:vase, 6.15, 14.0), Fragile(:vase, 6.0, 14.0)]
   var dive = Dive(Site { ..sandy_bottom, fragiles })
   dive.advance(exhale, 20_000)
   dive.advance(inhale, 8000)
   expect dive.depth() < 12.0
   dive.advance(exhale, 20_000)
   expect dive.log.touches.map(touch => touch.thing) == [:fragile(1), :solid(0), :solid(0)]
-  expect dive.log.touches[0].at.y.is_near(12.65, 0.03)
+  expect dive.log.touches[0].at.y.is_near(12.88, 0.03)
 }
 
 fn touched(dive: Dive) -> List<Text> { dive.log.touches.map(touch => dive.label_of(touch.thing)) }
@@ -178,13 +179,14 @@ test "a bump on any part of the wreck, from any side, is logged once and by name
   expect touched(dive) == [name]
 }
 
+// Both end at 9 m, over her tank, which tilts up to 0.28 m above her as she rises.
 test "two things that she meets in the same instant are both logged" {
-  fragiles: List<Fragile> = [Fragile(:lantern, 4.5, 8.0), Fragile(:chandelier, 5.5, 7.55)]
+  fragiles: List<Fragile> = [Fragile(:lantern, 5.2, 8.0), Fragile(:chandelier, 5.3, 7.56)]
   var dive = Dive(Site { ..sandy_bottom, fragiles })
   dive.advance(inhale, 3000)
   expect touched(dive) == ["Lantern", "Chandelier"]
   expect dive.log.touches[0].ms == dive.log.touches[1].ms
-  expect dive.log.touches[0].at.y.is_near(9.25, 0.02)
+  expect dive.log.touches[0].at.y.is_near(9.28, 0.02)
 }
 
 test "a small bounce on the seabed is still one touch" {

@@ -37,6 +37,7 @@ pub fn Fragile.new(kind: FragileKind, x: F64, y: F64) -> Fragile {
   Fragile { kind, base: Point(x, y) }
 }
 
+// Roughly where it is. What she can touch of it is in outlines.stet.
 pub fn Fragile.rect(self) -> Rect {
   reach = if @kind.hangs { @kind.height } else { -@kind.height }
   Rect.around(@base + Point(0.0, reach / 2.0), @kind.width, @kind.height)

@@ -5,6 +5,7 @@ import ./dive { Dive }
 import ./dive_log { Thing, Touch, mentions }
 import ./diver { is_in_contact }
 import ./geometry { Rect }
+import ./outlines { is_brushing }
 import ./pocket { full_swing, is_same_pocket_later }
 
 // Whether the solid at this position in the site's list is a hatch that has swung all the way.
@@ -31,23 +32,26 @@ pub spec fn has_logged_contacts(dive: Dive) -> Bool {
   }
 
   has_solids and every index, fragile in dive.site.fragiles {
-    if is_in_contact(dive.diver, fragile.rect()) { mentions(dive.log.touches, :fragile(index)) }
+    if is_brushing(dive.diver, fragile) { mentions(dive.log.touches, :fragile(index)) }
   }
 }
 
-// Where a thing is, unless it's an open hatch or the site has no such thing.
+// Where a thing stops her, unless it's an open hatch, it's fragile or the site has no such thing.
 pub spec fn place_of(dive: Dive, thing: Thing) -> Rect? {
   match thing {
     :solid(index) if has_opened(dive.air, index) => none
     :solid(index) => dive.site.solids.get(index)?.rect
-    :fragile(index) => dive.site.fragiles.get(index)?.rect()
+    :fragile(_) => none
   }
 }
 
 // Whether a touch names something that she's touching now, and gives this time and her place.
 pub spec fn is_happening(dive: Dive, touch: Touch) -> Bool {
-  rect = place_of(dive, touch.thing) else return false
-  is_in_contact(dive.diver, rect)
-    and touch.ms == dive.elapsed_ms
-    and identical(touch.at, dive.diver.at)
+  is_touched = if touch.thing is :fragile(index) {
+    dive.site.fragiles.get(index) is some(fragile) and is_brushing(dive.diver, fragile)
+  } else {
+    place_of(dive, touch.thing) is some(rect) and is_in_contact(dive.diver, rect)
+  }
+
+  is_touched and touch.ms == dive.elapsed_ms and identical(touch.at, dive.diver.at)
 }

@@ -1,4 +1,5 @@
-// Where each part of her is, as she turns, tilts and kicks.
+// Where each part of her is, as she turns, tilts and kicks. Her picture and her outline both hang
+// on this, so they move together.
 import math { tau }
 import ./diver { Diver }
 import ./geometry { Frame, Point }

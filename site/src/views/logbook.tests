@@ -13,7 +13,8 @@ fn coordinate(tab: BrowserTab, selector: Str, name: Str) -> F64 {
   tab.attribute(css(selector), name)?.to_float() else panic("{selector} has no {name}")
 }
 
-// The fan's top is at 14.7 m and the seabed at 16.5 m, and her belly is 0.25 m below her depth.
+// The fan's top is at 14.7 m, and her belly is 0.16 m below her depth. The seabed is at 16.5 m, and
+// her box ends 0.25 m below her.
 test "the log lists and plots all that she touched" {
   tab = start_dive()
   sink_through_the_fan(tab)
@@ -23,7 +24,7 @@ test "the log lists and plots all that she touched" {
   expect tab.texts(css("tbody td")).filter(text => text != "")
     == ["Sea fan", "Broken", "0:03", "14.5 m", "Seabed", "Bumped", "0:05", "16.2 m"]
   expect tab.texts(css("svg text")) == ["13 m", "17 m", "0:00", "0:10"]
-  expect coordinate(tab, "figure circle:first-of-type", "cy").is_near(43.5, 0.6)
+  expect coordinate(tab, "figure circle:first-of-type", "cy").is_near(46.2, 0.6)
   expect 180.0 < coordinate(tab, "figure circle:first-of-type", "cx") < 240.0
   profile = tab.attribute(css("figure polyline"), "points") else ""
   expect profile.starts_with("0,0 ") and profile.ends_with(" 600,97.5")
