@@ -189,3 +189,12 @@ test "a chandelier breaks when a kick sweeps her fin up among its crystals" {
   dive.advance(exhale, 420)
   expect touched(dive) == ["Chandelier"]
 }
+
+test "in the winter garden, she sinks from the last ring onto the end of the open lid" {
+  var dive = Dive(winter_garden.site), guide = Guide()
+  while not dive.has_every_photo() { guide.lead(edit dive, 20) }
+  dive.advance(Controls { kick: :right }, 20)
+  dive.advance(exhale, 7000)
+  expect touched(dive) == ["Hatch"]
+  expect dive.diver.at.x.is_near(33.6, 0.2) and dive.depth().is_near(4.9, 0.05)
+}
