@@ -1,3 +1,4 @@
+import ../sites/sites
 import ./dive_site { Fragile }
 import ./diver { Side }
 import ./fixtures { exhale, inhale, sandy_bottom, turtle_by }
@@ -260,4 +261,58 @@ pub fn breaks(diver: Diver, fragile: Fragile) -> Bool {
   dive.diver = diver
   dive.write_log(exhale)
   not dive.log.touches.is_empty()
+}
+
+// Every hatch of the game, with its site.
+fn all_hatches() -> List<(Site, Solid)> {
+  sites.all.flat_map(site => {
+    site.solids.filter(solid => solid.part is :hatch(_)).map(hatch => (site, hatch))
+  })
+}
+
+// She's hovering at `start`, and the hatch has been lifting for `swing` milliseconds.
+fn with_lifting(hatch: Solid, site: Site, start: Point, swing: Int) -> Dive {
+  var dive = Dive(Site { ..site, start, fragiles: [], sights: [turtle_by(Point {})] })
+  dive.air.inhale(60_000)
+  dive.air.exhale(60_000, Point(hatch.rect.center().x, hatch.rect.bottom))
+  for _ in 0..=swing { dive.air.drift(1) }
+  dive
+}
+
+// Where an open lid's underside is drawn, at some meters from its hinge. It's 3 m by 12 cm.
+fn lid_underside(hatch: Solid, along: F64) -> F64 {
+  hatch.rect.top - 0.0416 * along.clamp(0.0, 3.0)
+}
+
+type Percent = Int where 0 <= it <= 100
+
+test "an open lid stops her where it's drawn, from above or below" (share: Percent) {
+  (site, hatch) = all_hatches()[each(0..4)]
+  along = -0.8 + 0.046 * F64(share)
+  is_rising = each(false, true)
+  start = Point(hatch.rect.right + along, hatch.rect.top + if is_rising { 0.8 } else { -1.0 })
+  var dive = with_lifting(hatch, Site { ..site, solids: [hatch] }, start, 700)
+  dive.advance(Controls { is_inhaling: is_rising }, 4000)
+  expect touched(dive) == ["Hatch"]
+  if is_rising {
+    expect dive.diver.body().top.is_near(lid_underside(hatch, along - 0.85), 0.1)
+  } else {
+    expect dive.diver.body().bottom.is_near(lid_underside(hatch, along + 0.85) - 0.12, 0.1)
+  }
+}
+
+test "an open lid stops her at each of its ends" {
+  (site, hatch) = all_hatches()[each(0..4)]
+  (kick, from, to) = each((Side.right, -1.5, -0.85), (Side.left, 4.5, 3.85))
+  start = Point(hatch.rect.right + from, hatch.rect.top - 0.12)
+  var dive = with_lifting(hatch, Site { ..site, solids: [hatch] }, start, 700)
+  sip_air(edit dive, 2, kick: kick)
+  expect touched(dive) == ["Hatch"] and dive.diver.at.x.is_near(hatch.rect.right + to, 0.1)
+}
+
+test "at every site she lands on the open lid, and not on the deck under it" {
+  (site, hatch) = all_hatches()[each(0..4)]
+  var dive = with_lifting(hatch, site, Point(hatch.rect.right + 1.5, hatch.rect.top - 1.0), 700)
+  dive.advance(exhale, 4000)
+  expect touched(dive) == ["Hatch"]
 }
