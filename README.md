@@ -32,6 +32,8 @@ remembers your best at each site. A dive is lost if she surfaces or the tank run
   line, even empty lungs won't stop her.
 - Her bubbles gather under ceilings. A full bay spills into the next, and once both are full they deepen
   together. To open a hatch, breathe under it.
+- An open lid stops her where it lies, and that's a bump like any other. It doesn't strike her while it
+  swings. If it comes to rest on her, that's one touch, and it lets her out in any direction.
 - A kick near a floor stirs up silt, and she can't take a photograph until it thins. Glide in.
 - Coral, china and lamps break where she's drawn to touch them, to within 10 cm. Her body, tank, camera
   and fins count, and her hair, torch beam, gauge and bubbles don't. A small gap in a thing, as between
@@ -45,6 +47,7 @@ times faster than a real diver, and her tank is small.
 - Against decks, walls, beams, crates, hatches and the seabed she's a level box, 1.7 m by 0.5 m, however
   she tilts or kicks.
 - Silt spreads through iron.
+- Bubbles and silt ignore an open lid, and she can't touch its handle.
 - She floats in a pocket of air just as she does in water.
 
 ## The rules

@@ -7,7 +7,7 @@ import ../rules/ceiling { liters_per_square_meter }
 import ../rules/gas
 import ../rules/geometry { Point, Rect }
 import ../rules/pocket { Pocket, full_swing }
-import ../rules/solid { Solid }
+import ../rules/solid { Solid, open_angle }
 import ./pen { Pen, block, caption, disc, fill_area, marks, scatter, shade }
 import ./sketch
 
@@ -50,7 +50,7 @@ fn paint_hatch(pen: Pen, pocket: Pocket, rect: Rect) {
   opening = min(F64(pocket.swing()) / F64(full_swing), 1.0)
   pen.save()
   pen.translate(rect.right, rect.top)
-  pen.rotate(3.1 * opening * opening)
+  pen.rotate(open_angle * opening * opening)
   sketch.paint(pen, [:line("#c99a3c", 0.04, "M{lid.left + 0.25} 0 q0.15 -0.16 0.3 0")])
   block(pen, lid, "#4a3418")
   shade(pen, lid.grown(-0.02), "#f0c75e", "#a87826")

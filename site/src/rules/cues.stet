@@ -8,7 +8,7 @@ fn times_heard(dive: Dive, cue: Cue) -> Int {
   match cue {
     :shutter => dive.photo_count()
     :smash => dive.log.touches.count(touch => touch.thing is :fragile(_))
-    :thud => dive.log.touches.count(touch => touch.thing is :solid(_))
+    :thud => dive.log.touches.count(touch => touch.thing is :solid(_) | :lid(_))
     :creak => dive.air.pockets.count(pocket => pocket.swing() > 0)
   }
 }

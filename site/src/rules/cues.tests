@@ -1,5 +1,6 @@
 import ./dive_site { Fragile, Site }
-import ./fixtures { exhale, sandy_bottom }
+import ./diver { Controls }
+import ./fixtures { exhale, inhale, sandy_bottom }
 import ./solid { Solid }
 
 test "sinking through a vase is one smash and then one thud" {
@@ -25,4 +26,13 @@ test "a hatch creaks once, as it starts to lift" {
   }
 
   expect swings_heard == [20]
+}
+
+test "bumping an open lid is a thud" {
+  var dive = Dive(Site { ..sandy_bottom, solids: [Solid(:hatch(300), (3.0, 6.0), (8.8, 9.0))] })
+  dive.advance(Controls { kick: :right }, 2000)
+  before = Snapshot(dive)
+  dive.advance(inhale, 8000)
+  expect dive.log.touches.map(touch => touch.thing) == [:lid(0)]
+  expect before.cues_until(dive) == [:thud]
 }

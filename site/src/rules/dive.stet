@@ -3,7 +3,10 @@ import ./air { Air, fits_the_wreck }
 import ./breath
 import ./dive_log { DiveLog, Thing, Touch, keeps_touches, mentions }
 import ./dive_site { Site }
-import ./dive_specs { has_logged_contacts, has_opened, hatches_only_rise, is_happening, place_of }
+import ./dive_specs {
+  has_logged_contacts, has_opened, hatches_only_rise, is_barred, is_happening, keeps_off_lids,
+  place_of,
+}
 import ./diver { Controls, Diver, is_in_contact, reaches_into }
 import ./gas
 import ./geometry { Point, Rect }
@@ -59,6 +62,10 @@ pub type Dive {
       }
     }
   }
+  // Nor does she get into a lid that was lying open.
+  claim every method {
+    keeps_off_lids(@site.solids, old @air, old @diver.at, @diver.at)
+  }
   // Whenever she has moved, all that she's touching is in the log, and it stays there.
   claim every pub method { identical(@diver, old @diver) or has_logged_contacts(self) }
   claim every method { keeps_touches(old @log.touches, @log.touches) }
@@ -91,7 +98,7 @@ pub fn Dive.next_ring(self) -> Point { @next_photo()?.sight.ring else @site.line
 
 pub fn Dive.label_of(self, thing: Thing) -> Text {
   match thing {
-    :solid(index) => @site.solids[index].part.label
+    :solid(index) | :lid(index) => @site.solids[index].part.label
     :fragile(index) => @site.fragiles[index].kind.label
   }
 }
@@ -130,6 +137,10 @@ fn Dive.step(edit self, controls: Controls, ms: Size) {
     if has_lift(before) and not before.is_open() { @air.pockets[i].swing() == before.swing() + ms }
   }
 
+  // A lid stops her from the step in which it comes to rest, and nothing that isn't there does.
+  claim keeps_off_lids(@site.solids, @air, old @diver.at, @diver.at)
+  claim every goal in @diver.blocked_moves { is_barred(@site, @air, old @diver.at, goal) }
+
   // The log misses no touch, and makes none up.
   claim has_logged_contacts(self)
   claim every i in old @log.touches.size..@log.touches.size { is_happening(self, @log.touches[i]) }
@@ -139,7 +150,7 @@ fn Dive.step(edit self, controls: Controls, ms: Size) {
   @air.drift(ms)
   breath.breathe(edit @air, controls.is_inhaling, @diver.mouth(), seconds)
   if controls.kick is some(side) and @diver.begin_kick(side) {
-    @silt.stir(@diver.fins(), side.sign, @obstacles())
+    @silt.stir(@diver.fins(), side.sign, @silted_floors())
   }
 
   @diver.swim(@lift(), @obstacles(), seconds)
@@ -157,15 +168,42 @@ fn Dive.is_open_hatch(self, solid: Int) -> Bool {
     and @air.pockets.any(pocket => pocket.ceiling.solid == solid and pocket.is_open())
 }
 
-// The site's two ends stop her too, though there's nothing there to touch.
+// No silt lies on an open lid.
+fn Dive.silted_floors(self) -> List<Rect> {
+  var floors = List<Rect>()
+  for index, solid in @site.solids {
+    if not @is_open_hatch(index) { floors.push(solid.rect) }
+  }
+
+  floors
+}
+
+// The site's two ends stop her too, though there's nothing there to touch. A lid that came to rest
+// on her doesn't, until she's out of it.
 fn Dive.obstacles(self) -> List<Rect> {
   claim every index, solid in @site.solids {
     has_opened(@air, index) or any rect in result { identical(rect, solid.rect) }
   }
 
+  claim every index, solid in @site.solids {
+    if has_opened(@air, index) and not reaches_into(@diver.at, solid.open_lid()) {
+      any rect in result { identical(rect, solid.open_lid()) }
+    }
+  }
+
+  claim every rect in result {
+    every goal: Point {
+      if reaches_into(goal, rect) { is_barred(@site, @air, @diver.at, goal) }
+    }
+  }
+
   var obstacles: List<Rect> = [edge_at(0.0), edge_at(@site.width)]
   for index, solid in @site.solids {
-    if not @is_open_hatch(index) { obstacles.push(solid.rect) }
+    if not @is_open_hatch(index) {
+      obstacles.push(solid.rect)
+    } else if not @diver.body().overlaps(solid.open_lid()) {
+      obstacles.push(solid.open_lid())
+    }
   }
 
   obstacles
@@ -224,11 +262,23 @@ fn Dive.things(self) -> List<(Thing, Rect)> {
     }
   }
 
+  claim every index, solid in @site.solids {
+    if has_opened(@air, index) {
+      any listed in result {
+        listed.0 == :lid(index) and identical(listed.1, solid.open_lid())
+      }
+    }
+  }
+
   claim every listed in result { identical(place_of(self, listed.0), some(listed.1)) }
 
   var things = List<(Thing, Rect)>()
   for index, solid in @site.solids {
-    if not @is_open_hatch(index) { things.push((:solid(index), solid.rect)) }
+    if @is_open_hatch(index) {
+      things.push((:lid(index), solid.open_lid()))
+    } else {
+      things.push((:solid(index), solid.rect))
+    }
   }
 
   things

@@ -316,3 +316,47 @@ test "at every site she lands on the open lid, and not on the deck under it" {
   dive.advance(exhale, 4000)
   expect touched(dive) == ["Hatch"]
 }
+
+const loose_hatch = Solid(:hatch(8000), (4.0, 7.0), (10.0, 10.12))
+const by_a_hatch = Site { ..sandy_bottom, solids: [loose_hatch] }
+
+test "a swinging lid doesn't strike her, though it sweeps right through her" {
+  var dive = with_lifting(loose_hatch, by_a_hatch, Point(each(6.0, 7.0, 8.0), 8.0), 0)
+  sip_air(edit dive, 1)
+  expect dive.air.pockets[0].is_open() and touched(dive) == []
+}
+
+test "a lid that comes to rest on her is one touch, and she can leave it any way she likes" {
+  var dive = with_lifting(loose_hatch, by_a_hatch, Point(8.5, 9.8), 600)
+  dive.advance(inhale, 80)
+  expect touched(dive) == []
+  dive.advance(exhale, 20)
+  expect touched(dive) == ["Hatch"]
+  match each(0..4) {
+    0 => dive.advance(inhale, 2500)
+    1 => dive.advance(exhale, 2500)
+    2 => sip_air(edit dive, 4, kick: :left)
+    else => sip_air(edit dive, 4, kick: :right)
+  }
+
+  expect touched(dive) == ["Hatch"] and not dive.diver.is_touching(loose_hatch.open_lid())
+}
+
+test "once she's out of a lid that came to rest on her, it stops her like any other" {
+  var dive = with_lifting(loose_hatch, by_a_hatch, Point(8.5, 9.8), 700)
+  dive.advance(inhale, 1500)
+  dive.advance(exhale, 8000)
+  expect touched(dive) == ["Hatch", "Hatch"] and dive.depth().is_near(9.55, 0.01)
+}
+
+test "bubbles rise through an open lid, and a kick stirs the floor below it" {
+  floor = Solid(:deck, (0.0, 30.0), (10.8, 11.0))
+  site = Site { ..by_a_hatch, solids: [loose_hatch, floor] }
+  var above = with_lifting(loose_hatch, site, Point(9.0, 9.3), 700)
+  above.advance(Controls { kick: :right }, 20)
+  expect above.silt.clouds.map(cloud => cloud.source.y) == [10.8]
+
+  var below = with_lifting(loose_hatch, site, Point(8.0, 10.4), 700)
+  below.advance(exhale, 20_000)
+  expect below.air.pockets.all(pocket => pocket.amount == 0) and below.air.sky > 64_000
+}

@@ -5,8 +5,9 @@ const sample_interval = 250
 
 pub data Sample { ms: Int, depth: F64 }
 
-// Something that she can touch, by its position in one of the site's lists.
-pub type Thing = solid(Int) | fragile(Int)
+// Something that she can touch, by its position in one of the site's lists. A hatch that has opened
+// is a `lid`.
+pub type Thing = solid(Int) | lid(Int) | fragile(Int)
 
 pub data Touch { ms: Int, at: Point, thing: Thing }
 

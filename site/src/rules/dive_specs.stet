@@ -3,10 +3,12 @@
 import ./air { Air }
 import ./dive { Dive }
 import ./dive_log { Thing, Touch, mentions }
-import ./diver { is_in_contact }
-import ./geometry { Rect }
+import ./dive_site { Site }
+import ./diver { is_in_contact, reaches_into }
+import ./geometry { Point, Rect }
 import ./outlines { is_brushing }
 import ./pocket { full_swing, is_same_pocket_later }
+import ./solid { Solid }
 
 // Whether the solid at this position in the site's list is a hatch that has swung all the way.
 pub spec fn has_opened(air: Air, solid: Int) -> Bool {
@@ -23,7 +25,28 @@ pub spec fn hatches_only_rise(before: Air, after: Air, ms: Int) -> Bool {
   }
 }
 
-// Whether the log has every solid and fragile thing that she's touching, apart from open hatches.
+// Whether a move ends clear of every open lid, apart from one that it began in.
+pub spec fn keeps_off_lids(solids: [Solid], air: Air, from: Point, to: Point) -> Bool {
+  every index, solid in solids {
+    if has_opened(air, index) and reaches_into(to, solid.open_lid()) {
+      reaches_into(from, solid.open_lid())
+    }
+  }
+}
+
+// Whether a move may be refused. It has to go past an end of the site, or into a solid that's still
+// in its place, or into an open lid that she wasn't in already.
+pub spec fn is_barred(site: Site, air: Air, from: Point, to: Point) -> Bool {
+  to.x - 0.85 < 0.0 or site.width < to.x + 0.85 or any index, solid in site.solids {
+    if has_opened(air, index) {
+      reaches_into(to, solid.open_lid()) and not reaches_into(from, solid.open_lid())
+    } else {
+      reaches_into(to, solid.rect)
+    }
+  }
+}
+
+// Whether the log has every solid, open lid and fragile thing that she's touching.
 pub spec fn has_logged_contacts(dive: Dive) -> Bool {
   has_solids = every index, solid in dive.site.solids {
     if is_in_contact(dive.diver, solid.rect) and not has_opened(dive.air, index) {
@@ -31,17 +54,24 @@ pub spec fn has_logged_contacts(dive: Dive) -> Bool {
     }
   }
 
-  has_solids and every index, fragile in dive.site.fragiles {
+  has_lids = every index, solid in dive.site.solids {
+    if is_in_contact(dive.diver, solid.open_lid()) and has_opened(dive.air, index) {
+      mentions(dive.log.touches, :lid(index))
+    }
+  }
+
+  has_solids and has_lids and every index, fragile in dive.site.fragiles {
     if is_brushing(dive.diver, fragile) { mentions(dive.log.touches, :fragile(index)) }
   }
 }
 
-// Where a thing stops her, unless it's an open hatch, it's fragile or the site has no such thing.
+// Where a thing stops her, unless it's fragile or isn't there.
 pub spec fn place_of(dive: Dive, thing: Thing) -> Rect? {
   match thing {
     :solid(index) if has_opened(dive.air, index) => none
     :solid(index) => dive.site.solids.get(index)?.rect
-    :fragile(_) => none
+    :lid(index) if has_opened(dive.air, index) => dive.site.solids.get(index)?.open_lid()
+    :lid(_) | :fragile(_) => none
   }
 }
 

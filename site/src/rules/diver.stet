@@ -83,6 +83,10 @@ pub fn Diver.swim(edit self, lift: F64, obstacles: [Rect], seconds: F64) {
     if reaches_into(@at, obstacle) { reaches_into(old @at, obstacle) }
   }
 
+  claim every at in @blocked_moves {
+    any obstacle in obstacles { reaches_into(at, obstacle) }
+  }
+
   thrust = if @is_kicking() { kick_thrust * @facing.sign } else { 0.0 }
   @kick_remaining = max(@kick_remaining - seconds, 0.0)
   @heading += (@facing.sign - @heading) * seconds / turn_time
