@@ -1,3 +1,4 @@
+import ../sites/saloon
 import ../sites/sites
 import ./dive_site { Fragile }
 import ./diver { Side }
@@ -359,4 +360,21 @@ test "bubbles rise through an open lid, and a kick stirs the floor below it" {
   var below = with_lifting(loose_hatch, site, Point(8.0, 10.4), 700)
   below.advance(exhale, 20_000)
   expect below.air.pockets.all(pocket => pocket.amount == 0) and below.air.sky > 64_000
+}
+
+// She's rising in the middle of a hatchway, and has just reached the hatch at this time in its
+// swing.
+fn reaching(hatch: Solid, site: Site, swing: Int) -> Dive {
+  start = Point(hatch.rect.center().x, hatch.rect.bottom + 0.2501)
+  var dive = with_lifting(hatch, site, start, swing - 1)
+  dive.diver.velocity.y = -0.5
+  dive.advance(inhale, 1)
+  dive
+}
+
+test "the saloon's hatch stops her 0.3 s into its swing, and lets her by at 0.6 s" {
+  (swing, expected) = each((300, 1), (600, 0))
+  var dive = reaching(saloon.site.solids[2], saloon.site, swing)
+  dive.advance(inhale, 3000)
+  expect touched(dive) == List.filled(expected, "Hatch") and dive.depth() < 17.0
 }
