@@ -378,3 +378,14 @@ test "the saloon's hatch stops her 0.3 s into its swing, and lets her by at 0.6 
   dive.advance(inhale, 3000)
   expect touched(dive) == List.filled(expected, "Hatch") and dive.depth() < 17.0
 }
+
+test "every hatchway stops her until its lid is upright at 0.5 s, and never after" {
+  for (site, hatch) in all_hatches() {
+    for swing in [1, 499, 500, 501, 699, 700] + List.filled_by(26, i => 30 * i + 15) {
+      dive = reaching(hatch, site, swing)
+      is_stopped = dive.diver.body().top >= hatch.rect.bottom
+      expect (swing, is_stopped) == (swing, swing < 500)
+      expect touched(dive) == List.filled(if is_stopped { 1 } else { 0 }, "Hatch")
+    }
+  }
+}
