@@ -31,7 +31,8 @@ remembers your best at each site. A dive is lost if she surfaces or the tank run
 - The air in her lungs and her sealed vest swells as she rises, and lifts her faster. Above the dashed
   line, even empty lungs won't stop her.
 - Her bubbles gather under ceilings. A full bay spills into the next, and once both are full they deepen
-  together. To open a hatch, breathe under it.
+  together. To open a hatch, breathe under it. It swings for 0.7 s, and stops her for the first 0.5 s,
+  until its lid stands upright.
 - An open lid stops her where it lies, and that's a bump like any other. It doesn't strike her while it
   swings. If it comes to rest on her, that's one touch, and it lets her out in any direction.
 - A kick near a floor stirs up silt, and she can't take a photograph until it thins. Glide in.

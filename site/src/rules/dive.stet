@@ -4,15 +4,15 @@ import ./breath
 import ./dive_log { DiveLog, Thing, Touch, keeps_touches, mentions }
 import ./dive_site { Site }
 import ./dive_specs {
-  has_logged_contacts, has_opened, hatches_only_rise, is_barred, is_happening, keeps_off_lids,
-  place_of,
+  has_cleared, has_logged_contacts, has_opened, hatches_only_rise, is_barred, is_happening,
+  keeps_off_lids, place_of,
 }
 import ./diver { Controls, Diver, is_in_contact, reaches_into }
 import ./gas
 import ./geometry { Point, Rect }
 import ./outlines { is_brushing }
 import ./photo { Photo, is_in_ring }
-import ./pocket { Pocket, full_swing, has_lift, obeys_hatch_rule }
+import ./pocket { Pocket, full_swing, has_lift, obeys_hatch_rule, upright_swing }
 import ./silt { Silt, blinding_murk }
 
 // No step is longer than this many milliseconds, so nothing jumps through a wall.
@@ -54,11 +54,11 @@ pub type Dive {
   claim every method {
     hatches_only_rise(old @air, @air, @elapsed_ms - old @elapsed_ms)
   }
-  // She never gets into a solid, unless it's a hatch that has opened.
+  // She never gets into a solid, unless it's a hatch that has swung out of her way.
   claim every method {
     every index, solid in @site.solids {
       if reaches_into(@diver.at, solid.rect) {
-        has_opened(@air, index) or reaches_into(old @diver.at, solid.rect)
+        has_cleared(@air, index) or reaches_into(old @diver.at, solid.rect)
       }
     }
   }
@@ -161,18 +161,19 @@ fn Dive.step(edit self, controls: Controls, ms: Size) {
   @ending = @find_ending()
 }
 
-fn Dive.is_open_hatch(self, solid: Int) -> Bool {
-  claim result == has_opened(@air, solid)
+fn Dive.has_swung(self, solid: Int, ms: Int) -> Bool {
+  claim if ms == upright_swing { result == has_cleared(@air, solid) }
+  claim if ms == full_swing { result == has_opened(@air, solid) }
 
   @site.solids[solid].part is :hatch(_)
-    and @air.pockets.any(pocket => pocket.ceiling.solid == solid and pocket.is_open())
+    and @air.pockets.any(pocket => pocket.ceiling.solid == solid and pocket.swing() >= ms)
 }
 
 // No silt lies on an open lid.
 fn Dive.silted_floors(self) -> List<Rect> {
   var floors = List<Rect>()
   for index, solid in @site.solids {
-    if not @is_open_hatch(index) { floors.push(solid.rect) }
+    if not @has_swung(index, full_swing) { floors.push(solid.rect) }
   }
 
   floors
@@ -182,7 +183,7 @@ fn Dive.silted_floors(self) -> List<Rect> {
 // on her doesn't, until she's out of it.
 fn Dive.obstacles(self) -> List<Rect> {
   claim every index, solid in @site.solids {
-    has_opened(@air, index) or any rect in result { identical(rect, solid.rect) }
+    has_cleared(@air, index) or any rect in result { identical(rect, solid.rect) }
   }
 
   claim every index, solid in @site.solids {
@@ -199,9 +200,9 @@ fn Dive.obstacles(self) -> List<Rect> {
 
   var obstacles: List<Rect> = [edge_at(0.0), edge_at(@site.width)]
   for index, solid in @site.solids {
-    if not @is_open_hatch(index) {
+    if not @has_swung(index, upright_swing) {
       obstacles.push(solid.rect)
-    } else if not @diver.body().overlaps(solid.open_lid()) {
+    } else if @has_swung(index, full_swing) and not @diver.body().overlaps(solid.open_lid()) {
       obstacles.push(solid.open_lid())
     }
   }
@@ -257,7 +258,7 @@ fn Dive.write_log(edit self, controls: Controls) {
 // All that's there for her box to bump.
 fn Dive.things(self) -> List<(Thing, Rect)> {
   claim every index, solid in @site.solids {
-    has_opened(@air, index) or any listed in result {
+    has_cleared(@air, index) or any listed in result {
       listed.0 == :solid(index) and identical(listed.1, solid.rect)
     }
   }
@@ -274,10 +275,10 @@ fn Dive.things(self) -> List<(Thing, Rect)> {
 
   var things = List<(Thing, Rect)>()
   for index, solid in @site.solids {
-    if @is_open_hatch(index) {
-      things.push((:lid(index), solid.open_lid()))
-    } else {
+    if not @has_swung(index, upright_swing) {
       things.push((:solid(index), solid.rect))
+    } else if @has_swung(index, full_swing) {
+      things.push((:lid(index), solid.open_lid()))
     }
   }
 

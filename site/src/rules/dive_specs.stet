@@ -17,6 +17,11 @@ pub spec fn has_opened(air: Air, solid: Int) -> Bool {
   }
 }
 
+// Whether it's a hatch that has swung for half a second, and so has left its hatchway.
+pub spec fn has_cleared(air: Air, solid: Int) -> Bool {
+  any pocket in air.pockets { pocket.ceiling.solid == solid and pocket.swing() >= 500 }
+}
+
 // No hatch has swung back, or swung for more than `ms` milliseconds.
 pub spec fn hatches_only_rise(before: Air, after: Air, ms: Int) -> Bool {
   after.pockets.size == before.pockets.size and every i, pocket in before.pockets {
@@ -41,7 +46,7 @@ pub spec fn is_barred(site: Site, air: Air, from: Point, to: Point) -> Bool {
     if has_opened(air, index) {
       reaches_into(to, solid.open_lid()) and not reaches_into(from, solid.open_lid())
     } else {
-      reaches_into(to, solid.rect)
+      reaches_into(to, solid.rect) and not has_cleared(air, index)
     }
   }
 }
@@ -49,7 +54,7 @@ pub spec fn is_barred(site: Site, air: Air, from: Point, to: Point) -> Bool {
 // Whether the log has every solid, open lid and fragile thing that she's touching.
 pub spec fn has_logged_contacts(dive: Dive) -> Bool {
   has_solids = every index, solid in dive.site.solids {
-    if is_in_contact(dive.diver, solid.rect) and not has_opened(dive.air, index) {
+    if is_in_contact(dive.diver, solid.rect) and not has_cleared(dive.air, index) {
       mentions(dive.log.touches, :solid(index))
     }
   }
@@ -68,7 +73,7 @@ pub spec fn has_logged_contacts(dive: Dive) -> Bool {
 // Where a thing stops her, unless it's fragile or isn't there.
 pub spec fn place_of(dive: Dive, thing: Thing) -> Rect? {
   match thing {
-    :solid(index) if has_opened(dive.air, index) => none
+    :solid(index) if has_cleared(dive.air, index) => none
     :solid(index) => dive.site.solids.get(index)?.rect
     :lid(index) if has_opened(dive.air, index) => dive.site.solids.get(index)?.open_lid()
     :lid(_) | :fragile(_) => none

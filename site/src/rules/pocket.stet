@@ -6,6 +6,9 @@ import ./geometry { Point }
 // A hatch is open once it has been lifted for this many milliseconds, and then it stays open.
 pub const full_swing = 700
 
+// After this many, its lid stands upright and is out of her way.
+pub const upright_swing = 500
+
 pub data Hatch { grams: Size, swing: Int = 0 }
 
 pub data Pocket { ceiling: Ceiling, hatch: Hatch? = none, amount: Amount = 0 }
