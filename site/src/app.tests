@@ -125,6 +125,30 @@ test "on any phone, either way up, nothing hides her on the way through any site
   }
 }
 
+// Whether the labels and figures that share a line stand 7 pixels apart, which is twice a space,
+// and each fits its own place on the screen.
+fn has_figures_apart(tab: BrowserTab) -> Bool {
+  width = tab.bounding_box(css("main")).width
+  boxes = tab.bounding_boxes(css("dt, dd"))
+  not tab.overflows_horizontally(css("dt, dd, dl, .glass, dialog")) and boxes.all(box => {
+    margins = BoundingBox {
+      x: box.x - 7.0,
+      y: box.y + 1.0,
+      width: box.width + 14.0,
+      height: box.height - 2.0,
+    }
+
+    box.x + box.width <= width and boxes.count(other => other.overlaps(margins)) == 1
+  })
+}
+
+test "at 320 px, no label or figure touches its neighbor, in the hold or in its log" {
+  tab = dive_on_a_phone(320, 568, site: "The Hold")
+  if each(false, true) { tab.tap("Pause, and read the log") }
+  expect tab.texts(css(".in-tank dd")) == ["1057 L"]
+  expect has_figures_apart(tab)
+}
+
 test "clicking about at random breaks nothing" {
   set_time_limit(240s)
   expect open_game().run_random_steps(40) succeeds
