@@ -1,6 +1,6 @@
 import test_tabs { BoundingBox, BrowserTab, css, open_blank_tab, open_tab, wait }
 import ./paint/camera
-import ./playing { open_game, start_dive }
+import ./playing { hold, open_game, start_dive }
 import ./rules/dive_site { Site }
 import ./rules/diver { Diver }
 import ./rules/geometry { Point }
@@ -147,6 +147,26 @@ test "at 320 px, no label or figure touches its neighbor, in the hold or in its 
   if each(false, true) { tab.tap("Pause, and read the log") }
   expect tab.texts(css(".in-tank dd")) == ["1057 L"]
   expect has_figures_apart(tab)
+}
+
+// The widths include both sides of each one at which the layout changes.
+const widths = [320, 340, 352, 353, 360, 390, 480, 540, 568, 640, 641, 736, 737, 1280]
+
+test "from 320 px up, either way up, labels and figures stand apart and each keeps to one line" {
+  set_time_limit(120s)
+  tab = dive_on_a_phone(320, 568, site: "The Hold")
+
+  // This gives her lift a sign.
+  hold(tab, "space", 1s)
+  if each(false, true) { tab.tap("Pause, and read the log") }
+  for width in widths {
+    for height in [min(width - 40, 400), width + 200] {
+      tab.resize(width, height)
+      expect (width, height, has_figures_apart(tab)) == (width, height, true)
+      expect tab.bounding_boxes(css("dt, dd")).all(box => box.height < 26.0)
+      expect not tab.overflows_horizontally(css(".instruments, dialog"))
+    }
+  }
 }
 
 test "clicking about at random breaks nothing" {
