@@ -17,7 +17,7 @@ span { color: var(--gold); font-variant-numeric: tabular-nums }
   .advice { bottom: 6.25rem }
 }
 
-/* A phone on its side has room only between the pads. */
-@media (pointer: coarse) and (orientation: landscape) {
+/* A phone on its side has room only between the pads, if any words fit there. */
+@media (pointer: coarse) and (orientation: landscape) and (min-width: 30rem) {
   .advice { bottom: 1rem; max-width: calc(100% - 23rem); font-size: 0.8rem }
 }

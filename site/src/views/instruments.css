@@ -6,22 +6,26 @@
   gap: 0.4rem;
 }
 
-.readings { display: grid; flex: 0 1 19.5rem; grid-template-columns: 4fr 4.4fr 3.6fr 2.4fr; gap: 0; margin: 0 }
+.readings { display: grid; flex: 0 1 19.5rem; grid-template-columns: 4fr 4.4fr 3.6fr 2.4fr; gap: 0 0.5rem; margin: 0 }
 .supply { flex: 1 1 14rem; max-width: 21rem; margin-inline-start: auto }
 .tools { display: flex; align-items: center; padding: 0.25rem }
 
-/* A phone on its side has room for only one thin row above her. */
+/* A phone on its side has room for only one thin row above her. The narrowest need a second. */
 @media (orientation: landscape) and (max-width: 46rem), (orientation: landscape) and (max-height: 24rem) {
-  .instruments { inset: 0.25rem 0.25rem auto; flex-wrap: nowrap; gap: 0.25rem }
-  .readings, .supply { flex: 0 1 17rem; align-content: center; padding: 0.25rem 0.4rem }
+  .instruments { inset: 0.25rem 0.25rem auto; justify-content: end; gap: 0.25rem }
+  .readings, .supply { flex: 1 1 0; max-width: 17rem; align-content: center; padding: 0.25rem 0.4rem }
   .tools { padding: 0 }
-  .instruments :global(dl) { column-gap: 0.25rem }
   .instruments :global(dt) { font-size: 0.65rem }
-  .instruments :global(dd) { font-size: 0.8rem; white-space: nowrap }
+  .instruments :global(dd) { font-size: 0.8rem }
 }
 
 @media (orientation: portrait) and (max-width: 40rem) {
   .instruments { display: grid; grid-template-columns: minmax(0, 1fr) auto }
   .supply { max-width: none; margin: 0 }
   .tools { flex-direction: column; grid-area: 1 / 2 / span 2; padding: 0 }
+}
+
+@media (orientation: portrait) and (max-width: 22rem) {
+  .instruments { inset-inline: 0.5rem }
+  .readings, .supply { padding-inline: 0.4rem }
 }

@@ -15,7 +15,7 @@
 .logbook > :global(*), p { margin: 0 }
 p { color: var(--mist) }
 h2 { margin: 0; font: 2rem / 1.2 var(--font-heading); outline: none }
-.summary { display: grid; grid-template-columns: repeat(5, 1fr); gap: 0 }
+.summary { display: grid; grid-template-columns: repeat(5, 1fr); gap: 0 0.5rem }
 
 footer[inert] button { opacity: 0.4 }
 

@@ -7,3 +7,7 @@ dd {
   line-height: 1.2;
   white-space: nowrap;
 }
+
+@media (max-width: 22rem) {
+  dd { font-size: 0.875rem }
+}
