@@ -40,8 +40,8 @@ remembers your best at each site. A dive is lost if she surfaces or the tank run
   and fins count, and her hair, torch beam, gauge and bubbles don't. A small gap in a thing, as between
   branches, is part of it. What she photographs is behind her, out of reach.
 
-The page counts air in liters at surface pressure. The numbers suit a game, so she responds several
-times faster than a real diver, and her tank is small.
+The page counts air in liters at surface pressure, as the log says. The numbers suit a game, so she
+responds several times faster than a real diver, and her tank is small.
 
 ## Limits of the game
 

@@ -169,6 +169,13 @@ test "from 320 px up, either way up, labels and figures stand apart and each kee
   }
 }
 
+test "on the smallest phone, the log says what its liters are, with no need to tap or scroll" {
+  tab = dive_on_a_phone(320, 568, site: "The Hold")
+  tab.tap("Pause, and read the log")
+  note = tab.bounding_box(css("dialog p", text: "Air, in liters at surface pressure"))
+  expect note.y > 0.0 and note.y + note.height < tab.bounding_box(css("footer")).y
+}
+
 test "clicking about at random breaks nothing" {
   set_time_limit(240s)
   expect open_game().run_random_steps(40) succeeds

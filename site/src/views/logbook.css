@@ -16,6 +16,7 @@
 p { color: var(--mist) }
 h2 { margin: 0; font: 2rem / 1.2 var(--font-heading); outline: none }
 .summary { display: grid; grid-template-columns: repeat(5, 1fr); gap: 0 0.5rem }
+.units { margin-bottom: 0.25rem; font-size: 0.8rem }
 
 footer[inert] button { opacity: 0.4 }
 

@@ -63,13 +63,16 @@ pub view Logbook(dive: Dive) {
       <Reading label="Breaths" value="{dive.log.breaths.size}"/>
       <Reading label="Touches" value="{dive.log.touches.size}"/>
     </dl>
+    <div>
+      <p class="units">"Air, in liters at surface pressure"</p>
+      <AirBar shares={shares_of(dive.air)}/>
+    </div>
     <DepthChart dive={dive}/>
     if dive.log.touches.is_empty() {
       <p>"She touched nothing at all."</p>
     } else {
       <TouchTable dive={dive}/>
     }
-    <AirBar shares={shares_of(dive.air)}/>
     <Choices dive={dive} inert={@is_fresh}/>
   </dialog.AlertDialog>
 }
