@@ -1,0 +1,48 @@
+import test_tabs { BoundingBox, BrowserTab, css, wait }
+import ../playing { start_dive }
+import ../sites/winter_garden
+import ./camera
+
+with test_tabs
+
+// Where the white words are along one row of the canvas. A gap as wide as `space` parts two copies.
+fn runs_of_white(tab: BrowserTab, y: F64, space: F64) -> List<BoundingBox> {
+  var runs = List<BoundingBox>()
+  for x in marks(0.0, tab.bounding_box(css("#sea")).width - 1.0, 1.0) {
+    color = tab.color_at(css("#sea"), x, y)
+    if color.r < 215 or color.b < 215 { continue }
+    if runs.last() is some(run) and x - run.x - run.width < space {
+      runs[runs.size - 1].width = x - run.x
+    } else {
+      runs.push(BoundingBox { x, y, width: 0.0, height: 1.0 })
+    }
+  }
+
+  runs
+}
+
+// Whether there's a caption over the line, with water between its ends and any edge or panel. It's
+// about 3 m long, by the font, and may sit as low as the line itself.
+fn shows_whole_caption(tab: BrowserTab, dive: Dive) -> Bool {
+  canvas = tab.bounding_box(css("#sea"))
+  panels = tab.bounding_boxes(css(".glass, .pads button"))
+  seen = camera.view_of(dive.site, dive.diver.at, canvas.width / canvas.height)
+  scale = canvas.width / seen.width()
+  [0.22, 0.12].any(height => {
+    y = (breath.runaway_depth(dive.air) - height - seen.top) * scale
+    runs_of_white(tab, y, 0.4 * scale).any(run => {
+      margins = BoundingBox { ..run, x: run.x - 0.12 * scale, width: run.width + 0.24 * scale }
+      run.width > 2.4 * scale
+        and margins.x > 0.0
+        and margins.x + margins.width < canvas.width
+        and not panels.any(panel => panel.overlaps(margins))
+    })
+  })
+}
+
+test "on a phone, the whole of the line's caption shows at the winter garden's start" {
+  tab = start_dive("The Winter Garden")
+  tab.resize(390, 800)
+  wait(100ms)
+  expect shows_whole_caption(tab, Dive(winter_garden.site))
+}
