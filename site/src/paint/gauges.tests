@@ -1,5 +1,5 @@
 import test_tabs { BoundingBox, BrowserTab, css, wait }
-import ../playing { start_dive }
+import ../playing { follow_guide, start_dive }
 import ../sites/winter_garden
 import ./camera
 
@@ -45,4 +45,29 @@ test "on a phone, the whole of the line's caption shows at the winter garden's s
   tab.resize(390, 800)
   wait(100ms)
   expect shows_whole_caption(tab, Dive(winter_garden.site))
+}
+
+// On the wide screens the line is level with the instruments, and the only room is between them.
+test "a whole caption shows on a screen of any shape" {
+  set_time_limit(120s)
+  tab = start_dive("The Winter Garden")
+  for (width, height) in [(360, 800), (768, 1024), (900, 560), (1280, 720)] {
+    tab.resize(width, height)
+    wait(100ms)
+    expect (width, shows_whole_caption(tab, Dive(winter_garden.site))) == (width, true)
+  }
+}
+
+test "a whole caption shows wherever she is along the line" {
+  set_time_limit(240s)
+  tab = start_dive("The Winter Garden")
+  tab.resize(390, 900)
+  wait(100ms)
+  var next_look = 4.0
+  _ = follow_guide(tab, winter_garden.site, dive => {
+    if dive.diver.at.x < next_look { return false }
+    expect (next_look, shows_whole_caption(tab, dive)) == (next_look, true)
+    next_look += 1.5
+    next_look > 13.0
+  })
 }
