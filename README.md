@@ -29,7 +29,8 @@ remembers your best at each site. A dive is lost if she surfaces or the tank run
 - She answers a breath a moment late. The gauge behind her shows her lungs, and its notch is the level
   at which she would hover.
 - The air in her lungs and her sealed vest swells as she rises, and lifts her faster. Above the dashed
-  line, even empty lungs won't stop her.
+  line, even empty lungs won't stop her. Its caption shows once, in the red band above it, whenever the
+  panels leave room there.
 - Her bubbles gather under ceilings. A full bay spills into the next, and once both are full they deepen
   together. To open a hatch, breathe under it. It swings for 0.7 s, and stops her for the first 0.5 s,
   until its lid stands upright.

@@ -4,7 +4,8 @@ import math { tau }
 import ../rules/breath { fullness }
 import ../rules/dive { Dive }
 import ../rules/geometry { Point, Rect }
-import ./pen { Pen, block, caption, close_up, marks, shade, tint }
+import ./clearing
+import ./pen { Pen, block, caption, caption_area, close_up, marks, shade, tint }
 import ./sketch
 
 // This is in centimeters.
@@ -12,6 +13,10 @@ const gauge_height = 90.0
 
 // This is in milliseconds.
 const ripple_time = 700
+
+// The dashed line, and the red band above it, are this many meters thick.
+const line_thickness = 0.025
+const band_thickness = 0.9
 
 // The gauge fills as her lungs do, and its notch is the level at which she would hover.
 pub fn paint_lung_gauge(pen: Pen, dive: Dive) {
@@ -43,15 +48,29 @@ pub fn paint_runaway_line(pen: Pen, dive: Dive, seen: Rect) {
   warning = "#ffd9cf"
   shade(
     pen,
-    Rect { ..seen, top: depth - 0.9, bottom: depth },
+    Rect { ..seen, top: depth - band_thickness, bottom: depth },
     "rgb(255 90 70 / 0)",
     "rgb(255 90 70 / .3)",
   )
   for x in marks(seen.left - 1.0, seen.right + 1.0, 0.4) {
-    block(pen, Rect.around(Point(x, depth), 0.22, 0.025), warning)
+    block(pen, Rect.around(Point(x, depth), 0.22, line_thickness), warning)
+  }
+}
+
+// The caption keeps to the red band, as near the middle of the screen as the panels let it be.
+pub fn paint_runaway_caption(pen: Pen, dive: Dive, seen: Rect, panels: [Rect]) {
+  depth = breath.runaway_depth(dive.air)
+  band = Rect {
+    ..seen,
+    top: max(depth - band_thickness, seen.top),
+    bottom: min(depth - line_thickness / 2.0, seen.bottom),
   }
 
-  for x in marks(seen.left - 3.0, seen.right + 3.0, 9.0) {
-    caption(pen, Point(x, depth - 0.22), "no way back above here", "#fff")
-  }
+  if band.height() <= 0.0 { return }
+  text = "no way back above here"
+  usual = Point(seen.center().x, depth - 0.22)
+  letters = caption_area(pen, usual, text)
+  wanted = Rect { ..letters, left: letters.left - 0.1, right: letters.right + 0.1 }
+  place = clearing.nearest(wanted, band, panels) else return
+  caption(pen, usual + place.center() - wanted.center(), text, "#fff")
 }

@@ -9,7 +9,7 @@ with test_tabs
 fn runs_of_white(tab: BrowserTab, y: F64, space: F64) -> List<BoundingBox> {
   var runs = List<BoundingBox>()
   for x in marks(0.0, tab.bounding_box(css("#sea")).width - 1.0, 1.0) {
-    color = tab.color_at(css("#sea"), x, y)
+    color = tab.color_at(css("#sea"), x, y.floor())
     if color.r < 215 or color.b < 215 { continue }
     if runs.last() is some(run) and x - run.x - run.width < space {
       runs[runs.size - 1].width = x - run.x
@@ -31,7 +31,7 @@ fn shows_whole_caption(tab: BrowserTab, dive: Dive) -> Bool {
   [0.22, 0.12].any(height => {
     y = (breath.runaway_depth(dive.air) - height - seen.top) * scale
     runs_of_white(tab, y, 0.4 * scale).any(run => {
-      margins = BoundingBox { ..run, x: run.x - 0.12 * scale, width: run.width + 0.24 * scale }
+      margins = BoundingBox { ..run, x: run.x - 0.08 * scale, width: run.width + 0.16 * scale }
       run.width > 2.4 * scale
         and margins.x > 0.0
         and margins.x + margins.width < canvas.width

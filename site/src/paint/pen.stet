@@ -55,12 +55,30 @@ pub fn in_frame(pen: Pen, frame: Frame, paint: fn()) {
 
 pub fn caption(pen: Pen, center: Point, text: Str, color: Str) {
   close_up(pen, center, () => {
-    pen.font = "600 22px system-ui, sans-serif"
-    pen.text_align = :center
-    pen.text_baseline = :middle
+    use_caption_font(pen)
     pen.fill_style = color
     pen.fill_text(text, 0, 0)
   })
+}
+
+// What a caption's letters would cover.
+pub fn caption_area(pen: Pen, center: Point, text: Str) -> Rect {
+  pen.save()
+  use_caption_font(pen)
+  size = pen.measure_text(text)
+  pen.restore()
+  Rect {
+    left: center.x - size.actual_bounding_box_left / 100.0,
+    right: center.x + size.actual_bounding_box_right / 100.0,
+    top: center.y - size.actual_bounding_box_ascent / 100.0,
+    bottom: center.y + size.actual_bounding_box_descent / 100.0,
+  }
+}
+
+fn use_caption_font(pen: Pen) {
+  pen.font = "600 22px system-ui, sans-serif"
+  pen.text_align = :center
+  pen.text_baseline = :middle
 }
 
 // A number from 0 to 1 that looks random, but is the same for a seed in every frame.

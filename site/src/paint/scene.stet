@@ -42,6 +42,19 @@ pub fn paint(pen: Pen, dive: Dive, time: F64) {
   gauges.paint_touch_ripple(pen, dive)
   gauges.paint_lung_gauge(pen, dive)
   goals.paint_pointer(pen, dive.next_ring(), seen)
+  gauges.paint_runaway_caption(pen, dive, seen, panels_over(pen.canvas, seen))
+}
+
+// The parts of the site that the rest of the page is in front of.
+fn panels_over(canvas: HTMLCanvasElement, seen: Rect) -> List<Rect> {
+  screen = canvas.get_bounding_client_rect()
+  scale = seen.width() / screen.width
+  document.query_selector_all(".glass, .pads button, .menu, dialog").map(panel => {
+    box = panel.get_bounding_client_rect()
+    left = seen.left + (box.x - screen.x) * scale
+    top = seen.top + (box.y - screen.y) * scale
+    Rect { left, right: left + box.width * scale, top, bottom: top + box.height * scale }
+  })
 }
 
 fn paint_fragiles(pen: Pen, dive: Dive, seen: Rect, time: F64) {
