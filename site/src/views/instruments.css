@@ -6,7 +6,7 @@
   gap: 0.4rem;
 }
 
-.readings { display: grid; flex: 0 1 19.5rem; grid-template-columns: 4fr 4.4fr 3.6fr 2.4fr; gap: 0 0.5rem; margin: 0 }
+.readings { display: grid; flex: 0 1 19.5rem; grid-template-columns: 4fr 4.4fr 3.6fr 2.4fr; gap: 0 0.9rem; margin: 0 }
 .supply { flex: 1 1 14rem; max-width: 21rem; margin-inline-start: auto }
 .tools { display: flex; align-items: center; padding: 0.25rem }
 
@@ -14,6 +14,7 @@
 @media (orientation: landscape) and (max-width: 46rem), (orientation: landscape) and (max-height: 24rem) {
   .instruments { inset: 0.25rem 0.25rem auto; justify-content: end; gap: 0.25rem }
   .readings, .supply { flex: 1 1 0; max-width: 17rem; align-content: center; padding: 0.25rem 0.4rem }
+  .readings { column-gap: 0.5rem }
   .tools { padding: 0 }
   .instruments :global(dt) { font-size: 0.65rem }
   .instruments :global(dd) { font-size: 0.8rem }
@@ -27,5 +28,6 @@
 
 @media (orientation: portrait) and (max-width: 22rem) {
   .instruments { inset-inline: 0.5rem }
+  .readings { column-gap: 0.5rem }
   .readings, .supply { padding-inline: 0.4rem }
 }
