@@ -288,7 +288,7 @@ fn lid_underside(hatch: Solid, along: F64) -> F64 {
 type Percent = Int where 0 <= it <= 100
 
 test "an open lid stops her where it's drawn, from above or below" (share: Percent) {
-  (site, hatch) = all_hatches()[each(0..4)]
+  (site, hatch) = all_hatches()[each(0..all_hatches().size)]
   along = -0.8 + 0.046 * F64(share)
   is_rising = each(false, true)
   start = Point(hatch.rect.right + along, hatch.rect.top + if is_rising { 0.8 } else { -1.0 })
@@ -303,7 +303,7 @@ test "an open lid stops her where it's drawn, from above or below" (share: Perce
 }
 
 test "an open lid stops her at each of its ends" {
-  (site, hatch) = all_hatches()[each(0..4)]
+  (site, hatch) = all_hatches()[each(0..all_hatches().size)]
   (kick, from, to) = each((Side.right, -1.5, -0.85), (Side.left, 4.5, 3.85))
   start = Point(hatch.rect.right + from, hatch.rect.top - 0.12)
   var dive = with_lifting(hatch, Site { ..site, solids: [hatch] }, start, 700)
@@ -312,7 +312,7 @@ test "an open lid stops her at each of its ends" {
 }
 
 test "at every site she lands on the open lid, and not on the deck under it" {
-  (site, hatch) = all_hatches()[each(0..4)]
+  (site, hatch) = all_hatches()[each(0..all_hatches().size)]
   var dive = with_lifting(hatch, site, Point(hatch.rect.right + 1.5, hatch.rect.top - 1.0), 700)
   dive.advance(exhale, 4000)
   expect touched(dive) == ["Hatch"]

@@ -1,5 +1,6 @@
 import test_tabs { BrowserTab, becomes_true, css, wait }
-import ../playing { hold, numbers, start_dive }
+import ../playing { follow_guide, hold, numbers, start_dive }
+import ../sites/winter_garden
 
 with test_tabs
 
@@ -40,6 +41,17 @@ test "the log lists each break and bump inside the wreck, in order" {
   expect tab.texts(css("tbody td:first-child"))
     == ["Tea service", "Deck", "Tea service", "Tea service", "Porcelain vase", "Bulkhead", "Deck"]
   expect tab.count(css("figure circle")) == 7
+}
+
+test "the log lists a landing on an open lid as a bump on the hatch" {
+  set_time_limit(240s)
+  tab = start_dive("The Winter Garden")
+  _ = follow_guide(tab, winter_garden.site, dive => dive.has_every_photo())
+  tab.press("right")
+  wait(7s)
+  expect tab.texts(css("#depth dd")) == ["4.9 m"]
+  tab.press("escape")
+  expect tab.texts(css("tbody td:nth-child(-n + 2)")) == ["Hatch", "Bumped"]
 }
 
 test "the list of touches doesn't cut a word short, on a wide screen or a phone" {
