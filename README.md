@@ -73,15 +73,19 @@ return. A sum would panic if it overflowed, which takes far more air than any ta
    start or end (pocket.stet, dive.stet, app.stet). It's only tested that each hatch has a pocket under
    it, with room for that much air, and that its depth is turned into millimeters correctly.
 4. **A shut hatch stops her, and so does the rest of the wreck.** No step takes her into a solid, unless
-   that very solid is a hatch that has opened fully (dive.stet). It's only tested that she starts clear
-   of the wreck, that she's too slow to jump over a solid in one step, and that an open hatch lets her
-   through.
-5. **The log has everything she touched.** After each step, it names every solid and fragile thing
-   that she's in or was just kept out of, apart from open hatches. Each new entry is such a touch, with
-   the right time and place, and no entry is ever lost or changed (dive.stet). An obstacle can't change
-   her course unless she touches it (diver.stet), though the two ends of a site aren't things, and
-   aren't logged. It's only tested how far a fragile thing reaches, and when touching something again
-   gets a second entry.
+   that very solid is a hatch that has swung for 0.5 s. None takes her into a fully open lid that she was
+   clear of. Only those and the site's two ends ever refuse her a move, so a swinging lid doesn't, and
+   nor does one that has come to rest on her (dive.stet). It's only tested that she starts clear of the
+   wreck, that she's too slow to jump over a solid in one step, and that an open lid's box is within
+   10 cm of its picture.
+5. **The log has everything she touched, and nothing else.** After each step, it names every solid and
+   open lid that her box is in or was just kept out of, apart from a hatchway that has cleared, and every
+   fragile thing that her outline meets. Each new entry is such a touch, with the right time and place,
+   and no entry is ever lost or changed (dive.stet). An obstacle can't change her course unless she
+   touches it (diver.stet), though the two ends of a site aren't things, and aren't logged. The claims
+   ask the code's own `is_brushing` whether two outlines meet. So it's only tested that it answers
+   rightly, and within 10 cm of the picture, for all six kinds as she turns, tilts and kicks. When
+   touching something again gets a second entry is only tested too.
 6. **Stars are kept, and have to be earned.** Recording a dive never lowers a site's stars. It raises
    only its own site's, only if it was finished, and never to three if its log has a touch. A finished
    dive leaves its site with just the stars that it earned, or the old best if that's more
@@ -99,7 +103,10 @@ The rest is **only tested**:
 - the log's depths and breaths, and that the page lists and plots what's in the log
 - that every site can be finished with three stars, by a guide who has only the player's controls.
   She's the diver behind the menu
-- the controls and figures on the page, and that on a phone none of them hides her on the guide's route
+- the controls and figures on the page, that from 320 px up they stand apart, and that on a phone none of
+  them hides her on the guide's route
+- that the dashed line's caption shows whole. The place that's chosen for it is proved to be clear of the
+  panels that it's told of (paint/clearing.stet), but measuring those, and finding any room, are tested
 - chosen pixels of the drawing. Those include the wreck's solids at each site, one hatch while it's
   shut, swinging and open, and the width of one bubble at three depths
 
@@ -110,7 +117,7 @@ to it. Any index, sum or range that the compiler can't prove safe is **checked a
 
 | In site/src | |
 |-|-|
-| rules/ | The simulation. Start at dive.stet, whose claims use the terms in dive_specs.stet |
+| rules/ | The simulation. Start at dive.stet, whose claims use the terms in dive_specs.stet. If you redraw her or a fragile thing, change its outline in outlines.stet too |
 | sites/ | The four dive sites, as data |
 | paint/ | The canvas. Start at scene.stet |
 | views/ | The menu, the instruments and the log |
