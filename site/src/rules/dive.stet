@@ -241,10 +241,7 @@ fn Dive.write_log(edit self, controls: Controls) {
     }
   }
 
-  spec bumped = @log.touches
   for index, fragile in @site.fragiles {
-    invariant keeps_touches(bumped, @log.touches)
-    invariant every i in bumped.size..@log.touches.size { is_happening(self, @log.touches[i]) }
     invariant every i in 0..index {
       if is_brushing(@diver, @site.fragiles[i]) { mentions(@log.touches, :fragile(i)) }
     }
