@@ -44,6 +44,31 @@ remembers your best at each site. A dive is lost if she surfaces or the tank run
 The page counts air in liters at surface pressure, as the log says. The numbers suit a game, so she
 responds several times faster than a real diver, and her tank is small.
 
+## Replay and practice
+
+Once time has passed, the log offers a **replay**, which opens paused at 0:00. Choosing a touch opens it
+3 s before that touch. It's silent, and any time in it shows the dive's last frame at or before that
+time. Watching changes nothing, so a paused dive can go on and still earn stars. Replays aren't saved.
+
+| Key | What it does in a replay |
+|-|-|
+| Space | Play or pause. It stops at the end |
+| ← and → | Go back or forward 1 s |
+| S | Switch between full and half speed |
+| T | Take over |
+| Esc | Return to the log |
+
+Each has a button, and the timeline can be dragged.
+
+If she surfaced, the log gives her **last chance to breathe out**. That's the latest moment from which,
+with nothing pressed, she wouldn't have surfaced within 30 s. It's marked on the chart and the timeline,
+and opens the replay as a touch does.
+
+Taking over starts a **practice** dive from the moment shown, unless the dive ended at that moment. Time
+runs after a count of 2 s, and leaving the window stops the count. All is as it was at that moment, and
+the rest of the old dive is given up. Practice lights no star and saves none. R returns to the latest
+takeover, while "Dive again", "Next site" and the menu start real dives.
+
 ## Limits of the game
 
 - Against decks, walls, beams, crates, hatches and the seabed she's a level box, 1.7 m by 0.5 m, however
