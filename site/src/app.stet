@@ -5,14 +5,12 @@ import ./keyboard
 import ./paint/scene
 import ./rules/dive { Dive }
 import ./rules/pocket { full_swing }
+import ./rules/recording { longest_frame }
 import ./views/advice { Advice }
 import ./views/instruments { Instruments }
 import ./views/logbook { Logbook }
 import ./views/menu { Menu }
 import ./views/pads { Pads }
-
-// A longer gap between frames counts as this many milliseconds, so a stall doesn't wreck a dive.
-const longest_frame = 100
 
 // The page never asks for so much time at once that `advance` can't vouch for a hatch.
 claim before Dive.advance(ms: ms) { ms < full_swing }
@@ -47,8 +45,9 @@ fn animate(canvas: HTMLCanvasElement) {
   var last_frame = (await Window.next_frame()).to_int_clamped()
   loop {
     now = (await Window.next_frame()).to_int_clamped()
-    game.tick(min(now - last_frame, longest_frame))
+    show_time = F64(now) / 1000.0
+    game.tick(min(now - last_frame, longest_frame), show_time)
     last_frame = now
-    scene.paint(pen, game.dive, F64(now) / 1000.0)
+    scene.paint(pen, game.dive, show_time)
   }
 }

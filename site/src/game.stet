@@ -6,6 +6,7 @@ import ./rules/dive { Dive }
 import ./rules/dive_site { Site }
 import ./rules/guide { Guide }
 import ./rules/held { Control, Held, Holder }
+import ./rules/recording { Recording }
 import ./sites/sites
 import ./sound
 
@@ -17,24 +18,26 @@ const head_start = 15_000
 pub type Phase = choosing | waiting | diving | reading_log
 
 pub var phase = Phase.choosing
-pub var dive = Dive(sites.all[0])
+pub var recording = Recording(sites.all[0])
 pub var held = Held {}
 var guide = Guide()
+var guided = Dive(sites.all[0])
 
 live saved_records = storage.slot("records", Records {})
 
+pub live dive = if @phase == :choosing { @guided } else { @recording.dive }
 pub live records = @saved_records.value
 pub live is_in_control = @phase is :waiting | :diving
 
 pub fn preview(site: Site) {
-  @dive = Dive(site)
+  @guided = Dive(site)
   @guide = Guide()
   enter(:choosing)
 }
 
 pub fn start(site: Site) {
   sound.wake()
-  @dive = Dive(site)
+  @recording = Recording(site)
   enter(:waiting)
 }
 
@@ -68,24 +71,24 @@ pub fn press(holder: Holder, control: Control) {
 
 pub fn release(holder: Holder) { @held.release(holder) }
 
-pub fn tick(ms: Int) {
+pub fn tick(ms: Int, show_time: F64) {
   match @phase {
     :choosing => advance_guide(ms)
-    :diving => advance_player(ms)
+    :diving => advance_player(ms, show_time)
     :waiting | :reading_log => return
   }
 }
 
 fn advance_guide(ms: Int) {
-  if @dive.ending is not none { preview(@dive.site) }
-  @guide.lead(edit @dive, if @dive.elapsed_ms == 0 { head_start } else { ms })
+  if @guided.ending is not none { preview(@guided.site) }
+  @guide.lead(edit @guided, if @guided.elapsed_ms == 0 { head_start } else { ms })
 }
 
-fn advance_player(ms: Int) {
+fn advance_player(ms: Int, show_time: F64) {
   // A coarse clock can give two frames the same time, and the second mustn't use up a tap.
   if ms <= 0 { return }
   before = Snapshot(@dive)
-  @dive.advance(@held.controls(), ms)
+  @recording.advance(@held.all(), ms, show_time)
   @held.end_frame()
   sound.play_breath(before.breath_until(@dive), ms)
   for cue in before.cues_until(@dive) { sound.play(cue) }

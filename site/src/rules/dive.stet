@@ -112,7 +112,7 @@ pub fn Dive.hatch_overhead(self) -> Pocket? {
 }
 
 pub fn Dive.advance(edit self, controls: Controls, ms: Int) {
-  claim @elapsed_ms <= old @elapsed_ms + max(ms, 0)
+  claim old @elapsed_ms <= @elapsed_ms <= old @elapsed_ms + max(ms, 0)
   claim if @ending is none { @elapsed_ms == old @elapsed_ms + max(ms, 0) }
   claim if old @ending is not none { identical(self, old self) }
 

@@ -27,10 +27,13 @@ pub fn Held.release(edit self, holder: Holder) { @holds.retain(hold => hold.hold
 
 pub fn Held.has(self, control: Control) -> Bool { @holds.any(hold => hold.control == control) }
 
+// All that counts as held in the next frame.
+pub fn Held.all(self) -> List<Control> { @holds.map(hold => hold.control) + @pressed }
+
 // If both sides are held, the later one wins.
-pub fn Held.controls(self) -> Controls {
+pub fn controls_of(held: [Control]) -> Controls {
   var controls = Controls {}
-  for control in @holds.map(hold => hold.control) + @pressed {
+  for control in held {
     match control {
       :inhale => controls.is_inhaling = true
       :kick(side) => controls.kick = side

@@ -5,19 +5,19 @@ test "she breathes in until the last key or finger lets go" {
   held.press(:pointer(1), :inhale)
   held.end_frame()
   held.release(:key("Space"))
-  expect held.controls().is_inhaling
+  expect controls_of(held.all()).is_inhaling
   held.release(:pointer(1))
-  expect held.controls() == Controls {}
+  expect controls_of(held.all()) == Controls {}
 }
 
 test "the later of two sides wins, until it's let go" {
   var held = Held {}
   held.press(:key("KeyA"), :kick(:left))
   held.press(:key("KeyD"), :kick(:right))
-  expect held.controls().kick == :right
+  expect controls_of(held.all()).kick == :right
   held.end_frame()
   held.release(:key("KeyD"))
-  expect held.controls().kick == :left
+  expect controls_of(held.all()).kick == :left
 }
 
 test control_for {
@@ -39,11 +39,11 @@ test "the next frame hears of every press, whenever it's let go" (presses: List<
     if control is :kick(side) { last_kick = side }
   }
 
-  expect held.controls().is_inhaling == presses.any(((control, _)) => control == :inhale)
-  expect held.controls().kick == last_kick
+  expect controls_of(held.all()).is_inhaling == presses.any(((control, _)) => control == :inhale)
+  expect controls_of(held.all()).kick == last_kick
 
   // The frame after that hears only of what's still held.
   held.end_frame()
-  expect held.controls().is_inhaling == presses.has((:inhale, false))
-  expect (held.controls() == Controls {}) == presses.all(((_, is_let_go)) => is_let_go)
+  expect controls_of(held.all()).is_inhaling == presses.has((:inhale, false))
+  expect (controls_of(held.all()) == Controls {}) == presses.all(((_, is_let_go)) => is_let_go)
 }

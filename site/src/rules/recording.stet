@@ -1,0 +1,84 @@
+// The player's dive, with every frame that led to it. A dive has no luck in it, so running the same
+// frames again gives the same dive, to the last bit.
+import ./dive { Dive }
+import ./dive_site { Site }
+import ./held { Control, controls_of }
+import ./recording_specs { dived, is_last_frame_by, is_true }
+
+// A longer gap between frames counts as this many milliseconds, so a stall doesn't wreck a dive.
+pub const longest_frame = 100
+
+// Stills are kept this many milliseconds apart, so that a jump has few frames to run.
+const still_gap = 1000
+
+// Each still has a copy of the log, so the gap grows with a long dive, to keep its memory in step.
+const gaps_per_dive = 200
+
+pub type FrameTime = Int where 0 < it <= longest_frame
+
+// A frame was asked to last for `ms`, and left the dive's clock at `end_ms`. It was painted with
+// `show_time`, which moves only what's there for show.
+pub data Frame { held: List<Control>, ms: FrameTime, end_ms: Int, show_time: F64 }
+
+// The dive as it was after its first `count` frames.
+pub data Still { count: Size, dive: Dive }
+
+pub type Recording {
+  pub readonly dive: Dive,
+  pub readonly frames: List<Frame> = [],
+  stills: List<Frozen<Still>>,
+}
+  // The frames lead to the very dive that's being played, and each has the time that it reached.
+  claim identical(dived(@dive.site, @frames), some(@dive))
+  claim every i, frame in @frames {
+    dived(@dive.site, @frames[..i + 1])?.elapsed_ms == frame.end_ms
+  }
+  claim every i, frame in @frames {
+    frame.end_ms <= @dive.elapsed_ms
+      and every earlier in 0..i { @frames[earlier].end_ms <= frame.end_ms }
+  }
+  claim @stills.size > 0 and @stills[0].count == 0
+  claim every still in @stills { is_true(still.value, @dive.site, @frames) }
+
+pub fn Recording.new(site: Site) -> Recording {
+  dive = Dive(site)
+  Recording { dive, stills: [Frozen.of(Still { count: 0, dive })] }
+}
+
+pub fn Recording.advance(edit self, held: List<Control>, ms: FrameTime, show_time: F64) {
+  // What has happened stays as it was.
+  claim identical(@frames, old @frames + [Frame { held, ms, end_ms: @dive.elapsed_ms, show_time }])
+
+  @dive.advance(controls_of(held), ms)
+  @frames.push(Frame { held, ms, end_ms: @dive.elapsed_ms, show_time })
+  gap = @dive.elapsed_ms - @stills[@stills.size - 1].dive.elapsed_ms
+  if gap >= max(still_gap, @dive.elapsed_ms / gaps_per_dive) {
+    @stills.push(Frozen.of(Still { count: @frames.size, dive: @dive }))
+  }
+}
+
+// The dive at its last frame at or before a time.
+pub fn Recording.still_at(self, ms: Size) -> Still {
+  claim is_true(result, @dive.site, @frames) and is_last_frame_by(ms, result, @frames)
+
+  var still = copy @stills[0].value
+  @wind(edit still, ms)
+  still
+}
+
+// Brings a still of this dive to that frame, which is quicker if it has only a little way to go on.
+pub fn Recording.wind(self, edit still: Still, ms: Size) {
+  proved require is_true(still, @dive.site, @frames)
+  claim is_true(still, @dive.site, @frames) and is_last_frame_by(ms, still, @frames)
+
+  count = @frames.partition_point(frame => frame.end_ms <= ms)
+  kept = @stills[@stills.partition_point(other => other.count <= count) - 1]
+  if not (kept.count <= still.count <= count) { still = kept.value }
+  while still.count < count {
+    invariant is_true(still, @dive.site, @frames)
+
+    frame = @frames[still.count]
+    still.dive.advance(controls_of(frame.held), frame.ms)
+    still.count += 1
+  }
+}
