@@ -11,6 +11,7 @@ import ./views/instruments { Instruments }
 import ./views/logbook { Logbook }
 import ./views/menu { Menu }
 import ./views/pads { Pads }
+import ./views/replay_bar { ReplayBar }
 
 // The page never asks for so much time at once that `advance` can't vouch for a hatch.
 claim before Dive.advance(ms: ms) { ms < full_swing }
@@ -27,7 +28,8 @@ view Page() {
     match game.phase {
       :choosing => <Menu/>
       :waiting | :diving => { <Instruments/> <Advice/> <Pads/> }
-      :reading_log => <Logbook dive={game.dive}/>
+      :reading_log(has_just_ended) => <Logbook dive={game.dive} has_just_ended={has_just_ended}/>
+      :replaying => { <Instruments/> <ReplayBar/> }
     }
     <Tooltips/>
   </main>
@@ -48,6 +50,6 @@ fn animate(canvas: HTMLCanvasElement) {
     show_time = F64(now) / 1000.0
     game.tick(min(now - last_frame, longest_frame), show_time)
     last_frame = now
-    scene.paint(pen, game.dive, show_time)
+    scene.paint(pen, game.dive, game.replay?.show_time() else show_time)
   }
 }

@@ -7,6 +7,7 @@ import ./rules/dive_site { Site }
 import ./rules/guide { Guide }
 import ./rules/held { Control, Held, Holder }
 import ./rules/recording { Recording }
+import ./rules/replay { Replay }
 import ./sites/sites
 import ./sound
 
@@ -15,17 +16,25 @@ const head_start = 15_000
 
 // The guide dives while the player is choosing a site. While waiting, time stands still until a
 // control is pressed.
-pub type Phase = choosing | waiting | diving | reading_log
+pub type Phase = choosing | waiting | diving | reading_log(has_just_ended: Bool) | replaying
 
 pub var phase = Phase.choosing
 pub var recording = Recording(sites.all[0])
 pub var held = Held {}
+pub var replay: Replay? = none
 var guide = Guide()
 var guided = Dive(sites.all[0])
 
 live saved_records = storage.slot("records", Records {})
 
-pub live dive = if @phase == :choosing { @guided } else { @recording.dive }
+pub live dive = if @replay is some(replay) {
+  replay.still.dive
+} else if @phase == :choosing {
+  @guided
+} else {
+  @recording.dive
+}
+
 pub live records = @saved_records.value
 pub live is_in_control = @phase is :waiting | :diving
 
@@ -43,24 +52,35 @@ pub fn start(site: Site) {
 
 pub fn pause() {
   if @phase == :diving { enter(:waiting) }
+  if edit @replay is some(replay) { replay.pause() }
 }
 
-pub fn open_log() { enter(:reading_log) }
+pub fn open_log() { enter(:reading_log(false)) }
 
 fn finish() {
   ended = @dive
   @saved_records.change(it => it.note(ended))
-  open_log()
+  enter(:reading_log(true))
 }
 
 pub fn close_log() {
   if @dive.ending is none { enter(:waiting) } else { preview(@dive.site) }
 }
 
+pub fn open_replay(before_ms: Int) {
+  enter(:replaying)
+  @replay = Replay(@recording, before_ms)
+}
+
+pub fn toggle_playing() { if edit @replay is some(replay) { replay.toggle_playing() } }
+pub fn toggle_speed() { if edit @replay is some(replay) { replay.toggle_speed() } }
+pub fn skip(by: Duration) { if edit @replay is some(replay) { replay.go_to(replay.ms + by.ms()) } }
+
 // A key that's let go in another window is never reported, so each phase starts with nothing held.
 fn enter(next: Phase) {
   @phase = next
   @held = Held {}
+  @replay = none
 }
 
 pub fn press(holder: Holder, control: Control) {
@@ -75,7 +95,8 @@ pub fn tick(ms: Int, show_time: F64) {
   match @phase {
     :choosing => advance_guide(ms)
     :diving => advance_player(ms, show_time)
-    :waiting | :reading_log => return
+    :replaying => if edit @replay is some(replay) { replay.tick(ms) }
+    :waiting | :reading_log(_) => return
   }
 }
 

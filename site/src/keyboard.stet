@@ -4,6 +4,7 @@ import ./rules/held { control_for }
 import ./sound
 
 type Shortcut = open_log | restart | mute
+type ReplayShortcut = play | back | forward | speed | open_log
 
 const commands: List<Command<Shortcut>> = [
   Command { id: :open_log, label: "Pause, and read the log", keys: "escape" },
@@ -11,10 +12,22 @@ const commands: List<Command<Shortcut>> = [
   Command { id: :mute, label: "Mute or unmute", keys: "m" },
 ]
 
+const replay_commands: List<Command<ReplayShortcut>> = [
+  Command { id: :play, label: "Play or pause", keys: "space" },
+  Command { id: :back, label: "Go back 1 s", keys: "left" },
+  Command { id: :forward, label: "Go forward 1 s", keys: "right" },
+  Command { id: :speed, label: "Switch between full and half speed", keys: "s" },
+  Command { id: :open_log, label: "Return to the log", keys: "escape" },
+]
+
 var listener = shortcuts.Listener()
 
 pub fn key_down(event: KeyEvent) {
-  if not game.is_in_control or event.ctrl or event.alt or event.meta { return }
+  if event.ctrl or event.alt or event.meta { return }
+  if game.is_in_control { diving_key(event) } else if game.phase == :replaying { replay_key(event) }
+}
+
+fn diving_key(event: KeyEvent) {
   if control_for(event.code) is some(control) {
     event.prevent_default()
     game.press(:key(event.code), control)
@@ -27,8 +40,21 @@ pub fn key_down(event: KeyEvent) {
   }
 }
 
+fn replay_key(event: KeyEvent) {
+  shortcut = @listener.press(event, replay_commands) else return
+  if event.repeat and shortcut is not :back | :forward { return }
+  match shortcut {
+    :play => game.toggle_playing()
+    :back => game.skip(-1s)
+    :forward => game.skip(1s)
+    :speed => game.toggle_speed()
+    :open_log => game.open_log()
+  }
+}
+
 pub fn key_up(event: KeyEvent) {
   // Otherwise letting go of Space would press whichever button has the focus.
-  if game.is_in_control and control_for(event.code) is not none { event.prevent_default() }
+  takes_keys = game.is_in_control or game.phase == :replaying
+  if takes_keys and control_for(event.code) is not none { event.prevent_default() }
   game.release(:key(event.code))
 }

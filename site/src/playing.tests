@@ -59,3 +59,18 @@ fn change_key(tab: BrowserTab, key: Str, was_down: Bool, is_down: Bool) {
   if is_down and not was_down { tab.key_down(key) }
   if was_down and not is_down { tab.key_up(key) }
 }
+
+// The replay of a dive in the wheelhouse on which Space was held from the start.
+pub fn replay_of_surfacing() -> BrowserTab {
+  tab = start_dive()
+  hold(tab, "space", 11s)
+  tab.click("Replay")
+  tab
+}
+
+pub fn replay_time(tab: BrowserTab) -> Text { tab.texts(css(".replay [role=timer]"))[0] }
+
+pub fn held_lamps(tab: BrowserTab) -> List<Text> {
+  labels: List<Text> = ["Kick left", "Kick right", "Breathe in"]
+  labels.filter(label => tab.count(css(".lamp.held[aria-label='{label}, held']")) == 1)
+}

@@ -5,6 +5,15 @@ pub fn clock(ms: Int) -> Text { "{ms / 60_000}:{(ms / 1000 % 60).zero_pad(2)}" }
 expect clock(59_999) == "0:59"
 expect clock(605_000) == "10:05"
 
+pub fn fine_clock(ms: Int) -> Text {
+  tenths = (ms + 50) / 100
+  "{clock(tenths * 100)}.{tenths % 10}"
+}
+
+expect fine_clock(2984) == "0:03.0"
+expect fine_clock(40_149) == "0:40.1"
+expect fine_clock(59_950) == "1:00.0"
+
 pub fn meters(depth: F64) -> Text { "{depth.to_fixed(1)} m" }
 
 pub fn lift(kilograms: F64) -> Text {

@@ -18,7 +18,7 @@ pub view Advice() {
   </div>
 }
 
-view HatchGauge(pocket: Pocket) {
+pub view HatchGauge(pocket: Pocket) {
   hatch = pocket.hatch else return
 
   <label>

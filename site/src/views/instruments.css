@@ -24,6 +24,7 @@
   .instruments { display: grid; grid-template-columns: minmax(0, 1fr) auto }
   .supply { max-width: none; margin: 0 }
   .tools { flex-direction: column; grid-area: 1 / 2 / span 2; padding: 0 }
+  .alone { align-self: start }
 }
 
 @media (orientation: portrait) and (max-width: 22rem) {

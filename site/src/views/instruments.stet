@@ -20,25 +20,37 @@ pub view Instruments() {
       <Reading id="touches" label="Touches" value="{game.dive.log.touches.size}"/>
     </dl>
     <div class="glass supply"><AirBar shares={shares_of(game.dive.air)}/></div>
-    <div class="glass tools">
-      <Tool
-        label={if sound.is_muted { "Unmute" } else { "Mute" }}
-        keys="M"
-        on.click={sound.toggle_mute()}
-      >
-        <Icon name={if sound.is_muted { icons.volume_x } else { icons.volume_2 }}/>
-      </Tool>
-      <Tool label="Restart" keys="R" on.click={game.start(game.dive.site)}>
-        <Icon name={icons.rotate_ccw}/>
-      </Tool>
-      <Tool label="Pause, and read the log" keys="Esc" on.click={game.open_log()}>
-        <Icon name={icons.pause}/>
-      </Tool>
-    </div>
+    if game.phase == :replaying {
+      <div class="glass tools alone">
+        <Tool label="Back to the log" keys="Esc" on.click={game.open_log()}>
+          <Icon name={icons.x}/>
+        </Tool>
+      </div>
+    } else {
+      <DiveTools/>
+    }
   </header>
 }
 
-view Tool(label: Literal, keys: Literal, children: view(), ...button) {
+view DiveTools() {
+  <div class="glass tools">
+    <Tool
+      label={if sound.is_muted { "Unmute" } else { "Mute" }}
+      keys="M"
+      on.click={sound.toggle_mute()}
+    >
+      <Icon name={if sound.is_muted { icons.volume_x } else { icons.volume_2 }}/>
+    </Tool>
+    <Tool label="Restart" keys="R" on.click={game.start(game.dive.site)}>
+      <Icon name={icons.rotate_ccw}/>
+    </Tool>
+    <Tool label="Pause, and read the log" keys="Esc" on.click={game.open_log()}>
+      <Icon name={icons.pause}/>
+    </Tool>
+  </div>
+}
+
+pub view Tool(label: Literal, keys: Literal, children: view(), ...button) {
   <button class="ghost icon" aria-label={label} data-tip={label} data-tip-keys={keys} ...>
     children()
   </button>

@@ -28,8 +28,8 @@ table lesson(ending: Ending?) -> Str? {
 // A dive can end while the player is still tapping Space or a pad. So the focus starts on the
 // heading and not on a button, a tap outside doesn't close the log, and for a moment it's too
 // fresh to take a tap or one of the dive's keys.
-pub view Logbook(dive: Dive) {
-  var is_fresh = dive.ending is not none
+pub view Logbook(dive: Dive, has_just_ended: Bool) {
+  var is_fresh = has_just_ended
   var takes_keys = false
 
   task settle {
@@ -89,6 +89,7 @@ view Choices(dive: Dive, ...footer) {
     >
       "Dive again"
     </button>
+    if dive.elapsed_ms > 0 { <button on.click={game.open_replay(0)}>"Replay"</button> }
     if next is some(site) {
       <button class="primary" on.click={game.start(site)}>"Next site"</button>
     }

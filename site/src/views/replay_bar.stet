@@ -1,0 +1,58 @@
+// The controls of a replay, which take the place of the pads and the advice.
+import icons { Icon }
+import ../game
+import ../rules/held { Control }
+import ../rules/wording
+import ./advice { HatchGauge }
+import ./instruments { Tool }
+
+pub view ReplayBar() {
+  replay = game.replay else return
+
+  <section class="glass replay" aria-label="Replay">
+    if game.dive.hatch_overhead() is some(pocket) {
+      <div class="glass hatch"><HatchGauge pocket={pocket}/></div>
+    }
+    <p><strong>"Replay"</strong><span role="timer">{wording.fine_clock(replay.ms)}</span></p>
+    <div class="buttons">
+      <Tool label="Back 1 s" keys="←" on.click={game.skip(-1s)}>"−1 s"</Tool>
+      <Tool
+        label={if replay.is_playing { "Pause" } else { "Play" }}
+        keys="Space"
+        on.click={game.toggle_playing()}
+      >
+        <Icon name={if replay.is_playing { icons.pause } else { icons.play }}/>
+      </Tool>
+      <Tool label="Forward 1 s" keys="→" on.click={game.skip(1s)}>"+1 s"</Tool>
+      <Tool
+        label="Half speed"
+        keys="S"
+        aria-pressed={replay.is_slow}
+        on.click={game.toggle_speed()}
+      >
+        "½×"
+      </Tool>
+      <div class="controls" role="group" aria-label="Her controls">
+        <Lamp control={:kick(:left)} label="Kick left"><Icon name={icons.arrow_left}/></Lamp>
+        <Lamp control={:kick(:right)} label="Kick right"><Icon name={icons.arrow_right}/></Lamp>
+        <Lamp control={:inhale} label="Breathe in">
+          <Icon name={icons.wind}/><span>"Breathe in"</span>
+        </Lamp>
+      </div>
+    </div>
+  </section>
+}
+
+// It's lit while its control was held.
+view Lamp(control: Control, label: Str, children: view()) {
+  is_held = game.replay?.was_held(control) else false
+
+  <div
+    class="lamp"
+    class.held={is_held}
+    role="img"
+    aria-label={if is_held { "{label}, held" } else { "{label}, not held" }}
+  >
+    children()
+  </div>
+}
