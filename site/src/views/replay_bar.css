@@ -2,8 +2,10 @@
   position: absolute;
   inset: auto 0.75rem 0.75rem;
   display: grid;
-  grid-template-columns: auto minmax(0, 1fr);
-  grid-template-rows: 3.25rem 2.75rem;
+  grid-template:
+    "time slider slider" 3.25rem
+    "buttons buttons controls" 2.75rem
+    / auto minmax(0, 1fr) auto;
   gap: 0.5rem 0.75rem;
   max-width: 46rem;
   margin-inline: auto;
@@ -11,11 +13,13 @@
   -webkit-user-select: none;
 }
 
-p { display: grid; align-content: center; min-width: 3.5em; margin: 0; line-height: 1.2 }
+p { display: grid; grid-area: time; align-content: center; min-width: 3.5em; margin: 0; line-height: 1.2 }
 strong { color: var(--gold) }
 [role="timer"] { font-variant-numeric: tabular-nums }
 
-.buttons { display: flex; grid-column: 1 / -1; gap: 0.5rem }
+.slider { grid-area: slider }
+
+.buttons { display: flex; grid-area: buttons; gap: 0.5rem }
 
 .buttons :global(button) {
   flex: 0 1 3rem;
@@ -31,7 +35,7 @@ strong { color: var(--gold) }
 
 .buttons :global(button[aria-pressed="true"]) { background: var(--foam); color: var(--abyss) }
 
-.controls { display: flex; align-items: center; gap: 0.25rem; margin-inline-start: auto }
+.controls { display: flex; grid-area: controls; align-items: center; gap: 0.3rem }
 .lamp { display: flex; align-items: center; gap: 0.3em; padding: 0.3rem 0.5rem; border-radius: 1rem; color: var(--mist); white-space: nowrap }
 .held { background: var(--lungs); color: var(--abyss) }
 
@@ -40,15 +44,28 @@ strong { color: var(--gold) }
 .hatch :global(label) { flex-direction: column; gap: 0; font-size: inherit }
 .hatch :global(progress) { flex: none; width: 5rem; margin-block: 0.25rem }
 
-@media (max-width: 30rem) {
-  .replay { inset: auto 0.25rem 0.25rem; column-gap: 0.4rem; padding-inline: 0.25rem }
-  .buttons { gap: 0.3rem }
-  .controls { gap: 0 }
-  .lamp { padding-inline: 0.1rem; font-size: 0.85rem }
-  .lamp span { display: none }
+@media (max-width: 32rem) and (height > 35rem) {
+  .replay {
+    inset: auto 0.5rem 0.5rem;
+    grid-template: "time controls" auto "slider slider" 3rem "buttons buttons" 2.75rem / minmax(0, 1fr) auto;
+    column-gap: 0.4rem;
+    padding-inline: 0.5rem;
+    font-size: 0.85rem;
+  }
+
+  p { display: flex; align-items: center; gap: 0.5rem }
+  .buttons :global(button) { flex-grow: 1 }
+  .lamp { padding: 0.2rem 0.3rem }
 }
 
-/* On the hold's seabed, she's three quarters of the way down a short screen. */
-@media (max-height: 32rem) {
+/* On the hold's seabed, she's nearly three quarters of the way down a short screen. */
+@media (max-height: 35rem) {
   .replay { bottom: 0.15rem; grid-template-rows: 2rem 2.25rem; row-gap: 0.3rem; padding-block: 0.2rem; font-size: 0.8rem }
+}
+
+@media (max-width: 32rem) and (max-height: 35rem) {
+  .replay { inset-inline: 0.15rem; column-gap: 0.3rem; padding-inline: 0.25rem }
+  .buttons { gap: 0.3rem }
+  .lamp { padding: 0.1rem }
+  .lamp span { display: none }
 }

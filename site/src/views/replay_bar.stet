@@ -5,6 +5,7 @@ import ../rules/held { Control }
 import ../rules/wording
 import ./advice { HatchGauge }
 import ./instruments { Tool }
+import ./timeline { Timeline }
 
 pub view ReplayBar() {
   replay = game.replay else return
@@ -14,6 +15,7 @@ pub view ReplayBar() {
       <div class="glass hatch"><HatchGauge pocket={pocket}/></div>
     }
     <p><strong>"Replay"</strong><span role="timer">{wording.fine_clock(replay.ms)}</span></p>
+    <Timeline class="slider" dive={game.recording.dive} ms={replay.ms}/>
     <div class="buttons">
       <Tool label="Back 1 s" keys="←" on.click={game.skip(-1s)}>"−1 s"</Tool>
       <Tool
@@ -32,13 +34,13 @@ pub view ReplayBar() {
       >
         "½×"
       </Tool>
-      <div class="controls" role="group" aria-label="Her controls">
-        <Lamp control={:kick(:left)} label="Kick left"><Icon name={icons.arrow_left}/></Lamp>
-        <Lamp control={:kick(:right)} label="Kick right"><Icon name={icons.arrow_right}/></Lamp>
-        <Lamp control={:inhale} label="Breathe in">
-          <Icon name={icons.wind}/><span>"Breathe in"</span>
-        </Lamp>
-      </div>
+    </div>
+    <div class="controls" role="group" aria-label="Her controls">
+      <Lamp control={:kick(:left)} label="Kick left"><Icon name={icons.arrow_left}/></Lamp>
+      <Lamp control={:kick(:right)} label="Kick right"><Icon name={icons.arrow_right}/></Lamp>
+      <Lamp control={:inhale} label="Breathe in">
+        <Icon name={icons.wind}/><span>"Breathe in"</span>
+      </Lamp>
     </div>
   </section>
 }
