@@ -1,6 +1,6 @@
-import test_tabs { BoundingBox, BrowserTab, css, open_blank_tab, open_tab, wait }
+import test_tabs { BoundingBox, BrowserTab, css, open_tab, wait }
 import ./paint/camera
-import ./playing { hold, open_game, start_dive }
+import ./playing { dive_on_a_phone, hold, open_game, start_dive }
 import ./rules/dive_site { Site }
 import ./rules/diver { Diver }
 import ./rules/geometry { Point }
@@ -55,18 +55,6 @@ test "muting is remembered" {
   tab.click("Dive")
   tab.click("Unmute")
   expect tab.is_visible("Mute")
-}
-
-fn dive_on_a_phone(width: Int, height: Int, site: Str = "The Wheelhouse") -> BrowserTab {
-  tab = open_blank_tab()
-  tab.add_touch_screen()
-  tab.resize(width, height)
-  tab.set_frame_rate(10)
-  tab.visit("/")
-  tab.tap(site)
-  tab.tap("Dive")
-  wait(200ms)
-  tab
 }
 
 test "on a phone, a finger breathes and everything fits" {

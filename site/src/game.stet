@@ -72,10 +72,21 @@ pub fn open_replay(before_ms: Int) {
   @replay = Replay(@recording, before_ms)
 }
 
-pub fn toggle_playing() { if edit @replay is some(replay) { replay.toggle_playing() } }
-pub fn toggle_speed() { if edit @replay is some(replay) { replay.toggle_speed() } }
-pub fn skip(by: Duration) { if edit @replay is some(replay) { replay.go_to(replay.ms + by.ms()) } }
-pub fn go_to(ms: Int) { if edit @replay is some(replay) { replay.go_to(ms) } }
+pub fn toggle_playing() {
+  if edit @replay is some(replay) { replay.toggle_playing() }
+}
+
+pub fn toggle_speed() {
+  if edit @replay is some(replay) { replay.toggle_speed() }
+}
+
+pub fn skip(by: Duration) {
+  if edit @replay is some(replay) { replay.go_to(replay.ms + by.ms()) }
+}
+
+pub fn go_to(ms: Int) {
+  if edit @replay is some(replay) { replay.go_to(ms) }
+}
 
 // A key that's let go in another window is never reported, so each phase starts with nothing held.
 fn enter(next: Phase) {

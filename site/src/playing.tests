@@ -22,6 +22,18 @@ pub fn start_dive(site: Str = "The Wheelhouse") -> BrowserTab {
   tab
 }
 
+pub fn dive_on_a_phone(width: Int, height: Int, site: Str = "The Wheelhouse") -> BrowserTab {
+  tab = open_blank_tab()
+  tab.add_touch_screen()
+  tab.resize(width, height)
+  tab.set_frame_rate(10)
+  tab.visit("/")
+  tab.tap(site)
+  tab.tap("Dive")
+  wait(200ms)
+  tab
+}
+
 pub fn hold(tab: BrowserTab, key: Str, time: Duration) {
   tab.key_down(key)
   wait(time)

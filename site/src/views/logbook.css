@@ -32,6 +32,6 @@ footer {
   background: var(--abyss);
 }
 
-/* The table's columns are narrow enough for a phone, whatever the screen. */
+/* Small type keeps the table's columns narrow. */
 .logbook :global(:is(table, th button)) { font-size: 0.8rem }
 .logbook :global(:is(td, th)) { padding-inline: 0.25rem }

@@ -71,7 +71,7 @@ pub view Logbook(dive: Dive, has_just_ended: Bool) {
     if dive.log.touches.is_empty() {
       <p>"She touched nothing at all."</p>
     } else {
-      <TouchTable dive={dive}/>
+      <TouchTable dive={dive} inert={@is_fresh}/>
     }
     <Choices dive={dive} inert={@is_fresh}/>
   </dialog.AlertDialog>

@@ -1,5 +1,6 @@
 import fields
 import extra/data_table { column }
+import ../game
 import ../rules/dive { Dive }
 import ../rules/wording
 
@@ -12,7 +13,7 @@ fn row_for(dive: Dive, number: Int) -> TouchRow {
   TouchRow { number, thing: dive.label_of(touch.thing), outcome, ms: touch.ms, depth: touch.at.y }
 }
 
-pub view TouchTable(dive: Dive) {
+pub view TouchTable(dive: Dive, ...div) {
   live rows = List.filled_by(dive.log.touches.size, number => row_for(dive, number))
   live columns = [
     column("thing", "Touched", width: 125),
@@ -23,18 +24,24 @@ pub view TouchTable(dive: Dive) {
   live touches =
     data_table.table(@rows, row => "{row.number}", @columns, default_sort: "ms", is_paged: false)
 
-  <data_table.Table
-    table={@touches}
-    label="Everything she touched"
-    cards={false}
-    style.max-height="14rem"
-  >
-    view cell(row, field) {
-      match field {
-        "ms" => "{wording.clock(row.ms)}"
-        "depth" => "{wording.meters(row.depth)}"
-        else => "{@touches.cell_text(row, field)}"
+  <div ...>
+    <p>"Choose a touch to see what led to it."</p>
+    <data_table.Table
+      table={@touches}
+      label="Everything she touched"
+      cards={false}
+      style.max-height="14rem"
+    >
+      view cell(row, field) {
+        match field {
+          "thing" => <button class="link row-link" on.click={game.open_replay(row.ms)}>
+            {row.thing}
+          </button>
+          "ms" => "{wording.clock(row.ms)}"
+          "depth" => "{wording.meters(row.depth)}"
+          else => "{@touches.cell_text(row, field)}"
+        }
       }
-    }
-  </data_table.Table>
+    </data_table.Table>
+  </div>
 }
