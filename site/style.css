@@ -14,6 +14,7 @@
   --glass-edge: rgb(190 235 255 / 0.2);
   --gold: #ffd35c;
   --coral: #ff8f78;
+  --violet: #e0b3ff;
   --lungs: #7fe9fb;
 }
 

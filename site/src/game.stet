@@ -6,6 +6,7 @@ import ./rules/dive { Dive }
 import ./rules/dive_site { Site }
 import ./rules/guide { Guide }
 import ./rules/held { Control, Held, Holder }
+import ./rules/last_chance { last_chance_in }
 import ./rules/recording { Recording }
 import ./rules/replay { Replay }
 import ./sites/sites
@@ -35,6 +36,7 @@ pub live dive = if @replay is some(replay) {
   @recording.dive
 }
 
+pub live last_chance = last_chance_in(@recording)
 pub live records = @saved_records.value
 pub live is_in_control = @phase is :waiting | :diving
 

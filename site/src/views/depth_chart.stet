@@ -1,8 +1,9 @@
 import ../rules/chart { Chart, height, width }
 import ../rules/dive { Dive }
+import ../rules/dive_log { Sample }
 import ../rules/wording
 
-pub view DepthChart(dive: Dive) {
+pub view DepthChart(dive: Dive, last_chance: Sample?) {
   plot = Chart(dive)
   profile = plot.profile(dive)
 
@@ -17,6 +18,9 @@ pub view DepthChart(dive: Dive) {
       for ms in dive.log.breaths {
         <line class="breath" x1={plot.x(ms)} x2={plot.x(ms)} y1={height + 7.0} y2={height + 17.0}/>
       }
+      if last_chance is some(chance) {
+        <line class="chance" x1={plot.x(chance.ms)} x2={plot.x(chance.ms)} y1="0" y2={height}/>
+      }
       for index, touch in dive.log.touches key index {
         <circle cx={plot.x(touch.ms)} cy={plot.y(touch.at.y)} r="4.5"/>
       }
@@ -27,6 +31,7 @@ pub view DepthChart(dive: Dive) {
       <span class="depth">"— depth"</span>
       <span class="breaths">"| a breath in"</span>
       <span class="touches">"● a touch"</span>
+      if last_chance is not none { <span class="last-chance">"¦ last chance"</span> }
     </figcaption>
   </figure>
 }

@@ -18,7 +18,18 @@ h2 { margin: 0; font: 2rem / 1.2 var(--font-heading); outline: none }
 .summary { display: grid; grid-template-columns: repeat(5, 1fr); gap: 0 0.5rem }
 .units { margin-bottom: 0.25rem; font-size: 0.8rem }
 
-footer[inert] button { opacity: 0.4 }
+.last-chance {
+  flex-wrap: wrap;
+  gap: 0 0.6rem;
+  justify-self: start;
+  height: auto;
+  min-height: 2.5rem;
+  padding: 0.2rem 0.6rem;
+  border: 1px solid var(--violet);
+  color: var(--violet);
+}
+
+footer[inert] button, .last-chance[inert] { opacity: 0.4 }
 
 footer {
   position: sticky;
@@ -30,6 +41,13 @@ footer {
   padding: 0.75rem 0 1rem;
   border-top: 1px solid var(--glass-edge);
   background: var(--abyss);
+}
+
+/* This leaves the air's note in view on the smallest phone, however much is said above it. */
+@media (max-width: 24rem) {
+  .logbook { gap: 0.5rem; padding-top: 0.75rem }
+  hgroup p, button { font-size: 0.8rem }
+  footer button { padding-inline: 0.6rem }
 }
 
 /* Small type keeps the table's columns narrow. */

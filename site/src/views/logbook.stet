@@ -55,6 +55,12 @@ pub view Logbook(dive: Dive, has_just_ended: Bool) {
       <h2 tabindex="-1" autofocus>{headline(dive.ending)}</h2>
       if lesson(dive.ending) is some(text) { <p>{text}</p> }
     </hgroup>
+    if game.last_chance is some(chance) {
+      <button class="last-chance" inert={@is_fresh} on.click={game.open_replay(chance.ms)}>
+        <span>"Last chance to breathe out"</span>
+        <span>"{wording.clock(chance.ms)}, at {wording.meters(chance.depth)}"</span>
+      </button>
+    }
     <Keepsakes dive={dive}/>
     <dl class="summary">
       <Reading label="Time" value={wording.clock(dive.elapsed_ms)}/>
@@ -67,7 +73,7 @@ pub view Logbook(dive: Dive, has_just_ended: Bool) {
       <p class="units">"Air, in liters at surface pressure"</p>
       <AirBar shares={shares_of(dive.air)}/>
     </div>
-    <DepthChart dive={dive}/>
+    <DepthChart dive={dive} last_chance={game.last_chance}/>
     if dive.log.touches.is_empty() {
       <p>"She touched nothing at all."</p>
     } else {

@@ -1,5 +1,5 @@
 import test_tabs { BrowserTab, becomes_true, css, wait }
-import ../playing { follow_guide, hold, numbers, start_dive }
+import ../playing { follow_guide, hold, numbers, replay_time, start_dive }
 import ../sites/winter_garden
 
 with test_tabs
@@ -198,4 +198,31 @@ test "no key that's still down from a paused dive takes its log away" {
     tab.press("escape")
     expect tab.is_visible("Breathe in")
   }
+}
+
+test "the last chance is given, is marked on the chart and the timeline, and opens the replay" {
+  (site, words, ms, end_ms, opening) = each(
+    ("The Wheelhouse", "0:04, at 10.4 m", 4600.0, 9940.0, "0:01.6"),
+    ("The Winter Garden", "0:03, at 5.1 m", 3300.0, 6720.0, "0:00.3"),
+  )
+  tab = start_dive(site)
+  tab.key_down("space")
+  expect becomes_true(11s, () => tab.is_visible("Swept to the surface"))
+  expect tab.texts(css("button.last-chance[inert] span")) == ["Last chance to breathe out", words]
+  expect coordinate(tab, "figure .chance", "x1").is_near(600.0 * ms / end_ms, 1.0)
+  wait(1s)
+  tab.click(css("button.last-chance"))
+  expect replay_time(tab) == opening
+  slider_ms = coordinate(tab, ".timeline input", "max")
+  expect coordinate(tab, ".timeline .chance", "x1").is_near(600.0 * ms / slider_ms, 0.1)
+}
+
+test "the next dive doesn't have the last one's last chance" {
+  tab = sweep_to_the_surface()
+  tab.key_up("space")
+  wait(1s)
+  tab.click("Dive again")
+  hold(tab, "space", 5s)
+  tab.press("escape")
+  expect tab.count(css(".last-chance, .chance")) == 0
 }

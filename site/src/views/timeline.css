@@ -5,6 +5,7 @@ svg { position: absolute; top: 4px; left: calc(var(--thumb) / 2); width: calc(10
 svg * { vector-effect: non-scaling-stroke }
 polygon { fill: rgb(127 233 251 / 0.12) }
 polyline { fill: none; stroke: var(--lungs); stroke-width: 1.5; stroke-linejoin: round }
+.chance { stroke: var(--violet); stroke-width: 2; stroke-dasharray: 4 3 }
 .touch { stroke: var(--coral); stroke-width: 7; stroke-linecap: round }
 
 input {

@@ -1,0 +1,92 @@
+import ../sites/wheelhouse
+import ../sites/winter_garden
+import ./dive_site { Site }
+import ./fixtures { exhale, sandy_bottom }
+import ./geometry { Point }
+import ./held { Control }
+import ./recording { FrameTime }
+import ./solid { Solid }
+
+// Plays until the dive ends, or for a minute. `keys` says what's held at each time.
+fn played(site: Site, frame_ms: FrameTime, keys: fn(Int) -> List<Control>) -> Recording {
+  var recording = Recording(site)
+  while recording.dive.ending is none and recording.dive.elapsed_ms < 60_000 {
+    recording.advance(keys(recording.dive.elapsed_ms), frame_ms, 0.0)
+  }
+
+  recording
+}
+
+fn breath_until(end_ms: Int, ms: Int) -> List<Control> {
+  if ms < end_ms { [:inhale] } else { [] }
+}
+
+test "a breath that's held from the start has its last chance early, at any frame rate" {
+  (site, end_ms, second, shallow, deep) =
+    each((wheelhouse.site, 9900, 4, 10.3, 10.6), (winter_garden.site, 6700, 3, 5.0, 5.3))
+  recording = played(site, each(7, 16, 17, 33, 100), _ => [:inhale])
+  chance = last_chance_in(recording) else panic("she should have surfaced")
+  expect (recording.dive.elapsed_ms - end_ms).abs() <= 200
+  expect chance.ms / 1000 == second and shallow <= chance.depth <= deep
+}
+
+test "a dive that's paused, finished or out of air has no last chance" {
+  recording = each(
+    played(sandy_bottom, 100, _ => []),
+    played(Site { ..sandy_bottom, sights: [], line: Point(5.0, 2.0) }, 100, _ => [:inhale]),
+    played(Site { ..sandy_bottom, tank: 23_000 }, 100, _ => [:inhale]),
+  )
+  expect recording.dive.ending != :surfaced and last_chance_in(recording) is none
+}
+
+// The times of all the frames from which she wouldn't have surfaced, tried on a dive of their own.
+fn chances(recording: Recording) -> List<Int> {
+  var dive = Dive(recording.dive.site), found = List<Int>()
+  for frame in recording.frames {
+    var let_go = copy dive
+    let_go.advance(exhale, 30_000)
+    if let_go.ending != :surfaced { found.push(dive.elapsed_ms) }
+    kick = frame.held.filter_map(control => if control is :kick(side) { some(side) } else { none })
+    dive.advance(Controls { is_inhaling: frame.held.has(:inhale), kick: kick.last() }, frame.ms)
+  }
+
+  found
+}
+
+// Her kicks take her under the deck when she's already lost, and later out from under it.
+test "if she was lost and then saved by a deck, the last chance is the later one" {
+  set_time_limit(120s)
+  deck = Solid(:deck, (8.0, 14.0), (0.5, 1.0))
+  site = Site { ..sandy_bottom, solids: sandy_bottom.solids + [deck] }
+  recording = played(site, 100, ms => if ms < 5000 { [:inhale] } else { [:inhale, :kick(:right)] })
+  found = chances(recording)
+  expect found.has(3000) and not found.has(5000)
+  expect last_chance_in(recording)?.ms == found.last() and found.last() is some(ms) and ms > 9000
+}
+
+test "it's the latest chance, whenever she lets go and whether or not she kicks on" {
+  set_time_limit(120s)
+  (let_go_ms, kicks) = (each(3400, 3600, 5000), each(false, true))
+  recording = played(winter_garden.site, 100, ms => {
+    if kicks and ms > 4000 { [:kick(:left)] } else { breath_until(let_go_ms, ms) }
+  })
+
+  expect recording.dive.ending == :surfaced
+  expect last_chance_in(recording)?.ms == chances(recording).last()
+}
+
+test "if she took over 30 s to drift up, the last chance is 30 s before the end" {
+  var recording = Recording(winter_garden.site)
+  for _ in 0..168 { recording.advance([:inhale], 20, 0.0) }
+  recording.advance([:inhale], 14, 0.0)
+  while recording.dive.ending is none { recording.advance([], 20, 0.0) }
+  expect (recording.dive.elapsed_ms, last_chance_in(recording)?.ms) == (36_034, some(5994))
+}
+
+// On a fast screen her lungs don't empty quite as far, so she surfaces where a trial wouldn't.
+test "the last chance isn't after the player had let go, in a close call on a fast screen" {
+  recording = played(winter_garden.site, 4, ms => breath_until(3360, ms))
+  expect recording.dive.ending == :surfaced and recording.dive.elapsed_ms < 33_000
+  expect not surfaces_if_let_go(recording.still_at(3400).dive)
+  expect last_chance_in(recording)?.ms == 3300
+}
