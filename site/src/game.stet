@@ -60,7 +60,7 @@ pub fn pause() {
 pub fn open_log() { enter(:reading_log(false)) }
 
 fn finish() {
-  ended = @dive
+  ended = @recording
   @saved_records.change(it => it.note(ended))
   enter(:reading_log(true))
 }

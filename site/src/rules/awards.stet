@@ -1,6 +1,6 @@
 // The three stars that a dive can earn, and the most that each site has given.
 import json { Json }
-import ./dive { Dive }
+import ./recording { Recording }
 
 pub table Award | label: Str {
   finished      | "Brought every photograph back"
@@ -8,8 +8,9 @@ pub table Award | label: Str {
   untouched     | "Came back without a touch"
 }
 
-pub fn Award.is_earned(self, dive: Dive) -> Bool {
-  if dive.ending != :completed { return false }
+pub fn Award.is_earned(self, recording: Recording) -> Bool {
+  dive = recording.dive
+  if dive.ending != :completed or recording.is_practice() { return false }
   match self {
     :finished => true
     :thrifty => dive.air.tank * 2 >= dive.air.total
@@ -24,7 +25,12 @@ pub Records is Json
 
 pub fn Records.stars_at(self, site: Str) -> Stars { @stars_by_site.get(site) else 0 }
 
-pub fn Records.note(edit self, dive: Dive) {
+pub fn Records.note(edit self, recording: Recording) {
+  spec dive = recording.dive
+
+  // Practice changes nothing at all.
+  claim if recording.takeover is not none { identical(self, old self) }
+
   // No dive ever costs the player a star.
   claim every site, stars in old @stars_by_site { @stars_at(site) >= stars }
 
@@ -37,13 +43,15 @@ pub fn Records.note(edit self, dive: Dive) {
     }
   }
 
-  // A finished dive does get its stars: one, another for half the tank, and another for no touch.
+  // A real dive that's finished does get its stars: one, another for half the tank, and another for
+  // no touch.
   spec extras = [dive.air.tank >= dive.site.tank - dive.air.tank, dive.log.touches.size == 0]
   spec best = (old @stars_by_site).get(dive.site.name) else 0
-  claim if dive.ending == :completed {
+  claim if dive.ending == :completed and recording.takeover is none {
     @stars_by_site.get(dive.site.name) == max(best, 1 + extras.count(is_earned => is_earned))
   }
 
-  stars = Award.all.count(award => award.is_earned(dive))
-  if stars > @stars_at(dive.site.name) { @stars_by_site[dive.site.name] = stars }
+  stars = Award.all.count(award => award.is_earned(recording))
+  name = recording.dive.site.name
+  if stars > @stars_at(name) { @stars_by_site[name] = stars }
 }

@@ -1,14 +1,15 @@
 import ./dive_site { Fragile, Site }
-import ./fixtures { exhale, sandy_bottom, turtle_by }
+import ./fixtures { sandy_bottom, turtle_by }
+import ./replay { Replay }
 import ./solid { Solid }
 
 // She starts at the line here, with nothing to photograph.
 const doorstep = Site { ..sandy_bottom, name: "Doorstep", sights: [], line: sandy_bottom.start }
 
-fn dived(site: Site) -> Dive {
-  var dive = Dive(site)
-  dive.advance(exhale, 100)
-  dive
+fn dived(site: Site) -> Recording {
+  var recording = Recording(site)
+  recording.advance([], 100, 0.0)
+  recording
 }
 
 fn earned(site: Site) -> List<Award> { Award.all.filter(award => award.is_earned(dived(site))) }
@@ -22,14 +23,14 @@ test "each award has its own condition, and all need a finished dive" {
 }
 
 test "a bump costs a star, just as a break does" {
-  var dive = Dive(Site {
+  var recording = Recording(Site {
     ..doorstep,
     solids: [Solid(:crate, (4.0, 6.0), (10.3, 11.0))],
     sights: [turtle_by(doorstep.start)],
   })
 
-  dive.advance(exhale, 3000)
-  expect Award.all.filter(award => award.is_earned(dive)) == [:finished, :thrifty]
+  for _ in 0..30 { recording.advance([], 100, 0.0) }
+  expect Award.all.filter(award => award.is_earned(recording)) == [:finished, :thrifty]
 }
 
 test "a site keeps its best dive" {
@@ -41,4 +42,14 @@ test "a site keeps its best dive" {
   records.note(dived(doorstep))
   records.note(dived(Site { ..doorstep, tank: 30_000 }))
   expect (records.stars_at("Doorstep"), records.stars_at("Elsewhere")) == (3, 0)
+}
+
+test "practice earns nothing, even if it's taken over at the start, or started again" {
+  var practice = Replay(dived(doorstep), 0).take_over() else panic("she hasn't finished yet")
+  if each(false, true) { practice = practice.restarted() }
+  practice.advance([], 100, 0.0)
+  expect practice.dive == dived(doorstep).dive
+  var records = Records {}
+  records.note(practice)
+  expect records == Records {} and not Award.all.any(award => award.is_earned(practice))
 }

@@ -23,9 +23,11 @@ pub data Frame { held: List<Control>, ms: FrameTime, end_ms: Int, show_time: F64
 // The dive as it was after its first `count` frames.
 pub data Still { count: Size, dive: Dive }
 
+// A practice dive has the moment of its latest `takeover`, and a real one has none.
 pub type Recording {
   pub readonly dive: Dive,
   pub readonly frames: List<Frame> = [],
+  pub readonly takeover: Still? = none,
   stills: List<Frozen<Still>>,
 }
   // The frames lead to the very dive that's being played, and each has the time that it reached.
@@ -39,11 +41,18 @@ pub type Recording {
   }
   claim @stills.size > 0 and @stills[0].count == 0
   claim every still in @stills { is_true(still.value, @dive.site, @frames) }
+  claim if @takeover is some(still) { is_true(still, @dive.site, @frames) }
+  // Practice never turns into a real dive, or a real dive into practice.
+  claim every method { identical(@takeover, old @takeover) }
 
 pub fn Recording.new(site: Site) -> Recording {
+  claim result.takeover is none and result.frames.is_empty()
+
   dive = Dive(site)
   Recording { dive, stills: [Frozen.of(Still { count: 0, dive })] }
 }
+
+pub fn Recording.is_practice(self) -> Bool { @takeover is not none }
 
 pub fn Recording.advance(edit self, held: List<Control>, ms: FrameTime, show_time: F64) {
   // What has happened stays as it was.
@@ -81,4 +90,26 @@ pub fn Recording.wind(self, edit still: Still, ms: Size) {
     still.dive.advance(controls_of(frame.held), frame.ms)
     still.count += 1
   }
+}
+
+// A new dive that goes on from a still of this one, with all that came before and nothing after.
+pub fn Recording.practice_from(self, still: Still) -> Recording {
+  proved require is_true(still, @dive.site, @frames)
+  claim identical(result.dive, still.dive) and identical(result.takeover, some(still))
+  claim identical(result.frames[..], @frames[..still.count])
+
+  Recording {
+    dive: still.dive,
+    frames: @frames[..still.count],
+    takeover: still,
+    stills: @stills.filter(kept => kept.count <= still.count),
+  }
+}
+
+// Practice starts again from its latest takeover, and a real dive from its beginning.
+pub fn Recording.restarted(self) -> Recording {
+  claim identical(result.takeover, @takeover)
+  claim if @takeover is some(still) { identical(result.dive, still.dive) }
+
+  if @takeover is some(still) { @practice_from(still) } else { Recording(@dive.site) }
 }

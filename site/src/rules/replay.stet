@@ -59,3 +59,18 @@ pub fn Replay.tick(edit self, ms: Size) {
   @spare_half = halves % 2
   @go_to(@ms + halves / 2)
 }
+
+pub fn Replay.can_take_over(self) -> Bool { @still.dive.ending is none }
+
+pub fn Replay.take_over(self) -> Recording? {
+  claim (result is none) == (@still.dive.ending is not none)
+
+  // Practice begins with the very dive that's shown, and so with all of its air just where it was.
+  claim if result is some(practice) {
+    practice.takeover is not none
+      and identical(practice.dive, @still.dive)
+      and identical(practice.frames[..], @recording.frames[..@still.count])
+  }
+
+  if @can_take_over() { @recording.practice_from(@still) } else { none }
+}

@@ -1,4 +1,5 @@
 import ../sites/wheelhouse
+import ./fixtures { exhale }
 import ./recording { uneven_minute }
 
 fn held_to_the_surface() -> Recording {
@@ -70,4 +71,57 @@ test "whatever the player does, it shows the last frame that she lived by its ti
 
     expect replay.still.dive == session.lived.last_where(dive => dive.elapsed_ms <= replay.ms)
   }
+}
+
+fn practice_at(recording: Recording, ms: Int) -> Recording {
+  var replay = Replay(recording, 0)
+  replay.go_to(ms)
+  replay.take_over() else panic("the dive has ended by {ms}")
+}
+
+test "with the same frames again, practice is the same dive" (ms: u16) {
+  set_time_limit(120s)
+  session = uneven_minute(2)
+  var practice = practice_at(session.recording, ms)
+  expect practice.dive == session.lived.last_where(dive => dive.elapsed_ms <= ms)
+  for frame in session.recording.frames[practice.frames.size..] {
+    practice.advance(frame.held, frame.ms, 0.0)
+  }
+
+  expect practice.dive == session.recording.dive
+}
+
+test "a replay of practice has the old dive up to the takeover, and none of it after" {
+  session = uneven_minute(1)
+  var practice = practice_at(session.recording, 20_500)
+  var lived = session.lived.filter(dive => dive.elapsed_ms <= 20_500), dive = copy practice.dive
+  for _ in 0..100 {
+    practice.advance([], 70, 0.0)
+    dive.advance(exhale, 70)
+    lived.push(dive)
+  }
+
+  var replay = Replay(practice, 0)
+  for moment in reverse lived {
+    replay.go_to(moment.elapsed_ms)
+    expect replay.still.dive == moment
+  }
+}
+
+test "starting again returns to the latest takeover, whether it's earlier or later than the last" {
+  var first = practice_at(held_to_the_surface(), 3008)
+  for _ in 0..30 { first.advance([], 100, 0.0) }
+  ms = each(0, 1600, 3008, 5008)
+  var second = practice_at(first, ms)
+  for _ in 0..10 { second.advance([:kick(:right)], 100, 0.0) }
+  expect second.restarted().dive.elapsed_ms == ms and second.restarted() == practice_at(first, ms)
+}
+
+test "she can be taken over until the dive's last frame, and at that only if it's paused" {
+  var replay = Replay(held_to_the_surface(), 0)
+  replay.go_to(60_000)
+  expect replay.take_over() is none
+  replay.go_to(replay.ms - 1)
+  paused = replay.take_over() else panic("she hasn't surfaced yet")
+  expect practice_at(paused, 60_000).dive == paused.dive
 }

@@ -2,13 +2,13 @@
 import browser
 import ../paint/subjects
 import ../rules/awards { Award }
-import ../rules/dive { Dive }
 import ../rules/dive_site { Subject }
+import ../rules/recording { Recording }
 
-pub view Keepsakes(dive: Dive) {
+pub view Keepsakes(recording: Recording) {
   <div class="keepsakes">
     <div class="prints">
-      for photo in dive.photos key photo.sight.subject.name {
+      for photo in recording.dive.photos key photo.sight.subject.name {
         if photo.is_taken() {
           <Print subject={photo.sight.subject}/>
         } else {
@@ -18,7 +18,7 @@ pub view Keepsakes(dive: Dive) {
     </div>
     <ul class="awards">
       for award in Award.all {
-        is_earned = award.is_earned(dive)
+        is_earned = award.is_earned(recording)
         <li class.earned={is_earned}>
           <span>
             if is_earned { "★" } else { "☆" }

@@ -4,6 +4,7 @@ import ../game
 import ../rules/air_account { shares_of }
 import ../rules/dive { Dive, Ending }
 import ../rules/held { control_for }
+import ../rules/recording { Recording }
 import ../rules/wording
 import ../sites/sites
 import ./air_bar { AirBar }
@@ -28,7 +29,7 @@ table lesson(ending: Ending?) -> Str? {
 // A dive can end while the player is still tapping Space or a pad. So the focus starts on the
 // heading and not on a button, a tap outside doesn't close the log, and for a moment it's too
 // fresh to take a tap or one of the dive's keys.
-pub view Logbook(dive: Dive, has_just_ended: Bool) {
+pub view Logbook(recording: Recording, has_just_ended: Bool) {
   var is_fresh = has_just_ended
   var takes_keys = false
 
@@ -43,6 +44,8 @@ pub view Logbook(dive: Dive, has_just_ended: Bool) {
     is_for_diving = key.key == "Escape" or control_for(key.code) is not none
     if is_for_diving and not @takes_keys { key.prevent_default() }
   }
+
+  dive = recording.dive
 
   <dialog.AlertDialog
     class="logbook"
@@ -61,7 +64,7 @@ pub view Logbook(dive: Dive, has_just_ended: Bool) {
         <span>"{wording.clock(chance.ms)}, at {wording.meters(chance.depth)}"</span>
       </button>
     }
-    <Keepsakes dive={dive}/>
+    <Keepsakes recording={recording}/>
     <dl class="summary">
       <Reading label="Time" value={wording.clock(dive.elapsed_ms)}/>
       <Reading label="Shallowest" value={wording.meters(dive.log.shallowest)}/>
