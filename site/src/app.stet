@@ -27,7 +27,7 @@ view Page() {
     ></canvas>
     match game.phase {
       :choosing => <Menu/>
-      :waiting | :diving => { <Instruments/> <Advice/> <Pads/> }
+      :waiting | :counting(_) | :diving => { <Instruments/> <Advice/> <Pads/> }
       :reading_log(has_just_ended) => <Logbook recording={game.recording} has_just_ended={has_just_ended}/>
       :replaying => { <Instruments/> <ReplayBar/> }
     }

@@ -15,9 +15,18 @@ import ./sound
 // The guide's dive is joined this many milliseconds in, when she's among things worth seeing.
 const head_start = 15_000
 
+// Practice is counted in for this many milliseconds.
+const count_time = 2000
+
 // The guide dives while the player is choosing a site. While waiting, time stands still until a
 // control is pressed.
-pub type Phase = choosing | waiting | diving | reading_log(has_just_ended: Bool) | replaying
+pub type Phase =
+  | choosing
+  | waiting
+  | counting(ms_left: Int)
+  | diving
+  | reading_log(has_just_ended: Bool)
+  | replaying
 
 pub var phase = Phase.choosing
 pub var recording = Recording(sites.all[0])
@@ -38,7 +47,7 @@ pub live dive = if @replay is some(replay) {
 
 pub live last_chance = last_chance_in(@recording)
 pub live records = @saved_records.value
-pub live is_in_control = @phase is :waiting | :diving
+pub live is_in_control = @phase is :waiting | :counting(_) | :diving
 
 pub fn preview(site: Site) {
   @guided = Dive(site)
@@ -52,8 +61,19 @@ pub fn start(site: Site) {
   enter(:waiting)
 }
 
+// The count doesn't wait for a press, so what's held through a restart of practice stays held.
+pub fn restart() {
+  @recording = @recording.restarted()
+  if @recording.is_practice() { @phase = :counting(count_time) } else { enter(:waiting) }
+}
+
+pub fn take_over() {
+  @recording = @replay?.take_over() else return
+  enter(:counting(count_time))
+}
+
 pub fn pause() {
-  if @phase == :diving { enter(:waiting) }
+  if @phase is :counting(_) | :diving { enter(:waiting) }
   if edit @replay is some(replay) { replay.pause() }
 }
 
@@ -99,7 +119,7 @@ fn enter(next: Phase) {
 
 pub fn press(holder: Holder, control: Control) {
   if not @is_in_control { return }
-  @phase = :diving
+  if @phase == :waiting { @phase = :diving }
   @held.press(holder, control)
 }
 
@@ -108,6 +128,7 @@ pub fn release(holder: Holder) { @held.release(holder) }
 pub fn tick(ms: Int, show_time: F64) {
   match @phase {
     :choosing => advance_guide(ms)
+    :counting(ms_left) => count_down(ms_left - ms)
     :diving => advance_player(ms, show_time)
     :replaying => if edit @replay is some(replay) { replay.tick(ms) }
     :waiting | :reading_log(_) => return
@@ -117,6 +138,12 @@ pub fn tick(ms: Int, show_time: F64) {
 fn advance_guide(ms: Int) {
   if @guided.ending is not none { preview(@guided.site) }
   @guide.lead(edit @guided, if @guided.elapsed_ms == 0 { head_start } else { ms })
+}
+
+// What's still held when the count ends counts from her first frame, and an earlier tap doesn't.
+fn count_down(ms_left: Int) {
+  @phase = if ms_left > 0 { :counting(ms_left) } else { :diving }
+  @held.end_frame()
 }
 
 fn advance_player(ms: Int, show_time: F64) {

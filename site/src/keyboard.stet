@@ -4,7 +4,7 @@ import ./rules/held { control_for }
 import ./sound
 
 type Shortcut = open_log | restart | mute
-type ReplayShortcut = play | back | forward | speed | open_log
+type ReplayShortcut = play | back | forward | speed | take_over | open_log
 
 const commands: List<Command<Shortcut>> = [
   Command { id: :open_log, label: "Pause, and read the log", keys: "escape" },
@@ -17,6 +17,7 @@ const replay_commands: List<Command<ReplayShortcut>> = [
   Command { id: :back, label: "Go back 1 s", keys: "left" },
   Command { id: :forward, label: "Go forward 1 s", keys: "right" },
   Command { id: :speed, label: "Switch between full and half speed", keys: "s" },
+  Command { id: :take_over, label: "Take over", keys: "t" },
   Command { id: :open_log, label: "Return to the log", keys: "escape" },
 ]
 
@@ -34,7 +35,7 @@ fn diving_key(event: KeyEvent) {
   } else if not event.repeat and @listener.press(event, commands) is some(shortcut) {
     match shortcut {
       :open_log => game.open_log()
-      :restart => game.start(game.dive.site)
+      :restart => game.restart()
       :mute => sound.toggle_mute()
     }
   }
@@ -48,6 +49,7 @@ fn replay_key(event: KeyEvent) {
     :back => game.skip(-1s)
     :forward => game.skip(1s)
     :speed => game.toggle_speed()
+    :take_over => game.take_over()
     :open_log => game.open_log()
   }
 }

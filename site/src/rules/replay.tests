@@ -125,3 +125,17 @@ test "she can be taken over until the dive's last frame, and at that only if it'
   paused = replay.take_over() else panic("she hasn't surfaced yet")
   expect practice_at(paused, 60_000).dive == paused.dive
 }
+
+test "a breath from 3 s before she would have landed has her rising by then" {
+  var recording = Recording(wheelhouse.site)
+  for ms in 0..15_000 by 16 {
+    recording.advance(if ms < 2000 { [:inhale] } else { [] }, 16, 0.0)
+  }
+
+  landing_ms = recording.dive.log.touches[0].ms
+  expect (landing_ms - 10_100).abs() <= 200
+  var practice = Replay(recording, landing_ms).take_over() else panic("it's only paused")
+  while practice.dive.elapsed_ms < 10_100 { practice.advance([:inhale], 16, 0.0) }
+  expect practice.dive.diver.velocity.y < 0.0 and practice.dive.depth() < 15.0
+  expect practice.dive.log.touches == [] and practice.dive.log.breaths.size == 2
+}

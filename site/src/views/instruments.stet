@@ -41,7 +41,7 @@ view DiveTools() {
     >
       <Icon name={if sound.is_muted { icons.volume_x } else { icons.volume_2 }}/>
     </Tool>
-    <Tool label="Restart" keys="R" on.click={game.start(game.dive.site)}>
+    <Tool label="Restart" keys="R" on.click={game.restart()}>
       <Icon name={icons.rotate_ccw}/>
     </Tool>
     <Tool label="Pause, and read the log" keys="Esc" on.click={game.open_log()}>

@@ -25,4 +25,5 @@ canvas { display: block; width: 100%; height: auto; background: radial-gradient(
 
 .awards { margin: 0; padding: 0; list-style: none; color: var(--mist) }
 .awards span { font-size: 1.3rem; line-height: 1.2 }
+.why { flex-basis: 100%; margin: -0.5rem 0 0; color: var(--mist); font-size: 0.8rem }
 .earned { color: var(--gold) }

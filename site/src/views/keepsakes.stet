@@ -27,6 +27,9 @@ pub view Keepsakes(recording: Recording) {
         </li>
       }
     </ul>
+    if recording.is_practice() {
+      <p class="why">"Practice earns no stars. Dive again to try for them."</p>
+    }
   </div>
 }
 

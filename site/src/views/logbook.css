@@ -14,6 +14,7 @@
 
 .logbook > :global(*), p { margin: 0 }
 p { color: var(--mist) }
+strong { color: var(--gold) }
 h2 { margin: 0; font: 2rem / 1.2 var(--font-heading); outline: none }
 .summary { display: grid; grid-template-columns: repeat(5, 1fr); gap: 0 0.5rem }
 .units { margin-bottom: 0.25rem; font-size: 0.8rem }

@@ -54,7 +54,10 @@ pub view Logbook(recording: Recording, has_just_ended: Bool) {
     on.close={game.close_log()}
   >
     <hgroup>
-      <p>"Dive log · {dive.site.name}"</p>
+      <p>
+        "Dive log · {dive.site.name}"
+        if recording.is_practice() { " · " <strong>"Practice"</strong> }
+      </p>
       <h2 tabindex="-1" autofocus>{headline(dive.ending)}</h2>
       if lesson(dive.ending) is some(text) { <p>{text}</p> }
     </hgroup>

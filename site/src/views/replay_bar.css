@@ -27,12 +27,12 @@ strong { color: var(--gold) }
   height: 100%;
   min-height: 0;
   padding: 0;
-  border: 1px solid var(--glass-edge);
-  color: var(--foam);
   font-size: 0.85rem;
   touch-action: manipulation;
 }
 
+.buttons :global(.ghost) { border: 1px solid var(--glass-edge); color: var(--foam) }
+.buttons button.primary { flex: none; padding-inline: 0.75rem }
 .buttons :global(button[aria-pressed="true"]) { background: var(--foam); color: var(--abyss) }
 
 .controls { display: flex; grid-area: controls; align-items: center; gap: 0.3rem }
@@ -66,6 +66,7 @@ strong { color: var(--gold) }
 @media (max-width: 32rem) and (max-height: 35rem) {
   .replay { inset-inline: 0.15rem; column-gap: 0.3rem; padding-inline: 0.25rem }
   .buttons { gap: 0.3rem }
+  .buttons button.primary { padding-inline: 0.25rem }
   .lamp { padding: 0.1rem }
   .lamp span { display: none }
 }

@@ -34,6 +34,15 @@ pub view ReplayBar() {
       >
         "½×"
       </Tool>
+      <button
+        class="primary"
+        data-tip="Practice from here"
+        data-tip-keys="T"
+        disabled={not replay.can_take_over()}
+        on.click={game.take_over()}
+      >
+        "Take over"
+      </button>
     </div>
     <div class="controls" role="group" aria-label="Her controls">
       <Lamp control={:kick(:left)} label="Kick left"><Icon name={icons.arrow_left}/></Lamp>

@@ -1,0 +1,135 @@
+// Practice, as it's played on the page.
+import test_tabs { BrowserTab, becomes_true, css, wait }
+import ./playing { held_lamps, hold, numbers, replay_of_surfacing, replay_time, start_dive }
+
+with test_tabs
+
+// Space is held for a little longer than that.
+fn take_over_at(seconds: Int) -> BrowserTab {
+  tab = start_dive()
+  hold(tab, "space", 1s * seconds + 500ms)
+  tab.press("escape")
+  tab.click("Replay")
+  for _ in 0..seconds { tab.press("right") }
+  tab.press("t")
+  tab
+}
+
+fn figures(tab: BrowserTab) -> List<Text> { tab.texts(css(".instruments dd")) }
+fn count(tab: BrowserTab) -> List<Text> { tab.texts(css(".advice [role=timer]")) }
+
+test "taken over at 3 s, she waits for the count, then rises, sinks and lands, and R takes her back" {
+  set_time_limit(120s)
+  tab = replay_of_surfacing()
+  for _ in 0..3 { tab.press("right") }
+  shown = figures(tab)
+  tab.click("Take over")
+  expect tab.is_visible("Practice") and count(tab) == ["2"]
+  wait(1900ms)
+  expect figures(tab) == shown and shown[0] == "11.9 m" and count(tab) == ["1"]
+  wait(12100ms)
+  expect tab.is_visible("Practice") and count(tab) == []
+
+  tab.press("escape")
+  expect tab.is_visible("Dive log · The Wheelhouse · Practice")
+  expect tab.texts(css(".summary dd")) == ["0:15", "10.7 m", "16.2 m", "1", "1"]
+  expect tab.texts(css("tbody td:nth-child(-n + 3)")) == ["Seabed", "Bumped", "0:13"]
+  expect tab.count(css(".last-chance")) == 0
+
+  tab.click("Go on")
+  if each(false, true) { tab.click("Restart") } else { tab.press("r") }
+  expect figures(tab) == shown and count(tab) == ["2"]
+  expect tab.is_visible("Get ready to go on from 0:03.0.")
+}
+
+test "taken over at 5 s, she surfaces, and her last chance is from before the takeover" {
+  set_time_limit(120s)
+  tab = take_over_at(5)
+  expect becomes_true(20s, () => tab.is_visible("Swept to the surface"))
+  expect tab.is_visible("Practice") and tab.is_visible("0:04, at 10.4 m")
+}
+
+test "she can't be taken over at the moment when the dive ended" {
+  set_time_limit(120s)
+  tab = replay_of_surfacing()
+  tab.focus("Take over")
+  for _ in 0..10 { tab.press("right") }
+  tab.press("t")
+  expect tab.is_disabled("Take over") and replay_time(tab) == "0:09.9"
+  tab.press("left")
+  expect tab.is_enabled("Take over")
+}
+
+test "leaving the window stops the count, and she waits for a key" {
+  tab = take_over_at(each(0, 3))
+  shown = figures(tab)
+  wait(1s)
+  tab.hide()
+  tab.show()
+  wait(3s)
+  expect figures(tab) == shown and count(tab) == []
+  expect tab.is_visible("Paused. Take a breath to go on.") and tab.is_visible("Practice")
+  hold(tab, "space", 500ms)
+  expect figures(tab) != shown
+}
+
+test "a tap during the count neither cuts it short nor counts as a breath" {
+  tab = take_over_at(0)
+  tab.press("space")
+  wait(1900ms)
+  expect count(tab) == ["1"]
+  wait(1100ms)
+  tab.press("escape")
+  expect tab.texts(css(".summary dd:is(:first-child > *, :nth-child(4) > *)")) == ["0:01", "0"]
+}
+
+test "a breath that's held through R is still held when the count ends" {
+  tab = take_over_at(0)
+  tab.key_down("space")
+  tab.press("r")
+  wait(3s)
+  expect tab.texts(css("#lift dd")) == ["+1.2 kg"]
+}
+
+test "Dive again and the menu start real dives, which R starts from the beginning" {
+  tab = take_over_at(3)
+  tab.press("escape")
+  for label in each(["Dive again"].list(), ["Choose a site", "Dive"].list()) { tab.click(label) }
+  hold(tab, "space", 1s)
+  tab.press("r")
+  expect not tab.is_visible("Practice") and count(tab) == [] and figures(tab)[0] == "13.0 m"
+}
+
+test "a touch is undone by taking over before it, and the practice's replay has both breaths" {
+  set_time_limit(120s)
+  tab = start_dive()
+  hold(tab, "space", 2s)
+  wait(13s)
+  tab.press("escape")
+  expect tab.texts(css(".in-sky dd")) == ["9 L"]
+  tab.click("Seabed")
+  expect replay_time(tab) == "0:07.1"
+  expect tab.texts(css("#touches dd, .in-tank dd, .in-sky dd")) == ["0", "371 L", "0 L"]
+
+  tab.press("t")
+  tab.key_down("space")
+  wait(5s)
+  depth = numbers(tab, "#depth dd")[0]
+  expect depth < 15.0 and numbers(tab, ".in-tank dd")[0].is_near(362.0, 1.0)
+
+  // She has only just turned, so it takes a moment for her rise to show in the figure.
+  wait(600ms)
+  expect numbers(tab, "#depth dd")[0] < depth
+  tab.press("escape")
+  tab.key_up("space")
+  expect tab.texts(css(".summary dd"))[3..] == ["2", "0"]
+
+  tab.click("Replay")
+  expect replay_time(tab) == "0:00.0"
+  breathing = [100, 2000, 2100, 7000, 7100, 10_000].map(ms => {
+    tab.type("Timeline", "{ms}")
+    held_lamps(tab) == ["Breathe in"]
+  })
+
+  expect breathing == [true, true, false, false, true, true]
+}
