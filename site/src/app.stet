@@ -28,7 +28,10 @@ view Page() {
     match game.phase {
       :choosing => <Menu/>
       :waiting | :counting(_) | :diving => { <Instruments/> <Advice/> <Pads/> }
-      :reading_log(has_just_ended) => <Logbook recording={game.recording} has_just_ended={has_just_ended}/>
+      :reading_log(has_just_ended) => <Logbook
+        recording={game.recording}
+        has_just_ended={has_just_ended}
+      />
       :replaying => { <Instruments/> <ReplayBar/> }
     }
     <Tooltips/>

@@ -81,7 +81,7 @@ pub fn open_log() { enter(:reading_log(false)) }
 
 fn finish() {
   ended = @recording
-  @saved_records.change(it => it.note(ended))
+  if not ended.is_practice() { @saved_records.change(it => it.note(ended)) }
   enter(:reading_log(true))
 }
 

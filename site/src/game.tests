@@ -1,6 +1,11 @@
 // Practice, as it's played on the page.
 import test_tabs { BrowserTab, becomes_true, css, wait }
-import ./playing { held_lamps, hold, numbers, replay_of_surfacing, replay_time, start_dive }
+import ./rules/dive { Dive }
+import ./rules/guide { Guide }
+import ./sites/saloon
+import ./playing {
+  follow_guide_on, held_lamps, hold, numbers, replay_of_surfacing, replay_time, start_dive,
+}
 
 with test_tabs
 
@@ -132,4 +137,39 @@ test "a touch is undone by taking over before it, and the practice's replay has 
   })
 
   expect breathing == [true, true, false, false, true, true]
+}
+
+fn all_figures(tab: BrowserTab) -> List<Text> { tab.texts(css(".instruments dd, #hatch")) }
+
+// The guide's hatch starts to lift at about 39.75 s.
+test "a replay of the saloon has its hatch as it was, and practice finishes the swing once" {
+  set_time_limit(480s)
+  tab = start_dive("The Saloon")
+  var model = Dive(saloon.site), leader = Guide(), lived = List<(Int, List<Text>)>()
+  for ms in [30_000, 40_200, 50_100] {
+    follow_guide_on(tab, edit model, edit leader, so_far => so_far.elapsed_ms >= ms)
+    lived.push((ms, all_figures(tab)))
+  }
+
+  follow_guide_on(tab, edit model, edit leader, _ => false)
+  expect tab.count(css(".earned")) == 3
+  wait(1s)
+  tab.click("Replay")
+  for (ms, figures_then) in [lived[2], lived[0], lived[1]] {
+    tab.type("Timeline", "{ms}")
+    expect all_figures(tab) == figures_then
+  }
+
+  expect tab.count(css("#hatch")) == 1
+  trapped = numbers(tab, ".in-pockets dd")[0]
+  tab.press("t")
+  wait(2500ms)
+  expect tab.count(css("#hatch")) == 0
+
+  // Eight kilograms of lift at 17.5 m is 22 liters.
+  escaped = trapped - numbers(tab, ".in-pockets dd")[0]
+  expect 21.0 <= escaped <= 24.0 and numbers(tab, ".air dd").sum() == 650.0
+  tab.press("escape")
+  tab.click("Choose a site")
+  expect tab.texts(css(".stars"))[1] == "★★★"
 }

@@ -50,15 +50,26 @@ pub fn numbers(tab: BrowserTab, selector: Str) -> List<F64> {
 // returned. No key is left down.
 pub fn follow_guide(tab: BrowserTab, site: Site, until: fn(Dive) -> Bool) -> Dive {
   var dive = Dive(site), guide = Guide()
+  follow_guide_on(tab, edit dive, edit guide, until)
+  dive
+}
+
+// Does the same from wherever the guide has got to.
+pub fn follow_guide_on(
+  tab: BrowserTab,
+  edit dive: Dive,
+  edit guide: Guide,
+  until: fn(Dive) -> Bool,
+) {
+  var down = Controls {}
   while dive.ending is none and not until(dive) {
-    before = guide.controls
     guide.lead(edit dive, reaction_time)
-    change_keys(tab, before, guide.controls)
+    change_keys(tab, down, guide.controls)
+    down = guide.controls
     wait(Duration.from_ms(reaction_time))
   }
 
-  change_keys(tab, guide.controls, Controls {})
-  dive
+  change_keys(tab, down, Controls {})
 }
 
 fn change_keys(tab: BrowserTab, before: Controls, after: Controls) {

@@ -1,6 +1,10 @@
+import ../sites/saloon
 import ../sites/wheelhouse
 import ./fixtures { exhale }
+import ./guide { Guide }
+import ./pocket { Pocket }
 import ./recording { uneven_minute }
+import ./dive { Dive }
 
 fn held_to_the_surface() -> Recording {
   var recording = Recording(wheelhouse.site)
@@ -138,4 +142,40 @@ test "a breath from 3 s before she would have landed has her rising by then" {
   while practice.dive.elapsed_ms < 10_100 { practice.advance([:inhale], 16, 0.0) }
   expect practice.dive.diver.velocity.y < 0.0 and practice.dive.depth() < 15.0
   expect practice.dive.log.touches == [] and practice.dive.log.breaths.size == 2
+}
+
+// The guide's dive, as a player who copied her would have recorded it.
+fn guided_saloon() -> Recording {
+  var recording = Recording(saloon.site), dive = Dive(saloon.site), guide = Guide()
+  while dive.ending is none {
+    guide.lead(edit dive, 100)
+    var held = List<Control>()
+    if guide.controls.is_inhaling { held.push(:inhale) }
+    if guide.controls.kick is some(side) { held.push(:kick(side)) }
+    recording.advance(held, 100, 0.0)
+  }
+
+  recording
+}
+
+fn hatch_of(dive: Dive) -> Pocket {
+  dive.air.pockets.first_where(pocket => pocket.hatch is not none) else panic("there's no hatch")
+}
+
+test "the saloon's hatch is open, shut or swinging as it was, and practice lets its air out once" {
+  var replay = Replay(guided_saloon(), 0)
+  replay.go_to(50_000)
+  expect hatch_of(replay.still.dive).is_open()
+  replay.go_to(30_000)
+  expect hatch_of(replay.still.dive).swing() == 0
+  replay.go_to(40_100)
+  swinging = hatch_of(replay.still.dive)
+  expect 250 <= swinging.swing() <= 450
+
+  var practice = replay.take_over() else panic("she's still diving")
+  expect practice.dive.air == replay.still.dive.air
+  for _ in 0..200 { practice.advance([], 100, 0.0) }
+  expect hatch_of(practice.dive).is_open() and hatch_of(practice.dive).amount == 0
+  escaped = practice.dive.air.sky - replay.still.dive.air.sky
+  expect swinging.amount <= escaped < 2 * swinging.amount
 }
