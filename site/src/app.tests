@@ -1,6 +1,8 @@
 import test_tabs { BoundingBox, BrowserTab, css, open_tab, wait }
 import ./paint/camera
-import ./playing { dive_on_a_phone, hold, open_game, start_dive }
+import ./playing {
+  dive_on_a_phone, follow_guide, hold, numbers, open_game, replay_time, start_dive,
+}
 import ./rules/dive_site { Site }
 import ./rules/diver { Diver }
 import ./rules/geometry { Point }
@@ -69,9 +71,14 @@ test "on a phone, a finger breathes and everything fits" {
 }
 
 // The places at which a panel or a pad would be in front of some of her body.
-fn hidden_among(places: [Point], site: Site, tab: BrowserTab) -> List<Point> {
+fn hidden_among(
+  places: [Point],
+  site: Site,
+  tab: BrowserTab,
+  selector: Str = ".glass, .pads button",
+) -> List<Point> {
   canvas = tab.bounding_box(css("#sea"))
-  panels = tab.bounding_boxes(css(".glass, .pads button"))
+  panels = tab.bounding_boxes(css(selector))
   places.filter(at => {
     seen = camera.view_of(site, at, canvas.width / canvas.height)
     scale = canvas.width / seen.width()
@@ -162,6 +169,143 @@ test "on the smallest phone, the log says what its liters are, with no need to t
   tab.tap("Pause, and read the log")
   note = tab.bounding_box(css("dialog p", text: "Air, in liters at surface pressure"))
   expect note.y > 0.0 and note.y + note.height < tab.bounding_box(css("footer")).y
+}
+
+// Whether each part of the replay's bar is on the screen, and 4 pixels from any other.
+fn has_controls_apart(tab: BrowserTab) -> Bool {
+  screen = tab.bounding_box(css("main"))
+  boxes = tab.bounding_boxes(css("button, input, .lamp, .replay p, .hatch"))
+  not tab.overflows_horizontally(css(".replay, .replay p, .buttons, button")) and boxes.all(box => {
+    margins = BoundingBox {
+      x: box.x - 4.0,
+      y: box.y - 4.0,
+      width: box.width + 8.0,
+      height: box.height + 8.0,
+    }
+
+    box.x >= 0.0
+      and box.x + box.width <= screen.width
+      and box.y + box.height <= screen.height
+      and boxes.count(other => other.overlaps(margins)) == 1
+  })
+}
+
+// Across a site, from the surface down to the seabed.
+fn everywhere(site: Site) -> List<Point> {
+  depths = List.filled_by(21, row => 0.3 + (site.seabed() - 0.55) * F64(row) / 20.0)
+  depths.flat_map(y => [0.85, 4.0, site.width / 2.0, site.width - 0.85].map(x => Point(x, y)))
+}
+
+// These include both sides of each size at which the bar's layout changes.
+const replay_sides = [320, 360, 480, 512, 513, 560, 561, 568, 740, 1280]
+
+test "from 320 px up, either way up, a replay's controls stand apart and don't hide her anywhere" {
+  set_time_limit(240s)
+  tab = dive_on_a_phone(320, 568)
+  hold(tab, "space", 1s)
+  tab.press("escape")
+  tab.tap("Replay")
+  for width in replay_sides {
+    for height in replay_sides {
+      tab.resize(width, height)
+      expect (width, height, has_controls_apart(tab)) == (width, height, true)
+      for site in sites.all {
+        hidden = hidden_among(everywhere(site), site, tab, selector: ".replay, .tools")
+        expect (width, height, hidden) == (width, height, [])
+      }
+    }
+  }
+}
+
+test "in a replay on a phone, a hatch's gauge doesn't hide her anywhere under a hatch" {
+  set_time_limit(240s)
+  tab = dive_on_a_phone(320, 568, site: "The Saloon")
+  _ = follow_guide(tab, saloon.site, dive => dive.hatch_overhead() is not none)
+  tab.press("escape")
+  tab.tap("Replay")
+  tab.type("Timeline", tab.attribute("Timeline", "max") else "")
+  for (short, long) in phones[..3] {
+    for (width, height) in [(short, long), (long, short)] {
+      tab.resize(width, height)
+      expect has_controls_apart(tab)
+      for site in sites.all {
+        hatches = site.solids.filter(solid => solid.part is :hatch(_)).map(solid => solid.rect)
+        places = hatches.flat_map(hatch => {
+          [hatch.left - 0.7, hatch.right + 0.7].flat_map(x => {
+            [0.3, 2.0, 3.5, 4.3].map(drop => Point(x, hatch.bottom + drop))
+          })
+        })
+
+        expect (width, hidden_among(places, site, tab, selector: ".hatch")) == (width, [])
+      }
+    }
+  }
+}
+
+test "on any phone, the count and the mark of practice don't hide her on the way through any site" {
+  set_time_limit(120s)
+  tab = dive_on_a_phone(360, 640)
+  hold(tab, "space", 200ms)
+  tab.press("escape")
+  tab.tap("Replay")
+  tab.press("t")
+  wait(each(100ms, 2100ms))
+  for (short, long) in phones {
+    for (width, height) in [(short, long), (long, short)] {
+      tab.resize(width, height)
+      for site in sites.all {
+        places = site.route + [site.start, site.line]
+        expect (width, hidden_among(places, site, tab, selector: ".advice, .practice"))
+          == (width, [])
+      }
+
+      mark = tab.bounding_box(css(".practice"))
+      expect not tab.bounding_boxes(css("button")).any(button => button.overlaps(mark))
+    }
+  }
+}
+
+fn breathe_by_finger(tab: BrowserTab, time: Duration) {
+  tab.finger_down("Breathe in", 20.0, 20.0)
+  wait(time)
+  tab.finger_up()
+}
+
+test "on the smallest phone, either way up, a finger can replay a touch and practice avoiding it" {
+  set_time_limit(120s)
+  (width, height) = each((320, 568), (568, 320))
+  tab = dive_on_a_phone(width, height)
+  breathe_by_finger(tab, 2s)
+  wait(13s)
+  tab.tap("Pause, and read the log")
+  depth = tab.bounding_box(css("td", text: "16.2 m"))
+  footer = tab.bounding_box(css("footer"))
+  expect depth.x + depth.width <= footer.x + footer.width + 0.5
+  tab.tap("Seabed")
+  expect replay_time(tab) == "0:07.1" and has_controls_apart(tab)
+
+  wait(1s)
+  tab.tap("Take over")
+  breathe_by_finger(tab, 5s)
+  expect numbers(tab, "#depth dd")[0] < 15.0 and numbers(tab, ".in-tank dd")[0].is_near(362.0, 1.0)
+  tab.tap("Pause, and read the log")
+  expect tab.texts(css(".summary dd"))[3..] == ["2", "0"]
+  tab.tap("Replay")
+  expect replay_time(tab) == "0:00.0"
+}
+
+test "on the smallest phone, a last chance and practice still leave the log's liters in view" {
+  set_time_limit(120s)
+  tab = dive_on_a_phone(320, 568, site: "The Winter Garden")
+  hold(tab, "space", 1s)
+  tab.press("escape")
+  tab.tap("Replay")
+  tab.press("t")
+  hold(tab, "space", 10s)
+  expect tab.is_visible("Last chance to breathe out") and tab.is_visible("Practice")
+  note = tab.bounding_box(css("dialog p", text: "Air, in liters at surface pressure"))
+  expect note.y > 0.0 and note.y + note.height < tab.bounding_box(css("footer")).y
+  expect not tab.overflows_horizontally(css("dialog, button"))
 }
 
 test "clicking about at random breaks nothing" {

@@ -16,6 +16,11 @@
   .readings, .supply { flex: 1 1 0; max-width: 17rem; align-content: center; padding: 0.25rem 0.4rem }
   .readings { column-gap: 0.5rem }
   .tools { padding: 0 }
+
+  /* A replay's one tool keeps to the top row, where it can't hide her. */
+  .instruments:has(.alone) { padding-right: 3.15rem }
+  .alone { position: absolute; top: 0; right: 0 }
+
   .instruments :global(dt) { font-size: 0.65rem }
   .instruments :global(dd) { font-size: 0.8rem }
 }
