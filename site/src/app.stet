@@ -6,6 +6,7 @@ import ./paint/scene
 import ./rules/dive { Dive }
 import ./rules/pocket { full_swing }
 import ./rules/recording { longest_frame }
+import ./sound
 import ./views/advice { Advice }
 import ./views/instruments { Instruments }
 import ./views/logbook { Logbook }
@@ -15,6 +16,9 @@ import ./views/replay_bar { ReplayBar }
 
 // The page never asks for so much time at once that `advance` can't vouch for a hatch.
 claim before Dive.advance(ms: ms) { ms < full_swing }
+
+// Only the end of a dive that's being played saves stars, so nothing that a replay does can.
+claim never uses Storage.set except [game.finish, sound.toggle_mute]
 
 view Page() {
   <main class="dark" on.keydown={keyboard.key_down(event)} on.keyup={keyboard.key_up(event)}>

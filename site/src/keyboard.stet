@@ -12,7 +12,8 @@ const commands: List<Command<Shortcut>> = [
   Command { id: :mute, label: "Mute or unmute", keys: "m" },
 ]
 
-const replay_commands: List<Command<ReplayShortcut>> = [
+// As a constant, these keys can't be proved to be well formed, so they're checked as the page runs.
+live replay_commands: List<Command<ReplayShortcut>> = [
   Command { id: :play, label: "Play or pause", keys: "space" },
   Command { id: :back, label: "Go back 1 s", keys: "left" },
   Command { id: :forward, label: "Go forward 1 s", keys: "right" },
@@ -42,7 +43,7 @@ fn diving_key(event: KeyEvent) {
 }
 
 fn replay_key(event: KeyEvent) {
-  shortcut = @listener.press(event, replay_commands) else return
+  shortcut = @listener.press(event, @replay_commands) else return
   if event.repeat and shortcut is not :back | :forward { return }
   match shortcut {
     :play => game.toggle_playing()

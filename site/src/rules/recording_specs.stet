@@ -6,6 +6,8 @@ import ./recording { Frame, Still }
 
 // What some frames make of a new dive. It's none only if the simulation doesn't return.
 pub spec fn dived(site: Site, frames: [Frame]) -> Dive? {
+  claim if result is some(dive) { identical(dive.site, site) }
+
   last = frames.last() else return begun(site)
   after(try dived(site, frames[..frames.size - 1]), last)
 }
