@@ -26,7 +26,7 @@ pub data Still { count: Size, dive: Dive }
 // A practice dive has the moment of its latest `takeover`, and a real one has none.
 pub type Recording {
   pub readonly dive: Dive,
-  pub readonly frames: List<Frame> = [],
+  pub readonly frames: List<Frozen<Frame>> = [],
   pub readonly takeover: Still? = none,
   stills: List<Frozen<Still>>,
 }
@@ -56,10 +56,13 @@ pub fn Recording.is_practice(self) -> Bool { @takeover is not none }
 
 pub fn Recording.advance(edit self, held: List<Control>, ms: FrameTime, show_time: F64) {
   // What has happened stays as it was.
-  claim identical(@frames, old @frames + [Frame { held, ms, end_ms: @dive.elapsed_ms, show_time }])
+  claim identical(
+    @frames,
+    old @frames + [Frozen.of(Frame { held, ms, end_ms: @dive.elapsed_ms, show_time })],
+  )
 
   @dive.advance(controls_of(held), ms)
-  @frames.push(Frame { held, ms, end_ms: @dive.elapsed_ms, show_time })
+  @frames.push(Frozen.of(Frame { held, ms, end_ms: @dive.elapsed_ms, show_time }))
   gap = @dive.elapsed_ms - @stills[@stills.size - 1].dive.elapsed_ms
   if gap >= max(still_gap, @dive.elapsed_ms / gaps_per_dive) {
     @stills.push(Frozen.of(Still { count: @frames.size, dive: @dive }))

@@ -34,7 +34,7 @@ pub fn Replay.new(recording: Recording, before_ms: Int) -> Replay {
 pub fn Replay.is_at_end(self) -> Bool { @ms == @recording.dive.elapsed_ms }
 
 // The frame that's shown. There's none at the very start.
-fn Replay.frame(self) -> Frame? { @recording.frames.get(@still.count - 1) }
+fn Replay.frame(self) -> Frozen<Frame>? { @recording.frames.get(@still.count - 1) }
 
 pub fn Replay.was_held(self, control: Control) -> Bool { @frame()?.held.has(control) else false }
 
