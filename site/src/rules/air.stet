@@ -111,6 +111,17 @@ pub fn Air.drift(edit self, ms: Size) {
   @raise_bubbles(bubble_speed * F64(ms) / 1000.0)
 }
 
+// A bubble that's above every ceiling can only end in the sky, so this puts it there at once.
+pub fn Air.hurry_free_bubbles(edit self) {
+  claim @tank == old @tank and @lungs == old @lungs and @vest == old @vest
+  claim identical(@pockets, old @pockets)
+
+  highest = @pockets.map(pocket => pocket.depth()).min() else return
+  for bubble in replace(edit @bubbles, []) {
+    if bubble.at.y < highest { @sky += bubble.amount } else { @bubbles.push(bubble) }
+  }
+}
+
 fn Air.push_on_hatches(edit self, ms: Size) {
   for edit pocket in @pockets { pocket.push_on_hatch(ms) }
 }

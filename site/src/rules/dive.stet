@@ -131,6 +131,10 @@ pub fn Dive.advance(edit self, controls: Controls, ms: Int) {
   }
 }
 
+// This is for a trial that nobody sees. It changes nothing for her, and makes later steps far
+// quicker.
+pub fn Dive.hurry_free_bubbles(edit self) { @air.hurry_free_bubbles() }
+
 fn Dive.step(edit self, controls: Controls, ms: Size) {
   claim every i, before in old @air.pockets { obeys_hatch_rule(before, @air.pockets[i]) }
   claim every i, before in old @air.pockets {

@@ -35,7 +35,9 @@ pub fn last_chance_in(recording: Recording) -> Sample? {
 
 fn surfaces_if_let_go(take dive: Dive) -> Bool {
   for _ in 0..horizon by longest_frame {
-    if dive.ending is none { dive.advance(Controls {}, longest_frame) }
+    if dive.ending is not none { break }
+    dive.hurry_free_bubbles()
+    dive.advance(Controls {}, longest_frame)
   }
 
   dive.ending == :surfaced

@@ -90,3 +90,14 @@ test "the last chance isn't after the player had let go, in a close call on a fa
   expect not surfaces_if_let_go(recording.still_at(3400).dive)
   expect last_chance_in(recording)?.ms == 3300
 }
+
+// It's too shallow for her to sink from under it, so it saves her only if it stays shut.
+test "a hatch doesn't count as saving her if her bubbles would lift it" {
+  set_time_limit(120s)
+  grams = each(3000, 900_000)
+  hatch = Solid(:hatch(grams), (0.0, 20.0), (1.0, 1.1))
+  site = Site { ..sandy_bottom, solids: sandy_bottom.solids + [hatch] }
+  recording = played(site, 100, ms => if ms < 10_000 { [:inhale] } else { [:kick(:right)] })
+  expect last_chance_in(recording)?.ms == chances(recording).last()
+  expect (last_chance_in(recording)?.ms is some(ms) and ms < 5000) == (grams == 3000)
+}
