@@ -6,7 +6,7 @@ import ./rules/dive { Dive }
 import ./rules/dive_site { Site }
 import ./rules/guide { Guide }
 import ./rules/held { Control, Held, Holder }
-import ./rules/last_chance { last_chance_in }
+import ./rules/last_chance { Search }
 import ./rules/recording { Recording }
 import ./rules/replay { Replay }
 import ./sites/sites
@@ -32,6 +32,7 @@ pub var phase = Phase.choosing
 pub var recording = Recording(sites.all[0])
 pub var held = Held {}
 pub var replay: Replay? = none
+var search = Search(Recording(sites.all[0]))
 var guide = Guide()
 var guided = Dive(sites.all[0])
 
@@ -45,7 +46,7 @@ pub live dive = if @replay is some(replay) {
   @recording.dive
 }
 
-pub live last_chance = last_chance_in(@recording)
+pub live last_chance = if @recording.dive.ending == :surfaced { @search.found } else { none }
 pub live records = @saved_records.value
 pub live is_in_control = @phase is :waiting | :counting(_) | :diving
 
@@ -82,6 +83,8 @@ pub fn open_log() { enter(:reading_log(false)) }
 fn finish() {
   ended = @recording
   if not ended.is_practice() { @saved_records.change(it => it.note(ended)) }
+  @search = Search(@recording)
+  @search.take_turn(@recording)
   enter(:reading_log(true))
 }
 
@@ -126,6 +129,7 @@ pub fn press(holder: Holder, control: Control) {
 pub fn release(holder: Holder) { @held.release(holder) }
 
 pub fn tick(ms: Int, show_time: F64) {
+  if @recording.dive.ending == :surfaced and not @search.is_over() { @search.take_turn(@recording) }
   match @phase {
     :choosing => advance_guide(ms)
     :counting(ms_left) => count_down(ms_left - ms)

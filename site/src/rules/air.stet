@@ -117,7 +117,10 @@ pub fn Air.hurry_free_bubbles(edit self) {
   claim identical(@pockets, old @pockets)
 
   highest = @pockets.map(pocket => pocket.depth()).min() else return
-  for bubble in replace(edit @bubbles, []) {
+  rising = replace(edit @bubbles, [])
+  for done, bubble in rising {
+    invariant @sky + in_bubbles(@bubbles) == old @sky + in_bubbles(rising[..done])
+
     if bubble.at.y < highest { @sky += bubble.amount } else { @bubbles.push(bubble) }
   }
 }

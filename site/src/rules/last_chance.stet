@@ -8,37 +8,51 @@ import ./recording { Recording, longest_frame }
 const spacing = 100
 const horizon = 30_000
 
-// The latest moment from which, with nothing pressed, she wouldn't have surfaced. She may have been
-// lost and then saved, as by a kick under a deck, so this can't search by halves.
-pub fn last_chance_in(recording: Recording) -> Sample? {
-  claim if result is not none { recording.dive.ending == :surfaced }
+// A slow drift to the surface can take a second or more to search, so it's done in turns. Each has
+// about this many milliseconds of trials, which is all that a quick rise needs.
+const trials_per_turn = 400_000
 
-  if recording.dive.ending != :surfaced { return none }
-  end_ms = recording.dive.elapsed_ms
-  let_go_ms = recording.frames.last_where(frame => not frame.held.is_empty())?.end_ms else 0
-  for moment in reverse 0..end_ms.ceil_div(spacing) {
-    dive = recording.still_at(moment * spacing).dive
+// The search for the latest moment from which, with nothing pressed, she wouldn't have surfaced.
+// It goes back a moment at a time, since she may have been lost and then saved, as by a kick under
+// a deck. Nothing was pressed after `let_go_ms`.
+pub type Search { pub readonly found: Sample? = none, moments_left: Size, let_go_ms: Int }
+
+pub fn Search.new(recording: Recording) -> Search {
+  dive = recording.dive
+  Search {
+    moments_left: if dive.ending == :surfaced { dive.elapsed_ms.ceil_div(spacing) } else { 0 },
+    let_go_ms: recording.frames.last_where(frame => not frame.held.is_empty())?.end_ms else 0,
+  }
+}
+
+pub fn Search.is_over(self) -> Bool { @found is not none or @moments_left == 0 }
+
+pub fn Search.take_turn(edit self, recording: Recording) {
+  var tried_ms = 0
+  while not @is_over() and tried_ms < trials_per_turn {
+    @moments_left -= 1
+    dive = recording.still_at(@moments_left * spacing).dive
 
     // Once the player had let go for good, the dive itself shows what came of that. A trial's
     // frames aren't the player's, so in a close call it could say otherwise.
-    is_lost = if dive.elapsed_ms >= let_go_ms {
-      end_ms - dive.elapsed_ms <= horizon
+    is_lost = if dive.elapsed_ms >= @let_go_ms {
+      recording.dive.elapsed_ms - dive.elapsed_ms <= horizon
     } else {
-      surfaces_if_let_go(dive)
+      trial = after_letting_go(dive)
+      tried_ms += trial.elapsed_ms - dive.elapsed_ms
+      trial.ending == :surfaced
     }
 
-    if not is_lost { return Sample { ms: dive.elapsed_ms, depth: dive.depth() } }
+    if not is_lost { @found = Sample { ms: dive.elapsed_ms, depth: dive.depth() } }
   }
-
-  none
 }
 
-fn surfaces_if_let_go(take dive: Dive) -> Bool {
+fn after_letting_go(take dive: Dive) -> Dive {
   for _ in 0..horizon by longest_frame {
     if dive.ending is not none { break }
     dive.hurry_free_bubbles()
     dive.advance(Controls {}, longest_frame)
   }
 
-  dive.ending == :surfaced
+  dive
 }

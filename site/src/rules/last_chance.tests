@@ -17,6 +17,12 @@ fn played(site: Site, frame_ms: FrameTime, keys: fn(Int) -> List<Control>) -> Re
   recording
 }
 
+fn last_chance_in(recording: Recording) -> Sample? {
+  var search = Search(recording)
+  while not search.is_over() { search.take_turn(recording) }
+  search.found
+}
+
 fn breath_until(end_ms: Int, ms: Int) -> List<Control> {
   if ms < end_ms { [:inhale] } else { [] }
 }
@@ -25,7 +31,9 @@ test "a breath that's held from the start has its last chance early, at any fram
   (site, end_ms, second, shallow, deep) =
     each((wheelhouse.site, 9900, 4, 10.3, 10.6), (winter_garden.site, 6700, 3, 5.0, 5.3))
   recording = played(site, each(7, 16, 17, 33, 100), _ => [:inhale])
-  chance = last_chance_in(recording) else panic("she should have surfaced")
+  var search = Search(recording)
+  search.take_turn(recording)
+  chance = search.found else panic("one turn should be enough")
   expect (recording.dive.elapsed_ms - end_ms).abs() <= 200
   expect chance.ms / 1000 == second and shallow <= chance.depth <= deep
 }
@@ -87,7 +95,7 @@ test "if she took over 30 s to drift up, the last chance is 30 s before the end"
 test "the last chance isn't after the player had let go, in a close call on a fast screen" {
   recording = played(winter_garden.site, 4, ms => breath_until(3360, ms))
   expect recording.dive.ending == :surfaced and recording.dive.elapsed_ms < 33_000
-  expect not surfaces_if_let_go(recording.still_at(3400).dive)
+  expect after_letting_go(recording.still_at(3400).dive).ending is none
   expect last_chance_in(recording)?.ms == 3300
 }
 

@@ -198,3 +198,10 @@ test "in the winter garden, she sinks from the last ring onto the end of the ope
   expect touched(dive) == ["Hatch"]
   expect dive.diver.at.x.is_near(33.6, 0.2) and dive.depth().is_near(4.9, 0.05)
 }
+
+// So a dive that surfaced always has a last chance, if only at its start.
+test "with nothing pressed from the start, she never surfaces" {
+  var dive = Dive(all[each(0..all.size)])
+  dive.advance(exhale, 30_000)
+  expect dive.ending is none
+}

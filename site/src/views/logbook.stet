@@ -61,12 +61,7 @@ pub view Logbook(recording: Recording, has_just_ended: Bool) {
       <h2 tabindex="-1" autofocus>{headline(dive.ending)}</h2>
       if lesson(dive.ending) is some(text) { <p>{text}</p> }
     </hgroup>
-    if game.last_chance is some(chance) {
-      <button class="last-chance" inert={@is_fresh} on.click={game.open_replay(chance.ms)}>
-        <span>"Last chance to breathe out"</span>
-        <span>"{wording.clock(chance.ms)}, at {wording.meters(chance.depth)}"</span>
-      </button>
-    }
+    if dive.ending == :surfaced { <LastChance inert={@is_fresh}/> }
     <Keepsakes recording={recording}/>
     <dl class="summary">
       <Reading label="Time" value={wording.clock(dive.elapsed_ms)}/>
@@ -87,6 +82,27 @@ pub view Logbook(recording: Recording, has_just_ended: Bool) {
     }
     <Choices dive={dive} inert={@is_fresh}/>
   </dialog.AlertDialog>
+}
+
+// It's there while the search goes on, so that the rest of the log doesn't move when that ends.
+view LastChance(...button) {
+  chance = game.last_chance
+
+  <button
+    class="last-chance"
+    disabled={chance is none}
+    on.click={if chance is some(found) { game.open_replay(found.ms) }}
+    ...
+  >
+    <span>"Last chance to breathe out"</span>
+    <span>
+      if chance is some(found) {
+        "{wording.clock(found.ms)}, at {wording.meters(found.depth)}"
+      } else {
+        "…"
+      }
+    </span>
+  </button>
 }
 
 // On a phone these appear just where the breath pad was.

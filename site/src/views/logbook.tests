@@ -226,3 +226,15 @@ test "the next dive doesn't have the last one's last chance" {
   tab.press("escape")
   expect tab.count(css(".last-chance, .chance")) == 0
 }
+
+// She's lost at 3.3 s, and drifts up slowly, with a kick key held all the way.
+test "the log doesn't wait for a long search, and has its last chance a moment later" {
+  set_time_limit(120s)
+  tab = start_dive("The Winter Garden")
+  tab.key_down("left")
+  hold(tab, "space", 3400ms)
+  expect becomes_true(30s, () => tab.is_visible("Swept to the surface"))
+  expect tab.texts(css("button.last-chance:disabled span"))[1] == "…"
+  wait(1s)
+  expect tab.texts(css("button.last-chance:enabled span"))[1] == "0:03, at 5.1 m"
+}
