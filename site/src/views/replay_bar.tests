@@ -114,3 +114,27 @@ test "a replay paints a frame just as the dive did, and holds it still" {
   wait(1s)
   expect picture(tab) == lived and held_lamps(tab) == ["Kick right", "Breathe in"]
 }
+
+test "after uneven frames, short taps and a pause, a replay has the figures and the picture" {
+  set_time_limit(120s)
+  tab = start_dive()
+  tab.key_down("right")
+  for rate in [10, 1000, 13, 60, 333, 11, 27] {
+    tab.set_frame_rate(rate)
+    wait(if rate > 100 { 30ms } else { 1s })
+    tab.press("space")
+  }
+
+  tab.hide()
+  wait(2s)
+  tab.show()
+  hold(tab, "left", 1500ms)
+  lived = (picture(tab), tab.texts(css(".instruments dd")))
+  expect tab.texts(css("#touches dd")) != ["0"]
+  tab.press("escape")
+  tab.click("Replay")
+  tab.press("space")
+  tab.set_frame_rate(10)
+  wait(8s)
+  expect (picture(tab), tab.texts(css(".instruments dd"))) == lived
+}
