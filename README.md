@@ -58,16 +58,21 @@ time. Watching changes nothing, so a paused dive can go on and still earn stars.
 | T | Take over |
 | Esc | Return to the log |
 
-Each has a button, and the timeline can be dragged.
+Each has a button. The timeline can be dragged to any tenth of a second. Pressing it pauses the replay,
+and so does leaving the window. At the end, Space does nothing. A replay leaves out the advice, but keeps
+a hatch's gauge.
 
 If she surfaced, the log gives her **last chance to breathe out**. That's the latest moment from which,
 with nothing pressed, she wouldn't have surfaced within 30 s. It's marked on the chart and the timeline,
-and opens the replay as a touch does.
+and opens the replay as a touch does. Moments are tried 0.1 s apart, in steps of 20 ms, so in a very close
+call practice on a fast screen can go the other way. After a slow drift up, the search can take a second
+or two, and the log shows "…" until it's done.
 
 Taking over starts a **practice** dive from the moment shown, unless the dive ended at that moment. Time
 runs after a count of 2 s, and leaving the window stops the count. All is as it was at that moment, and
 the rest of the old dive is given up. Practice lights no star and saves none. R returns to the latest
-takeover, while "Dive again", "Next site" and the menu start real dives.
+takeover, while "Dive again", "Next site" and the menu start real dives. What's held when the count ends
+counts from her first frame, and a tap that's over by then doesn't.
 
 ## Limits of the game
 
@@ -112,13 +117,23 @@ return. A sum would panic if it overflowed, which takes far more air than any ta
    rightly, and within 10 cm of the picture, for all six kinds as she turns, tilts and kicks. When
    touching something again gets a second entry is only tested too.
 6. **Stars are kept, and have to be earned.** Recording a dive never lowers a site's stars. It raises
-   only its own site's, only if it was finished, and never to three if its log has a touch. A finished
-   dive leaves its site with just the stars that it earned, or the old best if that's more
-   (awards.stet). That the page records the player's dives, and not the guide's, is only tested.
+   only its own site's, only if it was finished, and never to three if its log has a touch. A real dive
+   that's finished leaves its site with just the stars that it earned, or the old best if that's more.
+   Recording a practice dive changes nothing (awards.stet), and no frame or restart makes it a real one
+   (recording.stet). Only the function that ends a dive can save stars (app.stet). That the page calls
+   it for the player's dives, and not for the guide's or a replay, is only tested.
+7. **A replay shows exactly the dive that happened.** At any time on its timeline, however the player got
+   there, it holds the dive as it was after its last frame at or before that time, to the last bit and
+   for frames of any length. Watching never changes the recording (recording.stet, replay.stet). It's
+   only tested that the page draws that dive, and lights the controls that were held.
+8. **Practice begins with every unit of air just where it was.** Taking over gives the very dive that
+   the replay holds, with the frames before it and none after, and is refused only where the dive has
+   ended. Starting again gives that same dive (replay.stet, recording.stet). Rules 1 to 5 hold for it as
+   for any dive. It's only tested that the page then plays that dive, and keeps it still for the count.
 
 A step is at most 20 ms. Most of the claims about change are on the types `Air` and `Dive`, so a method
 that's added later has to keep them too. They don't bind a plain function in the same file, or stop the
-page from replacing a whole dive, as it does to start again. The claim about frames relies on Stet's
+page from replacing a whole dive, as it does to start again or to take over. The claim about frames relies on Stet's
 experimental model of a page.
 
 The rest is **only tested**:
@@ -126,28 +141,34 @@ The rest is **only tested**:
 - how she breathes and moves, and that on full lungs she rises ever faster
 - silt, photographs, advice, how a dive ends, and which stars the log lights
 - the log's depths and breaths, and that the page lists and plots what's in the log
+- the last chance, which is compared with a slow search of every frame
+- a replay's keys, buttons and speed, and that a ten-minute dive never has more than about 3 s to run
+  again for a jump. That jump was timed by hand, at about 20 ms
 - that every site can be finished with three stars, by a guide who has only the player's controls.
   She's the diver behind the menu
 - the controls and figures on the page, that from 320 px up they stand apart, and that on a phone none of
-  them hides her on the guide's route
+  them hides her on the guide's route. A replay's buttons and timeline don't hide her at any depth, on a
+  screen that's at least 320 px each way
 - that the dashed line's caption shows whole. The place that's chosen for it is proved to be clear of the
   panels that it's told of (paint/clearing.stet), but measuring those, and finding any room, are tested
 - chosen pixels of the drawing. Those include the wreck's solids at each site, one hatch while it's
   shut, swinging and open, and the width of one bubble at three depths
 
 The rest of the drawing was checked by eye. The sound's code runs in the tests, but nobody has listened
-to it. Any index, sum or range that the compiler can't prove safe is **checked at run time**.
+to it, and no test checks that a replay is silent. Any index, sum or range that the compiler can't prove safe is **checked at run time**.
 
 ## The code
 
 | In site/src | |
 |-|-|
 | rules/ | The simulation. Start at dive.stet, whose claims use the terms in dive_specs.stet. If you redraw her or a fragile thing, change its outline in outlines.stet too |
+| rules/recording.stet, replay.stet, last_chance.stet | The player's frames, and running them again. Their claims use the terms in recording_specs.stet |
 | sites/ | The four dive sites, as data |
 | paint/ | The canvas. Start at scene.stet |
-| views/ | The menu, the instruments and the log |
+| views/ | The menu, the instruments, the log and a replay's controls |
 | game.stet, keyboard.stet, sound.stet, app.stet | The state, the keys, the sound and the frame loop |
 
 The page uses Stet's look, icons, dialog, tooltips, shortcuts and data table. It leaves out toasts,
 since advice here is one line that follows the dive, and a stack of notices would hide the wreck.
-Breathing and kicking don't go through shortcuts, which hears a press but not a release.
+Breathing and kicking don't go through shortcuts, which hears a press but not a release. The timeline
+is the browser's own slider, since range_slider is for two thumbs.
