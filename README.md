@@ -143,7 +143,7 @@ The rest is **only tested**:
 - the log's depths and breaths, and that the page lists and plots what's in the log
 - the last chance, which is compared with a slow search of every frame
 - a replay's keys, buttons and speed, and that a ten-minute dive never has more than about 3 s to run
-  again for a jump. That jump was timed by hand, at about 20 ms
+  again for a jump. Jumps there were timed by hand, at under 0.1 s
 - that every site can be finished with three stars, by a guide who has only the player's controls.
   She's the diver behind the menu
 - the controls and figures on the page, that from 320 px up they stand apart, and that on a phone none of
