@@ -6,6 +6,9 @@ with test_tabs
 test "the keys step through a replay, slow it and play it to its end" {
   set_time_limit(120s)
   tab = start_dive()
+
+  // The pointer would otherwise rest where the log's air bar appears, and bring up its tooltip.
+  tab.point_at(css("#sea"), 2.0, 200.0)
   hold(tab, "space", 12s)
   log = tab.screen()
   tab.click("Replay")
