@@ -34,6 +34,9 @@ remembers your best at each site. A dive is lost if she surfaces or the tank run
 - Her bubbles gather under ceilings. A full bay spills into the next, and once both are full they deepen
   together. To open a hatch, breathe under it. It swings for 0.7 s, and stops her for the first 0.5 s,
   until its lid stands upright.
+- Hatches leak. Air that's waiting under one seeps out at 0.2 L a second, at any depth, as a string of
+  bubbles from the middle of its top. Those rise, swell and gather as her own do. Once a hatch starts to
+  lift, it keeps its air until it's open. Decks and other ceilings are tight.
 - An open lid stops her where it lies, and that's a bump like any other. It doesn't strike her while it
   swings. If it comes to rest on her, that's one touch, and it lets her out in any direction.
 - A kick near a floor stirs up silt, and she can't take a photograph until it thins. Glide in.
@@ -43,6 +46,9 @@ remembers your best at each site. A dive is lost if she surfaces or the tank run
 
 The page counts air in liters at surface pressure, as the log says. The numbers suit a game, so she
 responds several times faster than a real diver, and her tank is small.
+
+The log's buttons share one row. It scrolls as a whole, list of touches and all, and says "More below"
+until its end is in view.
 
 ## Replay and practice
 
