@@ -141,12 +141,12 @@ test "a touch is undone by taking over before it, and the practice's replay has 
 
 fn all_figures(tab: BrowserTab) -> List<Text> { tab.texts(css(".instruments dd, #hatch")) }
 
-// The guide's hatch starts to lift at about 39.75 s.
+// The guide's hatch starts to lift at about 40.5 s.
 test "a replay of the saloon has its hatch as it was, and practice finishes the swing once" {
   set_time_limit(480s)
   tab = start_dive("The Saloon")
   var model = Dive(saloon.site), leader = Guide(), lived = List<(Int, List<Text>)>()
-  for ms in [30_000, 40_200, 50_100] {
+  for ms in [30_000, 40_800, 50_100] {
     follow_guide_on(tab, edit model, edit leader, so_far => so_far.elapsed_ms >= ms)
     lived.push((ms, all_figures(tab)))
   }

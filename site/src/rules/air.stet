@@ -11,9 +11,13 @@ const bubble_speed = 1.5
 // New air joins any bubble that's this near, so a fast screen makes no more bubbles.
 const joining_distance = 0.12
 
+// A hatch takes this many milliseconds to leak one unit of air, which is 0.2 liters a second.
+const leak_time = 5
+
 pub data Bubble { at: Point, amount: Amount }
 
 // The diver's air is in her `lungs` and her `vest`. `total` is what the tank was filled with.
+// `spare_ms` is the time that has passed toward the next unit's leak, so short steps lose none.
 pub type Air {
   pub readonly total: Amount,
   pub readonly tank: Amount,
@@ -22,6 +26,7 @@ pub type Air {
   pub readonly bubbles: List<Bubble> = [],
   pub readonly pockets: List<Pocket>,
   pub readonly sky: Amount = 0,
+  pub readonly spare_ms: Size = 0,
 }
   claim @total == @tank + @lungs + @vest + in_bubbles(@bubbles) + in_pockets(@pockets) + @sky
   // A hatch that's partway up has enough air under it to hold it there.
@@ -57,7 +62,9 @@ pub fn Air.new(total: Amount, solids: [Solid]) -> Air {
 
   var pockets = List<Pocket>()
   for found in ceiling.ceilings_of(solids) {
-    hatch = if solids[found.solid].part is :hatch(grams) { some(Hatch { grams }) } else { none }
+    roof = solids[found.solid]
+    vent = Point(roof.rect.center().x, roof.rect.top)
+    hatch = if roof.part is :hatch(grams) { some(Hatch { grams, vent }) } else { none }
     pockets.push(Pocket { ceiling: found, hatch })
   }
 
@@ -107,6 +114,7 @@ pub fn Air.drift(edit self, ms: Size) {
   }
 
   @push_on_hatches(ms)
+  @leak_from_hatches(ms)
   @spill_pockets()
   @raise_bubbles(bubble_speed * F64(ms) / 1000.0)
 }
@@ -129,8 +137,20 @@ fn Air.push_on_hatches(edit self, ms: Size) {
   for edit pocket in @pockets { pocket.push_on_hatch(ms) }
 }
 
-// A hatch lifts before its hatchway is full, so it keeps all of its air until it's open, and then
-// none.
+// A hatch that has begun to lift doesn't leak, or it could be left halfway with too little air.
+fn Air.leak_from_hatches(edit self, ms: Size) {
+  due = (@spare_ms + ms) / leak_time
+  @spare_ms = (@spare_ms + ms) % leak_time
+  for index in 0..@pockets.size {
+    pocket = @pockets[index]
+    if pocket.hatch is some(hatch) and hatch.swing == 0 {
+      @let_out(index, Bubble { at: hatch.vent, amount: min(due, pocket.amount) })
+    }
+  }
+}
+
+// A hatch lifts before its hatchway is full, so it spills none of its air until it's open, and then
+// all of it.
 fn Air.spill_pockets(edit self) {
   for index in 0..@pockets.size {
     pocket = @pockets[index]
@@ -158,7 +178,7 @@ fn Air.overflow(edit self, index: Int, spill: Point) {
 }
 
 fn Air.let_out(edit self, index: Int, bubble: Bubble) {
-  require @pockets[index].hatch is none or @pockets[index].is_open()
+  require @pockets[index].swing() == 0 or @pockets[index].is_open()
 
   @pockets[index].amount -= bubble.amount
   release(edit @bubbles, bubble)

@@ -34,13 +34,68 @@ test "a full pocket spills the rest" {
   expect (air.pockets[0].amount, air.sky) == (6000, 14_000)
 }
 
+// The air is in the pocket when this returns, and none of it has leaked yet.
+pub fn fill_pocket(edit air: Air, index: Int, amount: Amount) {
+  space = air.pockets[index].ceiling.space
+  air.inhale(amount)
+  air.exhale(amount, Point(space.center().x, space.top))
+  air.drift(0)
+}
+
 test "a hatch stays shut on a tie, opens with one more unit, and lets its air go" {
+  (amount, swing, left) = each((16_000, 0, 12_000), (16_001, 700, 0))
   var air = Air(50_000, hatchway)
-  blow(edit air, 16_000, Point(5.0, 12.0))
-  expect (air.pockets[0].amount, air.pockets[0].swing()) == (16_000, 0)
-  blow(edit air, 1, Point(5.0, 12.0))
-  expect air.pockets[0].is_open()
-  expect (air.pockets[0].amount, air.sky) == (0, 16_001)
+  fill_pocket(edit air, 0, amount)
+  expect air.pockets[0].amount == amount
+  for _ in 0..1000 { air.drift(20) }
+  expect (air.pockets[0].amount, air.pockets[0].swing()) == (left, swing)
+  expect air.sky + air.bubbles.sum(bubble => bubble.amount) == amount - left
+  expect air.bubbles.is_empty() == (left == 0)
+}
+
+test "a hatch that has begun to lift keeps its air, so it's never left halfway" {
+  var air = Air(50_000, hatchway)
+  fill_pocket(edit air, 0, 16_001)
+  for _ in 0..699 { air.drift(1) }
+  expect (air.pockets[0].amount, air.pockets[0].swing()) == (16_001, 699)
+}
+
+test "over any steps, a hatch leaks a unit in 5 ms until it's empty, and a deck leaks none" (
+  amount: u8,
+  steps: List<u8>,
+) {
+  var air = Air(50_000, hatchway), elapsed_ms = 0
+  fill_pocket(edit air, 0, amount)
+  fill_pocket(edit air, 1, 1000)
+  for ms in steps {
+    air.drift(ms)
+    elapsed_ms += ms
+    expect air.pockets.map(pocket => pocket.amount)
+      == [max(Int(amount) - elapsed_ms / 5, 0), 1000, 0]
+  }
+}
+
+test "a hatch that has stood empty makes no bubbles, and leaks no faster afterward" {
+  var air = Air(50_000, hatchway)
+  for _ in 0..500 { air.drift(20) }
+  expect air.bubbles.is_empty()
+  fill_pocket(edit air, 0, 1000)
+  air.drift(20)
+  expect air.pockets[0].amount == 996
+}
+
+test "a leak rises from the middle of the hatch's top, and gathers under the deck above" {
+  ms = each(1, 7, 20)
+  var air = Air(50_000, hatchway + [Solid(:deck, (0.0, 9.0), (6.0, 6.8))])
+  fill_pocket(edit air, 0, 2000)
+  for _ in 0..5000 / ms { air.drift(ms) }
+
+  // Those 3 m take 2 s, and a bubble leaves about every 12 cm.
+  expect 20 <= air.bubbles.size <= 26
+  expect air.bubbles.all(bubble => bubble.at.x == 5.0 and 6.8 < bubble.at.y < 9.8)
+  expect air.bubbles.any(bubble => bubble.at.y > 9.6)
+  for _ in 0..8000 / ms { air.drift(ms) }
+  expect air.pockets.map(pocket => pocket.amount) == [0, 0, 0, 2000] and air.bubbles.is_empty()
 }
 
 test "even a great gulp of air goes up through the hatchway, and not along the deck" {

@@ -119,7 +119,7 @@ pub fn Dive.advance(edit self, controls: Controls, ms: Int) {
   // A hatch that moves in a frame has enough air at its start or at its end. Only in a call as long
   // as a whole swing could that air both come and go.
   claim every i, before in old @air.pockets {
-    if ms < full_swing and @air.pockets[i].hatch != before.hatch {
+    if ms < full_swing and not identical(@air.pockets[i].hatch, before.hatch) {
       has_lift(before) or has_lift(@air.pockets[i])
     }
   }

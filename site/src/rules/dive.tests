@@ -233,6 +233,11 @@ test "pushing on a hatch doesn't open it, but breathing under it does" {
   var dive = Dive(cabin)
   dive.advance(inhale, 20_000)
   expect dive.depth().is_near(9.25, 0.01)
+
+  // It takes 7.6 liters, and the leak leaves only 7.2 of one breath.
+  dive.advance(exhale, 5000)
+  expect dive.air.pockets[0].swing() == 0
+  dive.advance(inhale, 5000)
   dive.advance(exhale, 5000)
   dive.advance(inhale, 20_000)
   expect dive.ending == :surfaced

@@ -9,7 +9,8 @@ pub const full_swing = 700
 // After this many, its lid stands upright and is out of her way.
 pub const upright_swing = 500
 
-pub data Hatch { grams: Size, swing: Int = 0 }
+// Its leak comes out at `vent`.
+pub data Hatch { grams: Size, vent: Point, swing: Int = 0 }
 
 pub data Pocket { ceiling: Ceiling, hatch: Hatch? = none, amount: Amount = 0 }
 
@@ -28,22 +29,24 @@ pub spec fn has_lift(pocket: Pocket) -> Bool {
   pocket.amount * 10_000 > hatch.grams * (10_000 + gas.depth_at(pocket.ceiling.space.top))
 }
 
-// A pocket keeps its place. Its hatch keeps its weight, never swings back, and stops when open.
+// A pocket keeps its place. Its hatch keeps its weight and its vent, never swings back, and stops
+// when open.
 pub spec fn is_same_pocket_later(before: Pocket, after: Pocket) -> Bool {
   identical(after.ceiling, before.ceiling)
     and after.hatch?.grams == before.hatch?.grams
+    and identical(after.hatch?.vent, before.hatch?.vent)
     and after.swing() >= before.swing()
-    and (after.hatch == before.hatch or before.swing() < full_swing)
+    and (identical(after.hatch, before.hatch) or before.swing() < full_swing)
 }
 
 // The rule for hatches, from one moment to the next.
 pub spec fn obeys_hatch_rule(before: Pocket, after: Pocket) -> Bool {
-  is_same_pocket_later(before, after) and (after.hatch == before.hatch or has_lift(before))
+  is_same_pocket_later(before, after) and (identical(after.hatch, before.hatch) or has_lift(before))
 }
 
 pub fn Pocket.push_on_hatch(edit self, ms: Size) {
   claim obeys_hatch_rule(old self, self)
-  claim if old @amount == 0 { @hatch == old @hatch }
+  claim if old @amount == 0 { identical(@hatch, old @hatch) }
 
   // Enough air does lift it.
   claim if has_lift(old self) and old @swing() < full_swing { @swing() == old @swing() + ms }

@@ -168,7 +168,7 @@ test "the saloon's hatch is open, shut or swinging as it was, and practice lets 
   expect hatch_of(replay.still.dive).is_open()
   replay.go_to(30_000)
   expect hatch_of(replay.still.dive).swing() == 0
-  replay.go_to(40_100)
+  replay.go_to(40_900)
   swinging = hatch_of(replay.still.dive)
   expect 250 <= swinging.swing() <= 450
 

@@ -1,4 +1,5 @@
-import ../rules/air { Air }
+import ../rules/air { Air, fill_pocket }
+import ../rules/air_account { shares_of }
 import ../rules/breath
 import ../rules/dive { Dive }
 import ../rules/diver { Controls }
@@ -6,6 +7,7 @@ import ../rules/fixtures { exhale, inhale }
 import ../rules/gas
 import ../rules/geometry { Point, Rect }
 import ../rules/guide { Guide }
+import ../rules/solid { Solid }
 
 fn guided(site: Site) -> Dive {
   var dive = Dive(site), guide = Guide()
@@ -18,6 +20,13 @@ test "the guide finishes each site, touching nothing and with half her air left"
   expect dive.log.touches == []
   expect dive.ending == :completed
   expect dive.air.tank * 2 > dive.air.total
+}
+
+test "the wheelhouse has no hatch, so the guide's dive there is as it was before hatches leaked" {
+  dive = guided(wheelhouse.site)
+  shares = shares_of(dive.air)
+  expect (dive.elapsed_ms, dive.air.tank, dive.air.sky) == (38_960, 307_096, 35_195)
+  expect (shares[0].liters, shares[3].liters) == (307, 25)
 }
 
 test "full lungs lift her off the bottom of each site" {
@@ -82,26 +91,36 @@ fn open_water(site: Site) -> List<Point> {
   points
 }
 
-fn nearest_solid_above(point: Point, site: Site) -> Rect? {
-  site.solids
-    .map(solid => solid.rect)
-    .filter(rect => rect.left < point.x < rect.right and rect.bottom < point.y)
-    .max_by(rect => rect.bottom)
+// That's the nearest solid above it. If that's a hatch, it starts again from the middle of its top.
+fn last_roof_over(point: Point, site: Site) -> Solid? {
+  nearest = try site.solids
+    .filter(solid => solid.rect.left < point.x < solid.rect.right and solid.rect.bottom < point.y)
+    .max_by(solid => solid.rect.bottom)
+  if nearest.part is not :hatch(_) { return nearest }
+  last_roof_over(Point(nearest.rect.center().x, nearest.rect.top), site)
 }
 
-test "a bubble from anywhere ends under the nearest solid above it, or else in the sky" {
+test "a bubble from anywhere stops at the nearest solid above it, and stays unless that's a hatch" {
   site = all[each(0..all.size)]
   points = open_water(site)
   var air = Air(points.size, site.solids)
   air.inhale(points.size)
   for point in points { air.exhale(1, point) }
-  for _ in 0..1200 { air.drift(20) }
 
-  roofs = points.map(point => nearest_solid_above(point, site))
+  // A step is a quarter of a hatch's thickness, so a bubble that went straight through would show.
+  hatches = site.solids.filter(solid => solid.part is :hatch(_))
+  for _ in 0..1200 {
+    air.drift(20)
+    for hatch in hatches {
+      expect not air.bubbles.any(bubble => hatch.rect.overlaps(Rect.around(bubble.at, 0.0, 0.0)))
+    }
+  }
+
+  roofs = points.map(point => last_roof_over(point, site))
   expect air.sky == roofs.count(roof => roof is none)
   for index, solid in site.solids {
     pockets = air.pockets.filter(pocket => pocket.ceiling.solid == index)
-    expect pockets.sum(pocket => pocket.amount) == roofs.count(roof => roof == solid.rect)
+    expect pockets.sum(pocket => pocket.amount) == roofs.count(roof => roof == solid)
   }
 }
 
@@ -204,4 +223,32 @@ test "with nothing pressed from the start, she never surfaces" {
   var dive = Dive(all[each(0..all.size)])
   dive.advance(exhale, 30_000)
   expect dive.ending is none
+}
+
+fn pocket_under_hatch(air: Air, grams: Int) -> Int {
+  air.pockets.find_where(pocket => pocket.hatch?.grams == grams) else panic("there's no such hatch")
+}
+
+test "10 liters under a hatch are 8 after 10 s, at any depth and any frame rate" {
+  (site, grams) = each((saloon.site, 8000), (winter_garden.site, 10_000))
+  frame_ms = each(1, 7, 100)
+  var air = Air(10_000, site.solids)
+  hatch = pocket_under_hatch(air, grams)
+  fill_pocket(edit air, hatch, 10_000)
+  for done in 0..10_000 by frame_ms { air.drift(min(frame_ms, 10_000 - done)) }
+  expect air.pockets[hatch].amount == 8000
+}
+
+test "the hold's lower hatch leaks to the upper one, which leaks as fast, and both stay shut" {
+  frame_ms = each(1, 7, 20, 100)
+  var air = Air(20_000, cargo_hold.site.solids), most_above = 0
+  (lower, upper) = (pocket_under_hatch(air, 9000), pocket_under_hatch(air, 15_000))
+  fill_pocket(edit air, lower, 20_000)
+  for done in 0..30_000 by frame_ms {
+    air.drift(min(frame_ms, 30_000 - done))
+    most_above = max(most_above, air.pockets[upper].amount)
+  }
+
+  expect air.pockets[lower].amount == 14_000 and 0 < most_above < 500
+  expect air.pockets.all(pocket => pocket.swing() == 0) and air.sky > 1000
 }
