@@ -8,7 +8,7 @@ import ../rules/gas
 import ../rules/geometry { Point, Rect }
 import ../rules/pocket { Pocket, full_swing }
 import ../rules/solid { Solid, open_angle }
-import ./pen { Pen, block, caption, disc, fill_area, marks, scatter, shade }
+import ./pen { Pen, block, caption, disc, fill_area, marks, scatter, shade, tint }
 import ./sketch
 
 pub fn paint_pockets(pen: Pen, air: Air, solids: [Solid], time: F64) {
@@ -57,22 +57,25 @@ fn paint_hatch(pen: Pen, pocket: Pocket, rect: Rect) {
   disc(pen, Point {}, 0.08, "#f0c75e")
   pen.restore()
   if pocket.hatch is some(hatch) and not pocket.is_open() {
-    caption(pen, Point(rect.center().x, rect.top - 0.25), "{hatch.grams / 1000} kg", "#ffe29a")
+    // The weight is to one side of the leak.
+    caption(pen, hatch.vent + Point(0.6, -0.25), "{hatch.grams / 1000} kg", "#ffe29a")
   }
 }
 
-// A bubble wobbles only in the picture, and has a few small ones in its wake.
+// A bubble wobbles only in the picture, and has a few small ones in its wake. A leak's bubbles are
+// only a pixel or two across on a phone, so they keep in line and have a bold rim.
 pub fn paint_bubble(pen: Pen, bubble: Bubble) {
   radius = 0.17 * gas.liters(bubble.amount, bubble.at.y).cbrt()
   seed = F64(bubble.amount)
   wobble = (bubble.at.y * 2.5 + seed).sin()
-  center = bubble.at + Point(0.11 * wobble, 0.0)
+  (sway, rim, opacity) = if bubble.has_leaked { (0.04, 0.024, 1.0) } else { (0.11, 0.013, 0.75) }
+  center = bubble.at + Point(sway * wobble, 0.0)
   pen.begin_path()
   pen.ellipse(center.x, center.y, radius * 1.12, radius * 0.88, 0.3 * wobble, 0, tau)
   pen.fill_style = "rgb(215 248 255 / .2)"
   pen.fill()
-  pen.stroke_style = "rgb(230 252 255 / .75)"
-  pen.line_width = 0.013
+  pen.stroke_style = tint("230 252 255", opacity)
+  pen.line_width = rim
   pen.stroke()
   disc(pen, center - Point(0.35, 0.35) * radius, radius * 0.2, "rgb(255 255 255 / .85)")
   for share in [0.13, 0.22] {

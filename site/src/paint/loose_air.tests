@@ -1,11 +1,14 @@
-// These follow the guide to the winter garden's hatch, which lies at 5.4 m from x = 27.4 to 30.4.
+// Most of these follow the guide to the winter garden's hatch, which lies at 5.4 m from x = 27.4 to
+// 30.4.
 import test_tabs { BrowserTab, TestColor, css, wait }
-import ../playing { follow_guide, start_dive }
+import ../playing { dive_on_a_phone, follow_guide, follow_guide_on, start_dive }
 import ../rules/air { Bubble }
 import ../rules/dive { Dive }
 import ../rules/fixtures { exhale }
 import ../rules/geometry { Point }
+import ../rules/guide { Guide }
 import ../rules/pocket { Pocket }
+import ../sites/saloon
 import ../sites/winter_garden
 import ./camera
 
@@ -84,4 +87,27 @@ test "the bubble from a hatch is drawn larger as it rises, by Boyle's law" {
     expect F64(width).is_near(37.5 * liters.cbrt(), 2.0) and width > last_width
     last_width = width
   }
+}
+
+// Of the 40 rows of pixels over the saloon's hatch, those with a bright one within 8 cm of `x`.
+// That hatch's top is at 17.4 m, and its middle at x = 29.7. A pixel on the smallest phone is 2.66
+// cm.
+pub fn bright_rows_over_hatch(tab: BrowserTab, dive: Dive, x: F64) -> Int {
+  List.filled_by(40, row => 17.35 - 0.0266 * F64(row)).count(y => {
+    [-3, -2, -1, 0, 1, 2, 3].any(column => {
+      color_at(tab, dive, Point(x + 0.0266 * F64(column), y)).r > 130
+    })
+  })
+}
+
+test "on the smallest phone, a hatch that has air shows a thin string of bubbles, clear of its weight" {
+  set_time_limit(240s)
+  tab = dive_on_a_phone(320, 568, site: "The Saloon")
+  var dive = Dive(saloon.site), guide = Guide()
+  follow_guide_on(tab, edit dive, edit guide, so_far => so_far.diver.at.x > 27.0)
+  expect hatch_of(dive).amount == 0 and bright_rows_over_hatch(tab, dive, 29.7) == 0
+
+  follow_guide_on(tab, edit dive, edit guide, so_far => hatch_of(so_far).amount > 10_000)
+  expect bright_rows_over_hatch(tab, dive, 29.7) >= 15
+  expect [29.5, 29.9].all(x => bright_rows_over_hatch(tab, dive, x) == 0)
 }

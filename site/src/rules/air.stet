@@ -14,7 +14,8 @@ const joining_distance = 0.12
 // A hatch takes this many milliseconds to leak one unit of air, which is 0.2 liters a second.
 const leak_time = 5
 
-pub data Bubble { at: Point, amount: Amount }
+// One that `has_leaked` from a hatch behaves as any other does, and is only drawn differently.
+pub data Bubble { at: Point, amount: Amount, has_leaked: Bool = false }
 
 // The diver's air is in her `lungs` and her `vest`. `total` is what the tank was filled with.
 // `spare_ms` is the time that has passed toward the next unit's leak, so short steps lose none.
@@ -144,7 +145,7 @@ fn Air.leak_from_hatches(edit self, ms: Size) {
   for index in 0..@pockets.size {
     pocket = @pockets[index]
     if pocket.hatch is some(hatch) and hatch.swing == 0 {
-      @let_out(index, Bubble { at: hatch.vent, amount: min(due, pocket.amount) })
+      @let_out(index, Bubble { at: hatch.vent, amount: min(due, pocket.amount), has_leaked: true })
     }
   }
 }
@@ -196,7 +197,7 @@ fn Air.raise_bubbles(edit self, meters: F64) {
     } else if depth <= 0.0 {
       @sky += bubble.amount
     } else {
-      @bubbles.push(Bubble { at: Point(bubble.at.x, depth), amount: bubble.amount })
+      @bubbles.push(Bubble { ..bubble, at: Point(bubble.at.x, depth) })
     }
   }
 }
