@@ -35,7 +35,7 @@ fn warning(dive: Dive) -> Text? {
 
 fn direction(dive: Dive) -> Text {
   if dive.hatch_overhead() is not none {
-    return "Keep breathing here, until her bubbles outlift the hatch."
+    return "The hatch leaks. Keep breathing here, until it lifts."
   }
 
   next = dive.next_photo() else return "That’s every photograph. Swim to the ring on the line."

@@ -39,7 +39,7 @@ test "the coach mentions a hatch only while it's near and her bubbles can reach 
   hatch = Solid(:hatch(9000), (4.0, 7.0), (6.0, 6.2))
   deck = Solid(:deck, (0.0, 9.0), (8.0, 8.2))
   expect heard(Site { ..sandy_bottom, solids: [hatch] }, exhale)
-    == ["Keep breathing here,", "Breathe gently around"]
+    == ["The hatch leaks.", "Breathe gently around"]
   expect heard(Site { ..sandy_bottom, solids: [hatch, deck] }, exhale) == ["Breathe gently around"]
 }
 

@@ -1,6 +1,9 @@
-import test_tabs { css }
+import test_tabs { BrowserTab, css, wait }
 import ../paint/camera
-import ../playing { follow_guide, numbers, start_dive }
+import ../paint/loose_air { bright_rows_over_hatch }
+import ../playing { dive_on_a_phone, follow_guide, numbers, start_dive }
+import ../rules/dive { Dive }
+import ../rules/fixtures { exhale }
 import ../sites/saloon
 
 with test_tabs
@@ -14,7 +17,7 @@ test "under a hatch, the page shows the lift of the air that's trapped there" {
 
   // The hatch's underside is at 17.52 m, where the pressure is 2.752 atmospheres.
   expect tab.texts(css("#hatch")) == ["{trapped / 2752}.{trapped * 10 / 2752 % 10} of 8 kg"]
-  expect tab.is_visible("Keep breathing here, until her bubbles outlift the hatch.")
+  expect tab.is_visible("The hatch leaks. Keep breathing here, until it lifts.")
   expect tab.texts(css("#photos dd")) == ["2 of 3"]
   in_pockets = F64(dive.air.pockets.sum(pocket => pocket.amount)) / 1000.0
   expect numbers(tab, ".in-pockets dd")[0].is_near(in_pockets, 1.0)
@@ -24,4 +27,58 @@ test "under a hatch, the page shows the lift of the air that's trapped there" {
   x = (28.8 - seen.left) * 50.0
   expect tab.color_at(css("#sea"), x, (17.56 - seen.top) * 50.0).r > 190
   expect tab.color_at(css("#sea"), x, (17.68 - seen.top) * 50.0).r < 110
+}
+
+// Lets the page and its model go on to a time, with nothing pressed. A tiny window is quick to
+// paint.
+fn idle_until(tab: BrowserTab, edit dive: Dive, ms: Int) {
+  tab.resize(100, 100)
+  wait(Duration.from_ms(ms - dive.elapsed_ms - 100))
+  tab.resize(320, 568)
+  wait(100ms)
+  dive.advance(exhale, ms - dive.elapsed_ms)
+}
+
+fn readings(tab: BrowserTab) -> List<Text> {
+  tab.texts(css("#hatch")) + tab.texts(css(".in-tank dd, .in-pockets dd"))
+}
+
+// The lifts are 3.50, 2.78 and 2.05 kg, and the gauge rounds down.
+test "left alone, the saloon's hatch leaks until it's empty, and a replay and practice agree" {
+  set_time_limit(480s)
+  tab = dive_on_a_phone(320, 568, site: "The Saloon")
+  var dive = follow_guide(tab, saloon.site, so_far => so_far.elapsed_ms >= 32_000)
+  leaking: List<(Int, List<Text>)> = [
+    (45_000, ["3.5 of 8 kg", "545 L", "76 L"]),
+    (55_000, ["2.7 of 8 kg", "545 L", "74 L"]),
+    (65_000, ["2.0 of 8 kg", "545 L", "72 L"]),
+  ]
+
+  for (ms, expected) in leaking {
+    idle_until(tab, edit dive, ms)
+    expect readings(tab) == expected and bright_rows_over_hatch(tab, dive, 29.7) >= 15
+    expect tab.is_visible("The hatch leaks. Keep breathing here, until it lifts.")
+  }
+
+  for ms in [120_000, 140_000] {
+    idle_until(tab, edit dive, ms)
+
+    // The pockets have 66.48 L, which is rounded up so that the five figures make 650.
+    expect readings(tab) == ["0.0 of 8 kg", "545 L", "67 L"]
+    expect tab.texts(css(".in-bubbles dd, .in-sky dd")) == ["0 L", "12 L"]
+    expect bright_rows_over_hatch(tab, dive, 29.7) == 0
+  }
+
+  tab.press("escape")
+  tab.tap("Replay")
+  for (ms, expected) in [leaking[2], leaking[0], leaking[1]] {
+    tab.type("Timeline", "{ms}")
+    expect readings(tab) == expected
+  }
+
+  tab.tap("Take over")
+  wait(1900ms)
+  expect tab.texts(css(".advice [role=timer]")) == ["1"] and readings(tab) == leaking[1].1
+  wait(10100ms)
+  expect readings(tab) == leaking[2].1
 }
