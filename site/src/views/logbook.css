@@ -36,7 +36,6 @@ footer {
   position: sticky;
   bottom: 0;
   display: flex;
-  flex-wrap: wrap;
   justify-content: end;
   gap: 0.5rem;
   padding: 0.75rem 0 1rem;
@@ -44,11 +43,23 @@ footer {
   background: var(--abyss);
 }
 
+/* On a phone the buttons share their row equally, and a label takes two lines if it has to. */
+@media (max-width: 30rem) {
+  footer button {
+    flex: 1;
+    min-width: 0;
+    height: auto;
+    min-height: 2.75rem;
+    padding: 0.2rem 0.4rem;
+    line-height: 1.15;
+    white-space: normal;
+  }
+}
+
 /* This leaves the air's note in view on the smallest phone, however much is said above it. */
 @media (max-width: 24rem) {
   .logbook { gap: 0.5rem; padding-top: 0.75rem }
   hgroup p, button { font-size: 0.8rem }
-  footer button { padding-inline: 0.6rem }
 }
 
 /* Small type keeps the table's columns narrow. */

@@ -1,5 +1,5 @@
 import test_tabs { BrowserTab, becomes_true, css, wait }
-import ../playing { follow_guide, hold, numbers, replay_time, start_dive }
+import ../playing { dive_on_a_phone, follow_guide, hold, numbers, replay_time, start_dive }
 import ../sites/winter_garden
 
 with test_tabs
@@ -237,4 +237,32 @@ test "the log doesn't wait for a long search, and has its last chance a moment l
   expect tab.texts(css("button.last-chance:disabled span"))[1] == "…"
   wait(1s)
   expect tab.texts(css("button.last-chance:enabled span"))[1] == "0:03, at 5.1 m"
+}
+
+// She has landed on the seabed.
+fn paused_on_a_phone() -> BrowserTab {
+  tab = dive_on_a_phone(320, 568)
+  hold(tab, "space", 2s)
+  wait(13s)
+  tab.tap("Pause, and read the log")
+  tab
+}
+
+// The widths include both sides of each one at which the layout changes.
+test "from 320 px up, the log's three or four buttons share one row, equally on a phone" {
+  set_time_limit(120s)
+  count = each(3, 4)
+  tab = if count == 4 { paused_on_a_phone() } else { dive_on_a_phone(320, 568) }
+  if count == 3 { tab.press("escape") }
+  for width in [320, 360, 384, 385, 414, 480, 481, 568, 1280] {
+    tab.resize(width, 568)
+    footer = tab.bounding_box(css("footer"))
+    buttons = tab.bounding_boxes(css("footer button"))
+    expect buttons.size == count and buttons[0].x >= footer.x - 0.5
+    expect not tab.overflows_horizontally(css("dialog, footer, footer button"))
+    for button in buttons {
+      expect (width, button.y, button.height) == (width, buttons[0].y, buttons[0].height)
+      expect button.height >= 44.0 and (width > 480 or button.width.is_near(buttons[0].width, 0.5))
+    }
+  }
 }
