@@ -306,6 +306,7 @@ test "on the smallest phone, a last chance and practice still leave the log's li
   note = tab.bounding_box(css("dialog p", text: "Air, in liters at surface pressure"))
   expect note.y > 0.0 and note.y + note.height < tab.bounding_box(css("footer")).y
   expect not tab.overflows_horizontally(css("dialog, button"))
+  expect not tab.bounding_box(css(".more")).overlaps(note)
 }
 
 test "clicking about at random breaks nothing" {

@@ -43,6 +43,33 @@ footer {
   background: var(--abyss);
 }
 
+/* It's set into the line above the buttons, so nothing moves when it comes or goes. */
+.more {
+  position: absolute;
+  top: 0;
+  left: 50%;
+  translate: -50% -50%;
+  display: flex;
+  align-items: center;
+  gap: 0.25rem;
+  padding-inline: 0.6rem;
+  border-radius: 1rem;
+  background: var(--abyss);
+  color: var(--gold);
+  font-size: 0.8rem;
+  line-height: 1.3;
+  pointer-events: none;
+}
+
+footer:has(.more)::before {
+  content: "";
+  position: absolute;
+  inset: auto 0 calc(100% + 1px);
+  height: 1.5rem;
+  background: linear-gradient(transparent, var(--abyss) 85%);
+  pointer-events: none;
+}
+
 /* On a phone the buttons share their row equally, and a label takes two lines if it has to. */
 @media (max-width: 30rem) {
   footer button {

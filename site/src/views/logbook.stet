@@ -1,4 +1,6 @@
 // The log, which is both the pause screen and the end of a dive.
+import browser
+import icons { Icon }
 import widgets/dialog
 import ../game
 import ../rules/air_account { shares_of }
@@ -32,6 +34,7 @@ table lesson(ending: Ending?) -> Str? {
 pub view Logbook(recording: Recording, has_just_ended: Bool) {
   var is_fresh = has_just_ended
   var takes_keys = false
+  var has_more_below = false
 
   task settle {
     await sleep(1s)
@@ -45,11 +48,17 @@ pub view Logbook(recording: Recording, has_just_ended: Bool) {
     if is_for_diving and not @takes_keys { key.prevent_default() }
   }
 
+  fn follow_scrolling(log: HTMLElement) {
+    log.on_scroll(_ => @has_more_below = can_scroll_down(log))
+    ResizeObserver(_ => @has_more_below = can_scroll_down(log)).observe(log)
+  }
+
   dive = recording.dive
 
   <dialog.AlertDialog
     class="logbook"
     aria-label="Dive log"
+    on.mount={follow_scrolling(element)}
     on.keydown={screen_key(event)}
     on.close={game.close_log()}
   >
@@ -80,8 +89,13 @@ pub view Logbook(recording: Recording, has_just_ended: Bool) {
     } else {
       <TouchTable dive={dive} inert={@is_fresh}/>
     }
-    <Choices dive={dive} inert={@is_fresh}/>
+    <Choices dive={dive} has_more_below={@has_more_below} inert={@is_fresh}/>
   </dialog.AlertDialog>
+}
+
+// The last few pixels are only the gap above the buttons.
+fn can_scroll_down(log: HTMLElement) -> Bool {
+  F64(log.scroll_height - log.client_height) - log.scroll_top > 6.0
 }
 
 // It's there while the search goes on, so that the rest of the log doesn't move when that ends.
@@ -106,10 +120,13 @@ view LastChance(...button) {
 }
 
 // On a phone these appear just where the breath pad was.
-view Choices(dive: Dive, ...footer) {
+view Choices(dive: Dive, has_more_below: Bool, ...footer) {
   next = if dive.ending == :completed { sites.after(dive.site) } else { none }
 
   <footer ...>
+    if has_more_below {
+      <p class="more" aria-hidden="true">"More below"<Icon name={icons.chevrons_down}/></p>
+    }
     <button on.click={game.preview(dive.site)}>"Choose a site"</button>
     <button
       class.primary={dive.ending is not none and next is none}

@@ -41,6 +41,19 @@ test "the log lists each break and bump inside the wreck, in order" {
   expect tab.texts(css("tbody td:first-child"))
     == ["Tea service", "Deck", "Tea service", "Tea service", "Porcelain vase", "Bulkhead", "Deck"]
   expect tab.count(css("figure circle")) == 7
+
+  // The list has no scrolling of its own, which could hide touches without a sign.
+  expect becomes_true(1s, () => tab.is_visible("More below"))
+  tab.scroll_by(css("dialog h2"), 0.0, 2000.0)
+  expect becomes_true(5s, () => not tab.is_visible("More below"))
+  expect shows_touch(tab, 6)
+
+  // Nor does the keyboard go to one that's behind the buttons.
+  tab.focus("Depth")
+  for number in 0..7 {
+    tab.press("tab")
+    expect becomes_true(1s, () => shows_touch(tab, number))
+  }
 }
 
 test "the log lists a landing on an open lid as a bump on the hatch" {
@@ -265,4 +278,29 @@ test "from 320 px up, the log's three or four buttons share one row, equally on 
       expect button.height >= 44.0 and (width > 480 or button.width.is_near(buttons[0].width, 0.5))
     }
   }
+}
+
+fn shows_touch(tab: BrowserTab, number: Int) -> Bool {
+  box = tab.bounding_boxes(css(".row-link"))[number]
+  box.y > 0.0 and box.y + box.height <= tab.bounding_box(css("footer")).y
+}
+
+test "the log says that there's more below until her touch is in view, and not if it all fits" {
+  set_time_limit(120s)
+  tab = paused_on_a_phone()
+  expect becomes_true(1s, () => tab.is_visible("More below"))
+  expect not shows_touch(tab, 0)
+  sign = tab.bounding_box(css(".more"))
+  expect tab.bounding_boxes(css("footer button")).all(button => sign.y + sign.height <= button.y)
+
+  tab.scroll_by(css(".summary"), 0.0, 1000.0)
+  expect becomes_true(5s, () => not tab.is_visible("More below"))
+  expect shows_touch(tab, 0)
+  tab.scroll_by(css(".summary"), 0.0, -60.0)
+  expect becomes_true(5s, () => tab.is_visible("More below"))
+
+  tab.resize(320, 900)
+  expect becomes_true(5s, () => not tab.is_visible("More below"))
+  tab.resize(568, 320)
+  expect becomes_true(5s, () => tab.is_visible("More below"))
 }

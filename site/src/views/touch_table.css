@@ -1,5 +1,7 @@
 p { margin: 0; color: var(--mist); font-size: 0.8rem }
-.row-link { font-size: inherit; text-decoration: underline }
+
+/* The margin keeps a touch that gets the focus clear of the log's buttons. */
+.row-link { font-size: inherit; text-decoration: underline; scroll-margin-bottom: 6rem }
 
 /* On a phone the columns share the room that there is, in place of the widths that they're given. */
 @media (max-width: 27rem) {

@@ -26,12 +26,7 @@ pub view TouchTable(dive: Dive, ...div) {
 
   <div ...>
     <p>"Choose a touch to see what led to it."</p>
-    <data_table.Table
-      table={@touches}
-      label="Everything she touched"
-      cards={false}
-      style.max-height="14rem"
-    >
+    <data_table.Table table={@touches} label="Everything she touched" cards={false}>
       view cell(row, field) {
         match field {
           "thing" => <button class="link row-link" on.click={game.open_replay(row.ms)}>
