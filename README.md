@@ -87,6 +87,8 @@ counts from her first frame, and a tap that's over by then doesn't.
 - Silt spreads through iron.
 - Bubbles and silt ignore an open lid, and she can't touch its handle.
 - She floats in a pocket of air just as she does in water.
+- On a small phone, a hatch is behind the instruments when she's far below it, and its leak shows only
+  dimly through them.
 
 ## The rules
 
@@ -134,8 +136,14 @@ return. A sum would panic if it overflowed, which takes far more air than any ta
    only tested that the page draws that dive, and lights the controls that were held.
 8. **Practice begins with every unit of air just where it was.** Taking over gives the very dive that
    the replay holds, with the frames before it and none after, and is refused only where the dive has
-   ended. Starting again gives that same dive (replay.stet, recording.stet). Rules 1 to 5 hold for it as
-   for any dive. It's only tested that the page then plays that dive, and keeps it still for the count.
+   ended. Starting again gives that same dive (replay.stet, recording.stet). Rules 1 to 5 and 9 hold for it
+   as for any dive. It's only tested that the page then plays that dive, and keeps it still for the count.
+9. **Only hatches leak, and never faster than 0.2 L a second.** Over any stretch of a dive, in frames of
+   any length, the air under a hatch that hasn't opened falls by no more than that, to within a
+   milliliter. The air under any other ceiling falls only by spilling, which leaves it full to one of
+   its ends (air.stet, dive.stet). The step that leaks takes just that rate from each shut hatch until
+   it's empty, and none from anywhere else. It's only tested that every step of a dive includes it,
+   where its bubbles come out, how much a full ceiling holds, and that no hatch has two pockets to leak from.
 
 A step is at most 20 ms. Most of the claims about change are on the types `Air` and `Dive`, so a method
 that's added later has to keep them too. They don't bind a plain function in the same file, or stop the
@@ -155,10 +163,11 @@ The rest is **only tested**:
 - the controls and figures on the page, that from 320 px up they stand apart, and that on a phone none of
   them hides her on the guide's route. A replay's buttons and timeline don't hide her at any depth, on a
   screen that's at least 320 px each way
+- that the log's buttons share a row from 320 px up, and that it says when there's more below
 - that the dashed line's caption shows whole. The place that's chosen for it is proved to be clear of the
   panels that it's told of (paint/clearing.stet), but measuring those, and finding any room, are tested
 - chosen pixels of the drawing. Those include the wreck's solids at each site, one hatch while it's
-  shut, swinging and open, and the width of one bubble at three depths
+  shut, swinging and open, a leak at 320 px, and the width of one bubble at three depths
 
 The rest of the drawing was checked by eye. The sound's code runs in the tests, but nobody has listened
 to it, and no test checks that a replay is silent. Any index, sum or range that the compiler can't prove safe is **checked at run time**.

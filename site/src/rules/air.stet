@@ -2,7 +2,7 @@
 import ./ceiling
 import ./gas { Amount }
 import ./geometry { Point }
-import ./pocket { Hatch, Pocket, full_swing, has_lift, obeys_hatch_rule }
+import ./pocket { Hatch, Pocket, full_swing, has_lift, has_stayed_tight, obeys_hatch_rule }
 import ./solid { Solid }
 
 // This is in meters a second.
@@ -30,6 +30,7 @@ pub type Air {
   pub readonly spare_ms: Size = 0,
 }
   claim @total == @tank + @lungs + @vest + in_bubbles(@bubbles) + in_pockets(@pockets) + @sky
+  claim @spare_ms < 5
   // A hatch that's partway up has enough air under it to hold it there.
   claim every pocket in @pockets {
     pocket.swing() == 0 or pocket.swing() >= full_swing or has_lift(pocket)
@@ -45,6 +46,20 @@ pub type Air {
 
 pub spec fn in_bubbles(bubbles: [Bubble]) -> Int { bubbles.sum(bubble => bubble.amount) }
 pub spec fn in_pockets(pockets: [Pocket]) -> Int { pockets.sum(pocket => pocket.amount) }
+
+// The rule for leaks, over `ms` milliseconds. Until it's open, a hatch loses at most 200 units a
+// second. The time that's spare at each end is counted, so this adds up over any number of steps.
+pub spec fn obeys_leak_rule(before: Air, after: Air, ms: Int) -> Bool {
+  after.pockets.size == before.pockets.size and every i, pocket in before.pockets {
+    later = after.pockets[i]
+    if pocket.hatch is none {
+      has_stayed_tight(pocket, later)
+    } else {
+      later.is_open()
+        or (pocket.amount - later.amount) * 1000 <= (ms + before.spare_ms - after.spare_ms) * 200
+    }
+  }
+}
 
 // A pocket lies under its own solid, and has a hatch only if that's a hatch, of just that weight.
 pub spec fn fits_the_wreck(pocket: Pocket, solids: [Solid]) -> Bool {
@@ -107,6 +122,7 @@ fn release(edit bubbles: List<Bubble>, added: Bubble) {
 // Lets the loose air act for some milliseconds.
 pub fn Air.drift(edit self, ms: Size) {
   claim @tank == old @tank and @lungs == old @lungs and @vest == old @vest
+  claim obeys_leak_rule(old self, self, ms)
 
   // Each hatch that has enough air swings for just that long, unless it's open already.
   claim every i, before in old @pockets {
@@ -135,11 +151,26 @@ pub fn Air.hurry_free_bubbles(edit self) {
 }
 
 fn Air.push_on_hatches(edit self, ms: Size) {
+  claim every i, before in old @pockets { @pockets[i].amount == before.amount }
+
   for edit pocket in @pockets { pocket.push_on_hatch(ms) }
 }
 
 // A hatch that has begun to lift doesn't leak, or it could be left halfway with too little air.
 fn Air.leak_from_hatches(edit self, ms: Size) {
+  // Each shut hatch does leak at the full rate until it's empty, and all of that becomes bubbles.
+  claim every i, before in old @pockets {
+    lost = before.amount - @pockets[i].amount
+    if before.hatch?.swing == 0 {
+      lost * 1000 == min((ms + old @spare_ms - @spare_ms) * 200, before.amount * 1000)
+    } else {
+      lost == 0
+    }
+  }
+
+  claim in_bubbles(@bubbles) + in_pockets(@pockets)
+    == old (in_bubbles(@bubbles) + in_pockets(@pockets))
+
   due = (@spare_ms + ms) / leak_time
   @spare_ms = (@spare_ms + ms) % leak_time
   for index in 0..@pockets.size {
@@ -153,6 +184,8 @@ fn Air.leak_from_hatches(edit self, ms: Size) {
 // A hatch lifts before its hatchway is full, so it spills none of its air until it's open, and then
 // all of it.
 fn Air.spill_pockets(edit self) {
+  claim obeys_leak_rule(old self, self, 0)
+
   for index in 0..@pockets.size {
     pocket = @pockets[index]
     if pocket.amount == 0 { continue }
@@ -186,6 +219,8 @@ fn Air.let_out(edit self, index: Int, bubble: Bubble) {
 }
 
 fn Air.raise_bubbles(edit self, meters: F64) {
+  claim every i, before in old @pockets { @pockets[i].amount >= before.amount }
+
   rising = replace(edit @bubbles, [])
   for done, bubble in rising {
     invariant @sky + in_bubbles(@bubbles) + in_pockets(@pockets)

@@ -1,5 +1,5 @@
 // One dive, from the first breath to its end.
-import ./air { Air, fits_the_wreck }
+import ./air { Air, fits_the_wreck, obeys_leak_rule }
 import ./breath
 import ./dive_log { DiveLog, Thing, Touch, keeps_touches, mentions }
 import ./dive_site { Site }
@@ -53,6 +53,10 @@ pub type Dive {
   // A hatch never shuts again, and it takes time to open.
   claim every method {
     hatches_only_rise(old @air, @air, @elapsed_ms - old @elapsed_ms)
+  }
+  // Only hatches leak, and never faster than 0.2 liters a second.
+  claim every method {
+    obeys_leak_rule(old @air, @air, @elapsed_ms - old @elapsed_ms)
   }
   // She never gets into a solid, unless it's a hatch that has swung out of her way.
   claim every method {

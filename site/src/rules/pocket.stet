@@ -44,6 +44,12 @@ pub spec fn obeys_hatch_rule(before: Pocket, after: Pocket) -> Bool {
   is_same_pocket_later(before, after) and (identical(after.hatch, before.hatch) or has_lift(before))
 }
 
+// Whether it has lost no air, unless by spilling, which leaves it full to one of its ends.
+pub spec fn has_stayed_tight(before: Pocket, after: Pocket) -> Bool {
+  after.amount >= before.amount
+    or any spill in after.ceiling.spills { after.amount_below(spill.y) >= 0 }
+}
+
 pub fn Pocket.push_on_hatch(edit self, ms: Size) {
   claim obeys_hatch_rule(old self, self)
   claim if old @amount == 0 { identical(@hatch, old @hatch) }
