@@ -157,7 +157,8 @@ The rest is **only tested**:
 - the log's depths and breaths, and that the page lists and plots what's in the log
 - the last chance, which is compared with a slow search of every frame
 - a replay's keys, buttons and speed, and that a ten-minute dive never has more than about 3 s to run
-  again for a jump. Jumps there were timed by hand, at under 0.1 s
+  again for a jump. Jumps there were timed by hand, at under 0.1 s. At 250 frames a second, with both of
+  the hold's hatches leaking, running 3 s again takes about 0.16 s
 - that every site can be finished with three stars, by a guide who has only the player's controls.
   She's the diver behind the menu
 - the controls and figures on the page, that from 320 px up they stand apart, and that on a phone none of
