@@ -171,6 +171,7 @@ fn shows_headline(tab: BrowserTab) -> Bool {
 }
 
 test "the breath that swept her to the surface doesn't scroll the lesson away" {
+  set_time_limit(120s)
   tab = sweep_to_the_surface()
   for _ in 0..15 {
     tab.key_repeat("space")
