@@ -1,0 +1,52 @@
+# Reviews
+
+## 2027-01-08, of e87cc86
+
+I played the page in Chromium by keys, mouse and touch, at sizes from 320 by 568 to 1920 by 950. I
+tried a 20-minute dive and its replay, a log of 86 touches, a replay's keys after dragging its timeline,
+double taps on Replay, and pausing and restarting during the count. I also tried storage that's full,
+blocked, cut short or written by another tab. Through the rules alone, I ran the guide at every site in
+frames of 2 to 100 ms, ran 1,000 random dives, looked for things that break through a deck, and checked
+over 1,000 last chances by letting go at each. Nothing lost a saved star without saying so, and I saw
+no proved rule break. I found two bugs, both small.
+
+### 1. Esc doesn't pause once Restart or Mute has been clicked
+
+- **Input.** Dive at the Wheelhouse. Click Restart or Mute with the mouse, and move the pointer away.
+  Hold Space for 2 s, let go, and press Esc once.
+- **Right answer.** The dive stops and the log opens, since README.md gives Esc as "Pause, and read the
+  log".
+- **What it did.** The button's tooltip appeared while Space was held, and Esc only took that away. The
+  dive went on, and 9 s later she was on the seabed with one touch, which costs a star. A second Esc
+  does pause.
+
+The first Esc also fails while the pointer rests on the pause button, whose tooltip names Esc as its
+key. In a replay, after a click on Play and a press of →, the first Esc doesn't return to the log.
+
+### 2. A key that's held through T doesn't count in practice
+
+- **Input.** At the Wheelhouse, hold Space until she surfaces. Open the replay, and press → twice. Hold
+  ↑, press T, and keep holding ↑ through the count and for 2 s more.
+- **Right answer.** She goes on breathing in, since README.md says "What's held when the count ends
+  counts from her first frame". She should be at 11.0 m with +2.9 kg of lift, as she is if ↑ is held
+  through R.
+- **What it did.** The breath pad stayed dark and she breathed out. She was at 11.9 m with −0.9 kg, and
+  7 L had gone into bubbles. Space is ignored in the same way.
+
+### For the owner to decide
+
+**On a fast screen, the last chance is often too late.** README.md allows for "a very close call", but
+the error can be about a second, and the ticket for replays allowed 0.2 s. At the Wheelhouse, in frames
+of 7 ms (about 144 a second), hold Space for 0.7 s and let go for 0.7 s, over and over, until she
+surfaces at 0:28. The log's last chance is 0:22, at 8.7 m. Taken over at 0:22.4, 0:22.0 or 0:21.7 with
+nothing pressed, she surfaces anyway, and that log gives 0:21, at 9.2 m. From 0:21.6 she's safe.
+
+| Frames of | Random dives that surfaced | Letting go at the last chance didn't save her | Late by at most |
+|-|-|-|-|
+| 17 ms | 97 | 5 | 0.1 s |
+| 7 ms | 94 | 20 | 0.7 s |
+| 4 ms | 93 | 47 | 1.2 s |
+
+**R does nothing in the log of a practice dive that has ended.** README.md says that R returns to the
+latest takeover. Once she has surfaced again, the only way to retry is to open the replay and find that
+moment by hand.
