@@ -92,63 +92,60 @@ counts from her first frame, and a tap that's over by then doesn't.
 
 ## The rules
 
-The rules are in site/src/rules, which has no vars or views. These are **proved**, for calls that
-return. A sum would panic if it overflowed, which takes far more air than any tank holds.
+The rules are in site/src/rules. These nine are **proved**, apart from what each says is only tested.
+They hold in practice too. A dive moves in steps of at most 20 ms.
 
-1. **The same amount of air always takes more room at a shallower depth.** That holds for every amount
-   above zero, and every two depths down to 60 m that are a millimeter or more apart (gas.stet).
-   Converting to and from floating-point meters and liters is only tested.
-2. **Every unit of air is in the tank, the diver, a bubble, a pocket or the sky.** None of those is
-   ever negative, and together they're exactly what the tank was filled with. However long a dive
-   goes on, no air returns to the tank or comes back from the sky, and her vest stays sealed (air.stet,
-   dive.stet). The five rounded figures for the page add up to the tankful too, and each is within a
-   liter of the truth (air_account.stet). Which ceiling catches a bubble, when a pocket spills, and that
-   loose air comes to rest, are only tested.
-3. **A hatch lifts only when its trapped air outweighs it in lift.** Hatches start shut, with the
-   weight and depth that their site gives them. In any step of a dive in which one moves, its air
-   displaced more than its weight of water, and a tie isn't enough. With that much air it does lift,
-   and it never swings back. If it moves in one of the player's frames, it had the air at that frame's
-   start or end (pocket.stet, dive.stet, app.stet). It's only tested that each hatch has a pocket under
-   it, with room for that much air, and that its depth is turned into millimeters correctly.
-4. **A shut hatch stops her, and so does the rest of the wreck.** No step takes her into a solid, unless
-   that very solid is a hatch that has swung for 0.5 s. None takes her into a fully open lid that she was
-   clear of. Only those and the site's two ends ever refuse her a move, so a swinging lid doesn't, and
-   nor does one that has come to rest on her (dive.stet). It's only tested that she starts clear of the
-   wreck, that she's too slow to jump over a solid in one step, and that an open lid's box is within
-   10 cm of its picture.
-5. **The log has everything she touched, and nothing else.** After each step, it names every solid and
-   open lid that her box is in or was just kept out of, apart from a hatchway that has cleared, and every
-   fragile thing that her outline meets. Each new entry is such a touch, with the right time and place,
-   and no entry is ever lost or changed (dive.stet). An obstacle can't change her course unless she
-   touches it (diver.stet), though the two ends of a site aren't things, and aren't logged. The claims
-   ask the code's own `is_brushing` whether two outlines meet. So it's only tested that it answers
-   rightly, and within 10 cm of the picture, for all six kinds as she turns, tilts and kicks. When
-   touching something again gets a second entry is only tested too.
-6. **Stars are kept, and have to be earned.** Recording a dive never lowers a site's stars. It raises
-   only its own site's, only if it was finished, and never to three if its log has a touch. A real dive
-   that's finished leaves its site with just the stars that it earned, or the old best if that's more.
-   Recording a practice dive changes nothing (awards.stet), and no frame or restart makes it a real one
-   (recording.stet). Only the function that ends a dive can save stars (app.stet). That the page calls
-   it for the player's dives, and not for the guide's or a replay, is only tested.
-7. **A replay shows exactly the dive that happened.** At any time on its timeline, however the player got
-   there, it holds the dive as it was after its last frame at or before that time, to the last bit and
-   for frames of any length. Watching never changes the recording (recording.stet, replay.stet). It's
-   only tested that the page draws that dive, and lights the controls that were held.
-8. **Practice begins with every unit of air just where it was.** Taking over gives the very dive that
-   the replay holds, with the frames before it and none after, and is refused only where the dive has
-   ended. Starting again gives that same dive (replay.stet, recording.stet). Rules 1 to 5 and 9 hold for it
-   as for any dive. It's only tested that the page then plays that dive, and keeps it still for the count.
-9. **Only hatches leak, and never faster than 0.2 L a second.** Over any stretch of a dive, in frames of
-   any length, the air under a hatch that hasn't opened falls by no more than that, to within a
-   milliliter. The air under any other ceiling falls only by spilling, which leaves it full to one of
-   its ends (air.stet, dive.stet). The step that leaks takes just that rate from each shut hatch until
-   it's empty, and none from anywhere else. It's only tested that every step of a dive includes it,
-   where its bubbles come out, how much a full ceiling holds, and that no hatch has two pockets to leak from.
+1. **The same amount of air always takes more room at a shallower depth.** That holds for any amount
+   above zero, and any two depths down to 60 m that are at least a millimeter apart (gas.stet). Turning
+   that room into liters, her lift and a bubble's size is only tested.
+2. **Every unit of air is in the tank, the diver, a bubble, a pocket or the sky.** None of those is ever
+   negative, and together they're exactly one tankful. No air returns to the tank or comes back from the
+   sky, and her vest stays sealed (air.stet, dive.stet). The five rounded figures add up to the tankful
+   too, and each is within a liter of the truth (air_account.stet). Which ceiling catches a bubble, how
+   much a ceiling holds, when it spills, and that loose air comes to rest, are only tested.
+3. **A hatch lifts only when its trapped air outweighs it in lift.** A tie isn't enough, and any more
+   does lift it. It starts shut, has the weight and depth that its site gives it, and never swings back
+   (pocket.stet, dive.stet, app.stet). It's only tested that each hatch has just one pocket under it,
+   with room for that much air.
+4. **A shut hatch stops her, and so does the rest of the wreck.** A hatchway lets her through only once
+   its lid has swung for 0.5 s. A fully open lid stops her too, unless it came to rest on her. Nothing
+   else blocks her but the site's two ends (dive.stet). It's only tested that she starts clear of the
+   wreck, and is too slow to jump over any of it in one step.
+5. **The log has everything she touched, and nothing else.** It names every part of the wreck that she
+   bumps, and every fragile thing that she meets. Each entry is a real touch, with the right time and
+   place, and none is ever lost or changed (dive.stet). Nothing in the wreck changes her course without
+   a touch (diver.stet). The site's two ends aren't logged. Working out whether she meets a fragile
+   thing is only tested, and so is when a second bump on the same thing gets its own entry.
+6. **Stars are kept, and have to be earned.** A real dive that's finished leaves its site with just the
+   stars that it earned, or the old best if that's more. No other site's stars change. An unfinished
+   dive or a practice dive changes none (awards.stet), and playing on or restarting never makes practice
+   a real dive (recording.stet). The page writes to the browser's storage only when a dive ends or the
+   mute is switched (app.stet). Deciding that a dive is finished is only tested. So is saving its stars
+   in the browser, and that the guide's dives and replays save none.
+7. **A replay shows exactly the dive that happened.** Any time on the timeline gives the dive's last
+   frame at or before that time, however the player got there and however uneven the frames were
+   (recording.stet, replay.stet). It's only tested that the page leaves a paused dive alone while it's
+   watched, and lights the controls that were held.
+8. **Practice begins with every unit of air just where it was.** Taking over gives the very dive that's
+   shown, with all that came before and nothing after. It's refused only where the dive has ended.
+   Starting again returns to that same moment (replay.stet, recording.stet). It's only tested that she
+   keeps still for the count.
+9. **Only hatches leak, and never faster than 0.2 L a second.** Until a hatch is open, the air under it
+   never falls faster than that, to within a milliliter over any stretch of a dive. Any other ceiling
+   loses air only by spilling, which leaves it full (air.stet, dive.stet). The leak itself takes just
+   that rate from each shut hatch until it's empty. It's only tested that the leak runs in every step,
+   and where its bubbles come out.
 
-A step is at most 20 ms. Most of the claims about change are on the types `Air` and `Dive`, so a method
-that's added later has to keep them too. They don't bind a plain function in the same file, or stop the
-page from replacing a whole dive, as it does to start again or to take over. The claim about frames relies on Stet's
-experimental model of a page.
+All nine share these limits:
+
+- **They're about the simulation, and not the screen.** It's only tested that the page plays the right
+  dive, passes on the player's controls and shows the result. That includes drawing lids and fragile
+  things within 10 cm of where she touches them.
+- **They don't rule out a panic.** A sum would panic if it overflowed, which takes far more air than any
+  tank holds.
+- **They don't bind all new code.** A new method of `Air` or `Dive` has to keep most of them, but a plain
+  function needn't, and the page can replace a whole dive, as it does to start again. The claims in
+  app.stet rely on Stet's experimental model of a page.
 
 The rest is **only tested**:
 
