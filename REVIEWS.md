@@ -7,8 +7,8 @@ tried a 20-minute dive and its replay, a log of 86 touches, a replay's keys afte
 double taps on Replay, and pausing and restarting during the count. I also tried storage that's full,
 blocked, cut short or written by another tab. Through the rules alone, I ran the guide at every site in
 frames of 2 to 100 ms, ran 1,000 random dives, looked for things that break through a deck, and checked
-over 1,000 last chances by letting go at each. Nothing lost a saved star without saying so, and I saw
-no proved rule break. I found two bugs, both small.
+over 1,000 last chances by letting go at each. A save that fails is reported, and saved text that's
+cut short shows as no stars, with no notice. I saw no proved rule break. I found two bugs, both small.
 
 ### 1. Esc doesn't pause once Restart or Mute has been clicked
 
