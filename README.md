@@ -93,7 +93,7 @@ counts from her first frame, and a tap that's over by then doesn't.
 ## The rules
 
 The rules are in site/src/rules. These nine are **proved**, apart from what each says is only tested.
-They hold in practice too. A dive moves in steps of at most 20 ms.
+They hold for practice dives too. A dive moves in steps of at most 20 ms.
 
 1. **The same amount of air always takes more room at a shallower depth.** That holds for any amount
    above zero, and any two depths down to 60 m that are at least a millimeter apart (gas.stet). Turning
