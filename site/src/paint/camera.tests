@@ -1,10 +1,14 @@
 import test_tabs { BoundingBox, BrowserTab, css, wait }
-import ../playing { dive_on_a_phone, hold, numbers }
+import ../playing { dive_on_a_phone, follow_guide, hold, numbers, start_dive }
 import ../rules/breath
 import ../rules/dive { Dive }
+import ../rules/diver { Diver }
 import ../rules/fixtures { sandy_bottom }
 import ../sites/cargo_hold
+import ../sites/saloon
+import ../sites/sites
 import ../sites/wheelhouse
+import ./figure
 
 test "she's in view wherever she goes, on a screen of any shape" {
   diver = Point(each(0.85, 15.0, 29.15), each(0.3, 10.0, 30.0))
@@ -14,7 +18,7 @@ test "she's in view wherever she goes, on a screen of any shape" {
 }
 
 // All that the page puts in front of the canvas, during a dive or a replay.
-pub fn panels_of(tab: BrowserTab) -> List<BoundingBox> {
+fn panels_of(tab: BrowserTab) -> List<BoundingBox> {
   tab.bounding_boxes(css("main :is(.glass, .practice, button, input), [role=tooltip]"))
 }
 
@@ -82,4 +86,111 @@ test "on the smallest phone, she's seen all the way to the surface" with test_ta
 
   wait(200ms)
   expect tab.is_visible("Swept to the surface")
+}
+
+// The box round all that's drawn of her at the origin, however she tilts or kicks, and round her
+// gauge on either side of her.
+fn her_reach() -> Rect {
+  var points: List<Point> = [Point(-1.4, -0.55), Point(1.4, 0.55)]
+  edges = figure.traced_parts()
+  for speed in [-4.0, 0.0, 2.0] {
+    for step in 0..16 {
+      diver = Diver { at: Point {}, velocity: Point(0.0, speed), kick_remaining: 0.03 * F64(step) }
+      for time in [-1.2, 1.2] {
+        for i, (frame, _) in figure.parts_at(diver, time) {
+          points.append(edges[i].map(point => frame.place(point)))
+        }
+      }
+    }
+  }
+
+  var reach = Rect.around(Point {}, 0.0, 0.0)
+  for point in points { reach = stretched_to(reach, point) }
+  reach
+}
+
+fn stretched_to(rect: Rect, point: Point) -> Rect {
+  Rect {
+    left: min(rect.left, point.x),
+    right: max(rect.right, point.x),
+    top: min(rect.top, point.y),
+    bottom: max(rect.bottom, point.y),
+  }
+}
+
+// The places in any site at which she, her gauge or the dashed line within 1 m of her would be
+// behind a panel, or off the top or bottom of the screen.
+fn hiding_places(tab: BrowserTab, reach: Rect) -> List<(Text, Point)> {
+  canvas = tab.bounding_box(css("#sea"))
+  panels = panels_of(tab)
+  sites.all.flat_map(site => {
+    line = breath.runaway_depth(Dive(site).air)
+    depths = List.filled_by(41, row => 0.3 + (site.seabed() - 0.55) * F64(row) / 40.0)
+      + [line - 0.999, line + 0.999]
+    places =
+      depths.flat_map(y => [0.85, 3.0, site.width / 2.0, site.width - 0.85].map(x => Point(x, y)))
+    places.map(at => (site.name, at)).filter(((_, at)) => {
+      seen = view_of(site, at, canvas.width / canvas.height)
+      scale = canvas.width / seen.width()
+      to_line = line - at.y
+      needed = if to_line.abs() > 1.0 {
+        reach
+      } else {
+        stretched_to(reach, Point(0.0, to_line * 1.02))
+      }
+
+      box = BoundingBox {
+        x: (at.x + needed.left - seen.left) * scale,
+        y: (at.y + needed.top - seen.top) * scale,
+        width: needed.width() * scale,
+        height: needed.height() * scale,
+      }
+
+      box.y < 0.0 or box.y + box.height > canvas.height or panels.any(panel => panel.overlaps(box))
+    })
+  })
+}
+
+// These include both sides of each size at which a panel's layout changes.
+const windows: List<(Int, Int)> = [
+  (320, 568), (352, 568), (353, 568), (375, 667), (390, 844), (512, 568), (513, 568), (568, 568),
+  (640, 700), (641, 700), (768, 1024), (568, 320), (568, 560), (600, 561), (736, 385), (737, 320),
+  (737, 384), (737, 385), (1280, 720), (2200, 320),
+]
+
+fn expect_nowhere_to_hide(tab: BrowserTab, screen: Str, reach: Rect) {
+  for (width, height) in windows {
+    tab.resize(width, height)
+    expect (screen, width, height, hiding_places(tab, reach).first())
+      == (screen, width, height, none)
+  }
+}
+
+// The panels are at their tallest under a hatch.
+test "no panel hides her, her gauge or the line beside her, anywhere and in any window"
+    with test_tabs {
+  set_time_limit(480s)
+  reach = her_reach()
+  has_fingers = each(true, false)
+  tab = if has_fingers {
+    dive_on_a_phone(320, 568, site: "The Saloon")
+  } else {
+    start_dive("The Saloon")
+  }
+
+  expect_nowhere_to_hide(tab, "at the start", reach)
+  tab.resize(100, 100)
+  _ = follow_guide(tab, saloon.site, dive => dive.hatch_overhead() is not none)
+  expect tab.count(css("#hatch")) == 1
+  expect_nowhere_to_hide(tab, "under a hatch", reach)
+
+  tab.press("escape")
+  tab.click("Replay")
+  tab.type("Timeline", tab.attribute("Timeline", "max") else "")
+  expect tab.count(css("#hatch")) == 1
+  expect_nowhere_to_hide(tab, "in a replay", reach)
+
+  tab.press("t")
+  expect tab.count(css("#hatch, .practice, .advice [role=timer]")) == 3
+  expect_nowhere_to_hide(tab, "in the count", reach)
 }
