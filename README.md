@@ -31,6 +31,9 @@ remembers your best at each site. A dive is lost if she surfaces or the tank run
 - The air in her lungs and her sealed vest swells as she rises, and lifts her faster. Above the dashed
   line, even empty lungs won't stop her. Its caption shows once, in the red band above it, whenever the
   panels leave room there.
+- No panel or button hides her or her gauge, in a dive or a replay, in any window from 320 by 568 or
+  568 by 320 up. Nor does one hide the dashed line when she's within 1 m of it. The view moves up or down
+  just far enough to see to that, so on a short screen it can shift when the advice changes size.
 - Her bubbles gather under ceilings. A full bay spills into the next, and once both are full they deepen
   together. To open a hatch, breathe under it. It swings for 0.7 s, and stops her for the first 0.5 s,
   until its lid stands upright.
@@ -158,9 +161,9 @@ The rest is **only tested**:
   the hold's hatches leaking, running 3 s again takes about 0.16 s
 - that every site can be finished with three stars, by a guide who has only the player's controls.
   She's the diver behind the menu
-- the controls and figures on the page, that from 320 px up they stand apart, and that on a phone none of
-  them hides her on the guide's route. A replay's buttons and timeline don't hide her at any depth, on a
-  screen that's at least 320 px each way
+- the controls and figures on the page, and that from 320 px up they stand apart
+- that none of them hides her, her gauge or the dashed line beside her. That's tried from the surface to
+  the seabed of every site, in 20 sizes of window
 - that the log's buttons share a row from 320 px up, and that it says when there's more below
 - that the dashed line's caption shows whole. The place that's chosen for it is proved to be clear of the
   panels that it's told of (paint/clearing.stet), but measuring those, and finding any room, are tested

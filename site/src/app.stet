@@ -57,6 +57,9 @@ fn animate(canvas: HTMLCanvasElement) {
     show_time = F64(now) / 1000.0
     game.tick(min(now - last_frame, longest_frame), show_time)
     last_frame = now
+
+    // The view makes way for the panels, which this frame may have changed.
+    await next_draw()
     scene.paint(pen, game.dive, game.replay?.show_time() else show_time)
   }
 }

@@ -70,7 +70,8 @@ test "on a phone, a finger breathes and everything fits" {
   expect not tab.overflows_horizontally(css(".instruments"))
 }
 
-// The places at which a panel or a pad would be in front of some of her body.
+// The places at which a panel or a pad would be in front of some of her body, if the view didn't
+// make way for it. paint/camera.tests has the view that does.
 fn hidden_among(
   places: [Point],
   site: Site,

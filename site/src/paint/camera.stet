@@ -1,6 +1,7 @@
 // Chooses the part of a site that's on the screen.
 import ../rules/dive_site { Site }
 import ../rules/geometry { Point, Rect }
+import ./clearing
 
 // A screen of any shape shows at least this many meters each way.
 const least_width = 8.5
@@ -13,7 +14,14 @@ const headroom = 2.5
 // She starts this far above the middle, so that the pads and the advice don't hide the floor.
 const raise = 0.5
 
-// `aspect` is the screen's width over its height.
+// However she tilts or kicks, she and her gauge are within this many meters of her depth.
+const berth = 0.75
+
+// The dashed line has to show when it's this near to her, with `line_margin` of water beyond it.
+const line_reach = 1.0
+const line_margin = 0.1
+
+// The view that there would be with no panels. `aspect` is the screen's width over its height.
 pub fn view_of(site: Site, diver: Point, aspect: F64) -> Rect {
   height = max(least_height, least_width / aspect)
   width = height * aspect
@@ -23,4 +31,21 @@ pub fn view_of(site: Site, diver: Point, aspect: F64) -> Rect {
   center =
     Point(diver.x.clamp(inset, site.width - inset), lagging.clamp(diver.y - slack, diver.y + slack))
   Rect.around(center, width, height)
+}
+
+// Moves a view up or down, just far enough that no panel is level with her, or with the dashed line
+// near her. `panels` are the parts of that view that they would cover. If they leave no room at
+// all, as in a tiny window, it stays where it is.
+pub fn clear_of_panels(view: Rect, panels: [Rect], depth: F64, line_depth: F64) -> Rect {
+  // A far line counts as one that's just in reach, so that the view doesn't jump as she nears it.
+  line = line_depth.clamp(depth - line_reach, depth + line_reach)
+  strip = Rect {
+    ..view,
+    top: min(depth - berth, line - line_margin),
+    bottom: max(depth + berth, line + line_margin),
+  }
+
+  room = clearing.nearest(strip, view, panels) else return view
+  shift = strip.top - room.top
+  Rect { ..view, top: view.top + shift, bottom: view.bottom + shift }
 }

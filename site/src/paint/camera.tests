@@ -22,6 +22,23 @@ fn panels_of(tab: BrowserTab) -> List<BoundingBox> {
   tab.bounding_boxes(css("main :is(.glass, .practice, button, input), [role=tooltip]"))
 }
 
+fn view_behind(
+  panels: [BoundingBox],
+  canvas: BoundingBox,
+  site: Site,
+  at: Point,
+  line: F64,
+) -> Rect {
+  usual = view_of(site, at, canvas.width / canvas.height)
+  scale = usual.width() / canvas.width
+  covered = panels.map(box => {
+    middle = Point(box.x + box.width / 2.0, box.y + box.height / 2.0) * scale
+    Rect.around(Point(usual.left, usual.top) + middle, box.width * scale, box.height * scale)
+  })
+
+  clear_of_panels(usual, covered, at.y, line)
+}
+
 // Whether she and her gauge can be seen, and the dashed line beside them if it's within 1 m. This
 // doesn't ask the camera how high she is, but looks for the foot of her gauge, 0.5 m below her.
 // She mustn't have kicked.
@@ -88,6 +105,16 @@ test "on the smallest phone, she's seen all the way to the surface" with test_ta
   expect tab.is_visible("Swept to the surface")
 }
 
+test "a tooltip doesn't hide her either" with test_tabs {
+  set_time_limit(120s)
+  tab = start_dive()
+  tab.resize(320, 568)
+  hold(tab, "space", 8500ms)
+  tab.hover(css(".air"))
+  wait(500ms)
+  expect tab.count(css("[role=tooltip]")) == 1 and is_in_plain_sight(tab, wheelhouse.site)
+}
+
 // The box round all that's drawn of her at the origin, however she tilts or kicks, and round her
 // gauge on either side of her.
 fn her_reach() -> Rect {
@@ -130,7 +157,7 @@ fn hiding_places(tab: BrowserTab, reach: Rect) -> List<(Text, Point)> {
     places =
       depths.flat_map(y => [0.85, 3.0, site.width / 2.0, site.width - 0.85].map(x => Point(x, y)))
     places.map(at => (site.name, at)).filter(((_, at)) => {
-      seen = view_of(site, at, canvas.width / canvas.height)
+      seen = view_behind(panels, canvas, site, at, line)
       scale = canvas.width / seen.width()
       to_line = line - at.y
       needed = if to_line.abs() > 1.0 {

@@ -17,6 +17,10 @@ import ./wreck
 // Every pixel is painted several times a frame, so a very large screen gets a softer picture.
 const most_pixels = 3_500_000.0
 
+// The view makes way for a dive's own panels, but not for the menu, the log or the log's tooltips.
+const dive_panels = ".glass, .practice, .pads button, body:not(:has(dialog)) [role=tooltip]"
+const all_panels = "{dive_panels}, .menu, dialog"
+
 // `time` is in seconds, and moves only what's there for show.
 pub fn paint(pen: Pen, dive: Dive, time: F64) {
   fit_to_screen(pen.canvas)
@@ -42,14 +46,14 @@ pub fn paint(pen: Pen, dive: Dive, time: F64) {
   gauges.paint_touch_ripple(pen, dive)
   gauges.paint_lung_gauge(pen, dive)
   goals.paint_pointer(pen, dive.next_ring(), seen)
-  gauges.paint_runaway_caption(pen, dive, seen, panels_over(pen.canvas, seen))
+  gauges.paint_runaway_caption(pen, dive, seen, panels_over(pen.canvas, seen, all_panels))
 }
 
-// The parts of the site that the rest of the page is in front of.
-fn panels_over(canvas: HTMLCanvasElement, seen: Rect) -> List<Rect> {
+// The parts of the site that some of the page's elements are in front of.
+fn panels_over(canvas: HTMLCanvasElement, seen: Rect, selector: Str) -> List<Rect> {
   screen = canvas.get_bounding_client_rect()
   scale = seen.width() / screen.width
-  document.query_selector_all(".glass, .pads button, .menu, dialog").map(panel => {
+  document.query_selector_all(selector).map(panel => {
     box = panel.get_bounding_client_rect()
     left = seen.left + (box.x - screen.x) * scale
     top = seen.top + (box.y - screen.y) * scale
@@ -80,7 +84,9 @@ fn fit_to_screen(canvas: HTMLCanvasElement) {
 // Sets the pen to draw in meters, and returns the part of the site that's in view.
 fn aim(pen: Pen, dive: Dive) -> Rect {
   width = F64(pen.canvas.width)
-  seen = camera.view_of(dive.site, dive.diver.at, width / F64(pen.canvas.height))
+  usual = camera.view_of(dive.site, dive.diver.at, width / F64(pen.canvas.height))
+  panels = panels_over(pen.canvas, usual, dive_panels)
+  seen = camera.clear_of_panels(usual, panels, dive.depth(), breath.runaway_depth(dive.air))
   scale = width / seen.width()
   pen.set_transform(scale, 0, 0, scale, -seen.left * scale, -seen.top * scale)
   seen
