@@ -1,5 +1,5 @@
 import test_tabs { css, role, wait }
-import ../playing { hold, numbers, start_dive }
+import ../playing { dive_on_a_phone, hold, numbers, start_dive, tap_with_second_finger }
 
 with test_tabs
 
@@ -64,4 +64,35 @@ test "Tab reaches every tooltip, during a dive and in its log" {
   }
 
   expect tips.size == tab.count(css("[data-tip], [title]")) and tips.size > 0
+}
+
+test "a second finger pauses, and lifting the first presses nothing in the log" {
+  tab = dive_on_a_phone(390, 844)
+  tab.finger_down("Breathe in", 20.0, 20.0)
+  wait(1s)
+  tap_with_second_finger(tab, "Pause, and read the log")
+  wait(500ms)
+  expect tab.texts(css(".summary dd")) == ["0:01", "12.9 m", "13.0 m", "1", "0"]
+  log = tab.screen()
+  tab.finger_move("Go on", 20.0, 20.0)
+  tab.finger_up()
+  wait(500ms)
+  expect tab.screen() == log
+}
+
+test "a second finger mutes while she goes on kicking, and restarts, and one finger mutes once" {
+  tab = dive_on_a_phone(390, 844)
+  tab.finger_down("Kick right", 20.0, 20.0)
+  wait(1s)
+  tap_with_second_finger(tab, "Mute")
+  wait(1s)
+  expect tab.is_visible("Unmute") and tab.attribute("Kick right", "aria-pressed") == "true"
+  expect numbers(tab, "#depth dd")[0] > 13.2
+  tap_with_second_finger(tab, "Restart")
+  wait(500ms)
+  expect tab.texts(css("#depth dd")) == ["13.0 m"]
+  tab.finger_up()
+  tab.tap("Unmute")
+  wait(500ms)
+  expect tab.is_visible("Mute")
 }
