@@ -20,7 +20,8 @@ one has been tried only in Chromium.
 | R | Start again |
 | M | Mute |
 
-The buttons on the screen do the same for a finger or a mouse.
+The buttons on the screen do the same for a finger or a mouse. A tap presses a button once, whatever
+other fingers are holding.
 
 Hover in each of three rings to take its photograph, and then swim to the ring on the line. You get a
 star for finishing, one for having half the tank left, and one for touching nothing. The browser
@@ -164,6 +165,7 @@ The rest is **only tested**:
 - the controls and figures on the page, and that from 320 px up they stand apart
 - that none of them hides her, her gauge or the dashed line beside her. That's tried from the surface to
   the seabed of every site, in 20 sizes of window
+- that a tap presses a button once with another finger down, on Chromium's emulated touch screen
 - that the log's buttons share a row from 320 px up, and that it says when there's more below
 - that the dashed line's caption shows whole. The place that's chosen for it is proved to be clear of the
   panels that it's told of (paint/clearing.stet), but measuring those, and finding any room, are tested
@@ -182,7 +184,7 @@ to it, and no test checks that a replay is silent. Any index, sum or range that 
 | sites/ | The four dive sites, as data |
 | paint/ | The canvas. Start at scene.stet |
 | views/ | The menu, the instruments, the log and a replay's controls |
-| game.stet, keyboard.stet, sound.stet, app.stet | The state, the keys, the sound and the frame loop |
+| game.stet, keyboard.stet, taps.stet, sound.stet, app.stet | The state, the keys, a second finger's taps, the sound and the frame loop |
 
 The page uses Stet's look, icons, dialog, tooltips, shortcuts and data table. It leaves out toasts,
 since advice here is one line that follows the dive, and a stack of notices would hide the wreck.

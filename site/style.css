@@ -20,7 +20,8 @@
 
 body { background: var(--abyss) }
 
-main { position: fixed; inset: 0; overflow: hidden; color: var(--foam) }
+/* If the browser took a slipping finger for a scroll, it would keep every other finger's tap too. */
+main { position: fixed; inset: 0; overflow: hidden; color: var(--foam); touch-action: pinch-zoom }
 
 /* The tables and the buttons take their ground from these. */
 main.dark {

@@ -7,6 +7,7 @@ import ./rules/dive { Dive }
 import ./rules/pocket { full_swing }
 import ./rules/recording { longest_frame }
 import ./sound
+import ./taps
 import ./views/advice { Advice }
 import ./views/instruments { Instruments }
 import ./views/logbook { Logbook }

@@ -9,8 +9,12 @@ fn is_muted(tab: BrowserTab) -> Bool { tab.stored(:local, "muted") == "true" }
 test "with a finger resting anywhere, a tap presses a button once, on every screen" {
   set_time_limit(120s)
   tab = dive_on_a_phone(390, 844)
+
+  // She lands on the seabed, which is quicker to paint in a tiny window.
+  tab.resize(100, 100)
   hold(tab, "space", 2s)
   wait(10s)
+  tab.resize(390, 844)
   resting = each("Breathe in", "Kick left", "Kick right", css("#sea"), css("#depth"))
   tab.finger_down(resting, 5.0, 5.0)
   if each(false, true) { tab.finger_move(resting, 35.0, 35.0) }
@@ -67,6 +71,15 @@ test "a tap presses a button once, whenever another finger comes and goes" {
   expect is_muted(tab)
   tab.tap("Unmute")
   expect not is_muted(tab)
+}
+
+test "a tap on Pause isn't taken for half of a pinch" {
+  tab = dive_on_a_phone(390, 844)
+  tab.finger_down(css("#sea"), 100.0, 400.0)
+  tab.finger_down("Pause, and read the log", 20.0, 20.0, finger: 2)
+  tab.finger_move(css("#sea"), 50.0, 500.0)
+  tab.finger_up(finger: 2)
+  expect tab.is_visible("The dive so far")
 }
 
 test "a second finger that slides off a button, or onto one, presses neither" {

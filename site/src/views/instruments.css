@@ -8,7 +8,7 @@
 
 .readings { display: grid; flex: 0 1 19.5rem; grid-template-columns: 4fr 4.4fr 3.6fr 2.4fr; gap: 0 0.9rem; margin: 0 }
 .supply { flex: 1 1 14rem; max-width: 21rem; margin-inline-start: auto }
-.tools { display: flex; align-items: center; padding: 0.25rem }
+.tools { display: flex; align-items: center; padding: 0.25rem; touch-action: none }
 
 /* A phone on its side has room for only one thin row above her. The narrowest need a second. */
 @media (orientation: landscape) and (max-width: 46rem), (orientation: landscape) and (max-height: 24rem) {
