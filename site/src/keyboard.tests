@@ -37,3 +37,69 @@ test "one Esc leaves a replay after a click on Play and a press of →" {
   tab.press("escape")
   expect tab.is_visible("The dive so far")
 }
+
+type Screen = waiting | diving | counting | replaying
+
+// Goes from the log to a screen of a new dive.
+fn leave_log(tab: BrowserTab, screen: Screen) {
+  tab.click("Dive again")
+  if screen != :waiting { hold(tab, "space", 200ms) }
+  if screen is :waiting | :diving { return }
+  tab.press("escape")
+  tab.click("Replay")
+  if screen == :counting { tab.press("t") }
+}
+
+fn expect_escape_to_pause(tab: BrowserTab) {
+  expect tab.count(css("dialog")) == 0
+  tab.key_down("escape")
+  expect tab.is_visible("The dive so far")
+  tab.key_repeat("escape")
+  tab.key_up("escape")
+  wait(100ms)
+  expect tab.is_visible("The dive so far") and not has_tooltip(tab)
+}
+
+fn tips_on(screen: Screen) -> List<Text> {
+  air = "Where the air is, in liters at surface pressure"
+  if screen != :replaying { return [air, "Mute", "Restart", "Pause, and read the log"] }
+  [air, "Back to the log", "Back 1 s", "Play", "Forward 1 s", "Half speed", "Practice from here"]
+}
+
+test "one Esc opens the log from every screen, whichever tooltip the pointer or the focus has" {
+  set_time_limit(120s)
+  screen = Screen.all[each(0..Screen.all.size)]
+  tab = start_dive()
+  tab.press("escape")
+  for tip in tips_on(screen) {
+    for is_by_pointer in [true, false] {
+      leave_log(tab, screen)
+      expect tab.count(css("[data-tip]")) == tips_on(screen).size
+      target = css("[data-tip='{tip}']")
+      if is_by_pointer {
+        tab.hover(target)
+      } else {
+        tab.point_at(css("#sea"), 2.0, 200.0)
+        tab.press("shift")
+        tab.focus(target)
+      }
+
+      wait(400ms)
+      expect has_tooltip(tab)
+      expect_escape_to_pause(tab)
+    }
+  }
+}
+
+test "one Esc opens the log from every screen, whichever other key is down" {
+  set_time_limit(120s)
+  screen = Screen.all[each(0..Screen.all.size)]
+  tab = start_dive()
+  tab.press("escape")
+  for key in ["space", "left", "tab", "shift", "ctrl", "alt"] {
+    leave_log(tab, screen)
+    tab.key_down(key)
+    expect_escape_to_pause(tab)
+    tab.key_up(key)
+  }
+}
