@@ -16,7 +16,7 @@ one has been tried only in Chromium.
 |-|-|
 | Space, ↑ or W | Hold to breathe in, and let go to breathe out |
 | ← and →, or A and D | Kick |
-| Esc | Pause, and read the log |
+| Esc | Pause, and read the log. One press always does, even with a tooltip showing |
 | R | Start again |
 | M | Mute |
 
@@ -165,6 +165,7 @@ The rest is **only tested**:
 - the controls and figures on the page, and that from 320 px up they stand apart
 - that none of them hides her, her gauge or the dashed line beside her. That's tried from the surface to
   the seabed of every site, in 20 sizes of window
+- that one Esc opens the log from a dive, a count or a replay, with any tooltip showing
 - that a tap presses a button once with another finger down, on Chromium's emulated touch screen
 - that the log's buttons share a row from 320 px up, and that it says when there's more below
 - that the dashed line's caption shows whole. The place that's chosen for it is proved to be clear of the
@@ -188,5 +189,6 @@ to it, and no test checks that a replay is silent. Any index, sum or range that 
 
 The page uses Stet's look, icons, dialog, tooltips, shortcuts and data table. It leaves out toasts,
 since advice here is one line that follows the dive, and a stack of notices would hide the wreck.
-Breathing and kicking don't go through shortcuts, which hears a press but not a release. The timeline
-is the browser's own slider, since range_slider is for two thumbs.
+Breathing and kicking don't go through shortcuts, which hears a press but not a release. Nor does Esc,
+which a tooltip would keep from it. The timeline is the browser's own slider, since range_slider is for
+two thumbs.

@@ -1,13 +1,13 @@
+import browser
 import widgets/shortcuts { Command }
 import ./game
 import ./rules/held { control_for }
 import ./sound
 
-type Shortcut = open_log | restart | mute
-type ReplayShortcut = play | back | forward | speed | take_over | open_log
+type Shortcut = restart | mute
+type ReplayShortcut = play | back | forward | speed | take_over
 
 const commands: List<Command<Shortcut>> = [
-  Command { id: :open_log, label: "Pause, and read the log", keys: "escape" },
   Command { id: :restart, label: "Start the dive again", keys: "r" },
   Command { id: :mute, label: "Mute or unmute", keys: "m" },
 ]
@@ -19,10 +19,25 @@ live replay_commands: List<Command<ReplayShortcut>> = [
   Command { id: :forward, label: "Go forward 1 s", keys: "right" },
   Command { id: :speed, label: "Switch between full and half speed", keys: "s" },
   Command { id: :take_over, label: "Take over", keys: "t" },
-  Command { id: :open_log, label: "Return to the log", keys: "escape" },
 ]
 
 var listener = shortcuts.Listener()
+
+live takes_keys = game.is_in_control or game.phase == :replaying
+
+// A tooltip keeps Esc from the page's handlers, so it's heard on its way in.
+task listen {
+  window.on_keydown(event => if event.key == "Escape" { escape(event) }, capture: true)
+}
+
+fn escape(event: KeyboardEvent) {
+  if event.repeat or not @takes_keys { return }
+
+  // The log opens while this press is still on its way, and would take it for one of its own.
+  event.prevent_default()
+  event.stop_immediate_propagation()
+  game.open_log()
+}
 
 pub fn key_down(event: KeyEvent) {
   if event.ctrl or event.alt or event.meta { return }
@@ -35,7 +50,6 @@ fn diving_key(event: KeyEvent) {
     game.press(:key(event.code), control)
   } else if not event.repeat and @listener.press(event, commands) is some(shortcut) {
     match shortcut {
-      :open_log => game.open_log()
       :restart => game.restart()
       :mute => sound.toggle_mute()
     }
@@ -51,13 +65,11 @@ fn replay_key(event: KeyEvent) {
     :forward => game.skip(1s)
     :speed => game.toggle_speed()
     :take_over => game.take_over()
-    :open_log => game.open_log()
   }
 }
 
 pub fn key_up(event: KeyEvent) {
   // Otherwise letting go of Space would press whichever button has the focus.
-  takes_keys = game.is_in_control or game.phase == :replaying
-  if takes_keys and control_for(event.code) is not none { event.prevent_default() }
+  if @takes_keys and control_for(event.code) is not none { event.prevent_default() }
   game.release(:key(event.code))
 }
