@@ -5,6 +5,7 @@ import ./fixtures { exhale, sandy_bottom }
 import ./geometry { Point }
 import ./held { Control }
 import ./recording { FrameTime }
+import ./replay { Replay }
 import ./solid { Solid }
 
 // Plays until the dive ends, or for a minute. `keys` says what's held at each time.
@@ -108,4 +109,33 @@ test "a hatch doesn't count as saving her if her bubbles would lift it" {
   recording = played(site, 100, ms => if ms < 10_000 { [:inhale] } else { [:kick(:right)] })
   expect last_chance_in(recording)?.ms == chances(recording).last()
   expect (last_chance_in(recording)?.ms is some(ms) and ms < 5000) == (grams == 3000)
+}
+
+// Takes over in a replay, and presses nothing until the first frame that ends 30 s later.
+fn is_saved_by_letting_go(replay: Replay, frame_ms: FrameTime) -> Bool {
+  var practice = replay.take_over() else return false
+  end_ms = practice.dive.elapsed_ms + 30_000
+  while practice.dive.ending is none and practice.dive.elapsed_ms < end_ms {
+    practice.advance([], frame_ms, 0.0)
+  }
+
+  practice.dive.ending != :surfaced or practice.dive.elapsed_ms > end_ms
+}
+
+test "after a slow climb on a fast screen, taking over at the last chance and letting go saves her" {
+  set_time_limit(120s)
+  frame_ms: FrameTime = each(4, 7, 17)
+  recording = played(wheelhouse.site, frame_ms, ms => breath_until(700, ms % 1400))
+  expect recording.dive.ending == :surfaced and (recording.dive.elapsed_ms - 28_800).abs() <= 100
+  chance = last_chance_in(recording) else panic("there should be one")
+  var replay = Replay(recording, chance.ms)
+  for _ in 0..3 { replay.go_to(replay.ms + 1000) }
+  expect is_saved_by_letting_go(replay, frame_ms)
+  expect chance.ms / 1000 == 21 and 9.1 <= chance.depth <= 9.3
+}
+
+test "on a fast screen, a breath that's held from the start still has its last chance at 0:04" {
+  recording = played(wheelhouse.site, each(4, 7, 17), _ => [:inhale])
+  chance = last_chance_in(recording) else panic("there should be one")
+  expect chance.ms / 1000 == 4 and 10.3 <= chance.depth <= 10.7
 }
