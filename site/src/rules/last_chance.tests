@@ -1,3 +1,5 @@
+import random
+import ../sites/sites
 import ../sites/wheelhouse
 import ../sites/winter_garden
 import ./dive_site { Site }
@@ -138,4 +140,39 @@ test "on a fast screen, a breath that's held from the start still has its last c
   recording = played(wheelhouse.site, each(4, 7, 17), _ => [:inhale])
   chance = last_chance_in(recording) else panic("there should be one")
   expect chance.ms / 1000 == 4 and 10.3 <= chance.depth <= 10.7
+}
+
+// She climbs in breaths of a random rhythm, with a kick now and then, and after 25 s holds her
+// breath.
+fn random_dive(edit rng: random.Rng, frame_ms: FrameTime) -> Recording {
+  site = sites.all[rng.below(sites.all.size)]
+  period = 800 + rng.below(1600)
+  breath_ms = period * (50 + rng.below(20)) / 100
+  kick_ms = rng.below(100)
+  played(site, frame_ms, ms => {
+    kick: List<Control> = if ms % 3000 < kick_ms { [:kick(:left)] } else { [] }
+    kick + if ms > 25_000 { [:inhale] } else { breath_until(breath_ms, ms % period) }
+  })
+}
+
+type Seed = Int where 0 <= it < 4
+
+test "in steady frames, letting go saves her at the last chance, and not 0.2 s or more later" (
+  seed: Seed,
+) {
+  set_time_limit(240s)
+  (shortest, longest) = each((4, 5), (6, 11), (12, 20), (21, 40), (41, 100))
+  var rng = random.new(seed * 1000 + shortest)
+  frame_ms: FrameTime = shortest + rng.below(longest - shortest + 1)
+  recording = random_dive(edit rng, frame_ms)
+  expect recording.dive.ending == :surfaced
+  chance = last_chance_in(recording) else panic("she was safe at the start")
+  var replay = Replay(recording, 0)
+  replay.go_to(chance.ms)
+  expect replay.still.dive.depth() == chance.depth
+  expect (frame_ms, is_saved_by_letting_go(replay, frame_ms)) == (frame_ms, true)
+  for ms in chance.ms + 200 + frame_ms..recording.dive.elapsed_ms by 700 {
+    replay.go_to(ms)
+    expect (frame_ms, ms, is_saved_by_letting_go(replay, frame_ms)) == (frame_ms, ms, false)
+  }
 }
