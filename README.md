@@ -74,9 +74,15 @@ a hatch's gauge.
 
 If she surfaced, the log gives her **last chance to breathe out**. That's the latest moment from which,
 with nothing pressed, she wouldn't have surfaced within 30 s. It's marked on the chart and the timeline,
-and opens the replay as a touch does. Moments are tried 0.1 s apart, in steps of 20 ms, so in a very close
-call practice on a fast screen can go the other way. After a slow drift up, the search can take a second
-or two, and the log shows "…" until it's done.
+and opens the replay as a touch does. The log shows "…" until it's found, which can take a few seconds
+after a slow drift up on a fast screen.
+
+Moments are tried 0.1 s apart, in frames like the dive's own: the median of its last 100. Where the dive
+and the practice have frames of one steady length, from 4 to 100 ms, letting go at the last chance keeps
+her from surfacing for 30 s. It may be up to 0.2 s early. **With uneven frames it can be late,** since her
+lungs empty further in longer frames. In trials at 60 to 240 frames a second, and in frames of 4 to 40 ms
+at random, about 1 last chance in 100 or fewer was late, by 0.1 s. When a dive in frames of 20 ms was
+practiced in frames of 4 ms, over half were late, by up to 1.1 s.
 
 Taking over starts a **practice** dive from the moment shown, unless the dive ended at that moment. Time
 runs after a count of 2 s, and leaving the window stops the count. All is as it was at that moment, and
@@ -156,7 +162,8 @@ The rest is **only tested**:
 - how she breathes and moves, and that on full lungs she rises ever faster
 - silt, photographs, advice, how a dive ends, and which stars the log lights
 - the log's depths and breaths, and that the page lists and plots what's in the log
-- the last chance, which is compared with a slow search of every frame
+- the last chance, which is compared with a slow search of every frame, and tried by taking over in
+  random dives with steady frames of 4 to 100 ms
 - a replay's keys, buttons and speed, and that a ten-minute dive never has more than about 3 s to run
   again for a jump. Jumps there were timed by hand, at under 0.1 s. At 250 frames a second, with both of
   the hold's hatches leaking, running 3 s again takes about 0.16 s

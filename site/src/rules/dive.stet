@@ -16,7 +16,7 @@ import ./pocket { Pocket, full_swing, has_lift, obeys_hatch_rule, upright_swing 
 import ./silt { Silt, blinding_murk }
 
 // No step is longer than this many milliseconds, so nothing jumps through a wall.
-const longest_step = 20
+pub const longest_step = 20
 
 // Her back breaks the surface at this depth.
 const surfacing_depth = 0.3

@@ -33,10 +33,11 @@ fn breath_until(end_ms: Int, ms: Int) -> List<Control> {
 test "a breath that's held from the start has its last chance early, at any frame rate" {
   (site, end_ms, second, shallow, deep) =
     each((wheelhouse.site, 9900, 4, 10.3, 10.6), (winter_garden.site, 6700, 3, 5.0, 5.3))
-  recording = played(site, each(7, 16, 17, 33, 100), _ => [:inhale])
+  frame_ms: FrameTime = each(7, 16, 17, 33, 100)
+  recording = played(site, frame_ms, _ => [:inhale])
   var search = Search(recording)
-  search.take_turn(recording)
-  chance = search.found else panic("one turn should be enough")
+  for _ in 0..250 / frame_ms { search.take_turn(recording) }
+  chance = search.found else panic("a quarter of a second of frames should be enough")
   expect (recording.dive.elapsed_ms - end_ms).abs() <= 200
   expect chance.ms / 1000 == second and shallow <= chance.depth <= deep
 }
@@ -94,11 +95,14 @@ test "if she took over 30 s to drift up, the last chance is 30 s before the end"
   expect (recording.dive.elapsed_ms, last_chance_in(recording)?.ms) == (36_034, some(5994))
 }
 
-// On a fast screen her lungs don't empty quite as far, so she surfaces where a trial wouldn't.
+// On a fast screen her lungs don't empty quite as far, so she surfaces where she wouldn't on a slow
+// one.
 test "the last chance isn't after the player had let go, in a close call on a fast screen" {
   recording = played(winter_garden.site, 4, ms => breath_until(3360, ms))
   expect recording.dive.ending == :surfaced and recording.dive.elapsed_ms < 33_000
-  expect after_letting_go(recording.still_at(3400).dive).ending is none
+  var replay = Replay(recording, 0)
+  replay.go_to(3400)
+  expect is_saved_by_letting_go(replay, 20)
   expect last_chance_in(recording)?.ms == 3300
 }
 
@@ -164,8 +168,10 @@ test "in steady frames, letting go saves her at the last chance, and not 0.2 s o
   (shortest, longest) = each((4, 5), (6, 11), (12, 20), (21, 40), (41, 100))
   var rng = random.new(seed * 1000 + shortest)
   frame_ms: FrameTime = shortest + rng.below(longest - shortest + 1)
-  recording = random_dive(edit rng, frame_ms)
-  expect recording.dive.ending == :surfaced
+  var recording = random_dive(edit rng, frame_ms)
+
+  // Her kicks can take her under the saloon's deck for good, and then there's no last chance.
+  while recording.dive.ending != :surfaced { recording = random_dive(edit rng, frame_ms) }
   chance = last_chance_in(recording) else panic("she was safe at the start")
   var replay = Replay(recording, 0)
   replay.go_to(chance.ms)
@@ -175,4 +181,24 @@ test "in steady frames, letting go saves her at the last chance, and not 0.2 s o
     replay.go_to(ms)
     expect (frame_ms, ms, is_saved_by_letting_go(replay, frame_ms)) == (frame_ms, ms, false)
   }
+}
+
+test "trials keep the screen's latest pace, whatever it was before and despite a stall" {
+  var recording = Recording(wheelhouse.site)
+  for _ in 0..200 { recording.advance([:inhale], 17, 0.0) }
+  for _ in 0..150 { recording.advance([:inhale], 7, 0.0) }
+  recording.advance([:inhale], each(1, 100), 0.0)
+  expect Search(recording).frame_ms == 7
+}
+
+// The trial that saves her lasts 30 s, which is 7,500 such frames.
+test "on a fast screen, one long trial is spread over many turns, so that the page keeps answering" {
+  recording = played(winter_garden.site, 4, _ => [:inhale])
+  var search = Search(recording), unfinished = List<Int?>()
+  while not search.is_over() {
+    unfinished.push(search.trial?.start.ms)
+    search.take_turn(recording)
+  }
+
+  expect search.found is some(chance) and unfinished.count(ms => ms == chance.ms) >= 8
 }

@@ -54,6 +54,8 @@ pub fn Recording.new(site: Site) -> Recording {
 
 pub fn Recording.is_practice(self) -> Bool { @takeover is not none }
 
+pub fn Recording.gap_between_stills(self) -> Int { max(still_gap, @dive.elapsed_ms / gaps_per_dive) }
+
 pub fn Recording.advance(edit self, held: List<Control>, ms: FrameTime, show_time: F64) {
   // What has happened stays as it was.
   claim identical(
@@ -64,7 +66,7 @@ pub fn Recording.advance(edit self, held: List<Control>, ms: FrameTime, show_tim
   @dive.advance(controls_of(held), ms)
   @frames.push(Frozen.of(Frame { held, ms, end_ms: @dive.elapsed_ms, show_time }))
   gap = @dive.elapsed_ms - @stills[@stills.size - 1].dive.elapsed_ms
-  if gap >= max(still_gap, @dive.elapsed_ms / gaps_per_dive) {
+  if gap >= @gap_between_stills() {
     @stills.push(Frozen.of(Still { count: @frames.size, dive: @dive }))
   }
 }
