@@ -96,6 +96,42 @@ test "a breath that's held through R is still held when the count ends" {
   expect tab.texts(css("#lift dd")) == ["+1.2 kg"]
 }
 
+// The replay of a dive on which Space was held until she surfaced, at 0:02, with ↑ held.
+fn holding_up_in_a_replay() -> BrowserTab {
+  tab = replay_of_surfacing()
+  for _ in 0..2 { tab.press("right") }
+  tab.key_down("up")
+  tab
+}
+
+test "a breath that's held through T is lit for the count, and goes on after it" {
+  set_time_limit(120s)
+  tab = holding_up_in_a_replay()
+  tab.press("t")
+  wait(1s)
+  expect tab.attribute("Breathe in", "aria-pressed") == "true"
+  wait(3s)
+  expect figures(tab)[..2] == ["11.0 m", "+2.9 kg"]
+}
+
+test "a breath that's let go during the count, or in another window before T, doesn't count" {
+  set_time_limit(120s)
+  tab = holding_up_in_a_replay()
+  is_away = each(false, true)
+
+  // The page never hears of a key that's let go while it's away.
+  if is_away {
+    tab.hide()
+    tab.show()
+  }
+
+  tab.press("t")
+  wait(1s)
+  if not is_away { tab.key_up("up") }
+  wait(3s)
+  expect figures(tab)[..2] == ["11.9 m", "−0.9 kg"]
+}
+
 test "Dive again and the menu start real dives, which R starts from the beginning" {
   tab = take_over_at(3)
   tab.press("escape")
