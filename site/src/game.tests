@@ -1,4 +1,5 @@
 // Practice, as it's played on the page.
+import random
 import test_tabs { BrowserTab, becomes_true, css, wait }
 import ./rules/dive { Dive }
 import ./rules/guide { Guide }
@@ -130,6 +131,62 @@ test "a breath that's let go during the count, or in another window before T, do
   if not is_away { tab.key_up("up") }
   wait(3s)
   expect figures(tab)[..2] == ["11.9 m", "−0.9 kg"]
+}
+
+const pad_keys: List<(Text, Text)> = [
+  ("space", "Breathe in"), ("up", "Breathe in"), ("w", "Breathe in"), ("left", "Kick left"),
+  ("a", "Kick left"), ("right", "Kick right"), ("d", "Kick right"),
+]
+
+// Takes one step round the log, the replay and practice, by a key or a button.
+fn wander(tab: BrowserTab, edit rng: random.Rng) {
+  is_heads = rng.below(2) == 0
+  if tab.count(css("dialog")) == 1 {
+    tab.click(if rng.below(3) == 0 { "Go on" } else { "Replay" })
+  } else if tab.count(css(".replay")) == 1 {
+    tab.click("Forward 1 s")
+    if is_heads { tab.press("t") } else { tab.click("Take over") }
+  } else {
+    tab.press(if is_heads { "r" } else { "escape" })
+  }
+}
+
+type Seed = Int where 0 <= it < 3
+
+// A key that's `unsure` was down when the window was left, so it counts only if it's heard to
+// repeat.
+test "a count has just the keys that are down, wherever they went down or came up" (seed: Seed) {
+  set_time_limit(240s)
+  tab = take_over_at(1)
+  var rng = random.new(seed), down = Set<Text>(), unsure = Set<Text>(), counts = 0
+  for step in 0..100 {
+    key = pad_keys[rng.below(pad_keys.size)].0
+    match rng.below(20) {
+      0 => {
+        tab.hide()
+        tab.show()
+        for held in replace(edit down, Set()) { unsure.add(held) }
+      }
+      1..=9 => wander(tab, edit rng)
+      _ if down.has(key) => {
+        tab.key_up(key)
+        _ = down.swap_remove(key)
+      }
+      else => {
+        if unsure.swap_remove(key) { tab.key_repeat(key) } else { tab.key_down(key) }
+        down.add(key)
+      }
+    }
+
+    if count(tab) == [] { continue }
+    counts += 1
+    for pad in ["Breathe in", "Kick left", "Kick right"] {
+      is_down = pad_keys.any(((name, its_pad)) => its_pad == pad and down.has(name))
+      expect (step, pad, tab.attribute(pad, "aria-pressed") == "true") == (step, pad, is_down)
+    }
+  }
+
+  expect counts >= 10
 }
 
 test "Dive again and the menu start real dives, which R starts from the beginning" {
