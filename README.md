@@ -88,7 +88,8 @@ Taking over starts a **practice** dive from the moment shown, unless the dive en
 runs after a count of 2 s, and leaving the window stops the count. All is as it was at that moment, and
 the rest of the old dive is given up. Practice lights no star and saves none. R returns to the latest
 takeover, while "Dive again", "Next site" and the menu start real dives. What's held when the count ends
-counts from her first frame, and a tap that's over by then doesn't.
+counts from her first frame, even a key that went down in the replay or the log. A tap that's over by
+then doesn't, and nor does a key that was down when the window was left, unless it's heard again.
 
 ## Limits of the game
 
@@ -172,6 +173,7 @@ The rest is **only tested**:
 - the controls and figures on the page, and that from 320 px up they stand apart
 - that none of them hides her, her gauge or the dashed line beside her. That's tried from the surface to
   the seabed of every site, in 20 sizes of window
+- that a count has just the keys that are down
 - that one Esc opens the log from a dive, a count or a replay, with any tooltip showing
 - that a tap presses a button once with another finger down, on Chromium's emulated touch screen
 - that the log's buttons share a row from 320 px up, and that it says when there's more below

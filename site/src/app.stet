@@ -22,7 +22,7 @@ claim before Dive.advance(ms: ms) { ms < full_swing }
 claim never uses Storage.set except [game.finish, sound.toggle_mute]
 
 view Page() {
-  <main class="dark" on.keydown={keyboard.key_down(event)} on.keyup={keyboard.key_up(event)}>
+  <main class="dark" on.keydown={keyboard.key_down(event)}>
     <canvas
       id="sea"
       class.behind-menu={game.phase == :choosing}
@@ -46,7 +46,7 @@ view Page() {
 task pause_when_away {
   loop {
     await Window.wait_for(["blur", "visibilitychange"])
-    game.pause()
+    game.leave_window()
   }
 }
 

@@ -5,7 +5,7 @@ import ./rules/cues { Snapshot }
 import ./rules/dive { Dive }
 import ./rules/dive_site { Site }
 import ./rules/guide { Guide }
-import ./rules/held { Control, Held, Holder }
+import ./rules/held { Control, Held, Hold, Holder }
 import ./rules/last_chance { Search }
 import ./rules/recording { Recording }
 import ./rules/replay { Replay }
@@ -36,6 +36,9 @@ var search = Search(Recording(sites.all[0]))
 var guide = Guide()
 var guided = Dive(sites.all[0])
 
+// The breath and kick keys that are down, whichever screen they went down on.
+var keys_down: List<Hold> = []
+
 live saved_records = storage.slot("records", Records {})
 
 pub live dive = if @replay is some(replay) {
@@ -62,15 +65,27 @@ pub fn start(site: Site) {
   enter(:waiting)
 }
 
-// The count doesn't wait for a press, so what's held through a restart of practice stays held.
 pub fn restart() {
   @recording = @recording.restarted()
-  if @recording.is_practice() { @phase = :counting(count_time) } else { enter(:waiting) }
+  if @recording.is_practice() { count_in() } else { enter(:waiting) }
 }
 
 pub fn take_over() {
   @recording = @replay?.take_over() else return
-  enter(:counting(count_time))
+  count_in()
+}
+
+// The count doesn't wait for a press, so it has all that's down already.
+fn count_in() {
+  @phase = :counting(count_time)
+  @replay = none
+  @held.add_earlier(@keys_down)
+}
+
+// A key that's let go in another window is never reported.
+pub fn leave_window() {
+  @keys_down.clear()
+  pause()
 }
 
 pub fn pause() {
@@ -113,7 +128,8 @@ pub fn go_to(ms: Int) {
   if edit @replay is some(replay) { replay.go_to(ms) }
 }
 
-// A key that's let go in another window is never reported, so each phase starts with nothing held.
+// A pad that's taken away never reports a release, so each of these phases starts with nothing
+// held.
 fn enter(next: Phase) {
   @phase = next
   @held = Held {}
@@ -126,7 +142,15 @@ pub fn press(holder: Holder, control: Control) {
   @held.press(holder, control)
 }
 
-pub fn release(holder: Holder) { @held.release(holder) }
+pub fn note_key_down(code: Str, control: Control) {
+  hold = Hold { holder: :key(code), control }
+  if not @keys_down.has(hold) { @keys_down.push(hold) }
+}
+
+pub fn release(holder: Holder) {
+  @held.release(holder)
+  @keys_down.retain(hold => hold.holder != holder)
+}
 
 pub fn tick(ms: Int, show_time: F64) {
   if @recording.dive.ending == :surfaced and not @search.is_over() { @search.take_turn(@recording) }

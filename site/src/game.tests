@@ -151,14 +151,12 @@ fn wander(tab: BrowserTab, edit rng: random.Rng) {
   }
 }
 
-type Seed = Int where 0 <= it < 3
-
 // A key that's `unsure` was down when the window was left, so it counts only if it's heard to
 // repeat.
-test "a count has just the keys that are down, wherever they went down or came up" (seed: Seed) {
+test "a count has just the keys that are down, wherever they went down or came up" {
   set_time_limit(240s)
   tab = take_over_at(1)
-  var rng = random.new(seed), down = Set<Text>(), unsure = Set<Text>(), counts = 0
+  var rng = random.new(each(0..3)), down = Set<Text>(), unsure = Set<Text>(), counts = 0
   for step in 0..100 {
     key = pad_keys[rng.below(pad_keys.size)].0
     match rng.below(20) {

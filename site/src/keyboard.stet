@@ -25,9 +25,17 @@ var listener = shortcuts.Listener()
 
 live takes_keys = game.is_in_control or game.phase == :replaying
 
-// A tooltip keeps Esc from the page's handlers, so it's heard on its way in.
+// A tooltip keeps Esc from the page's handlers, and the log keeps every key, so these hear keys on
+// their way in.
 task listen {
-  window.on_keydown(event => if event.key == "Escape" { escape(event) }, capture: true)
+  window.on_keydown(event => overhear(event), capture: true)
+  window.on_keyup(event => key_up(event), capture: true)
+}
+
+fn overhear(event: KeyboardEvent) {
+  if event.key == "Escape" { escape(event) }
+  if event.ctrl_key or event.alt_key or event.meta_key { return }
+  if control_for(event.code) is some(control) { game.note_key_down(event.code, control) }
 }
 
 fn escape(event: KeyboardEvent) {
@@ -68,7 +76,7 @@ fn replay_key(event: KeyEvent) {
   }
 }
 
-pub fn key_up(event: KeyEvent) {
+fn key_up(event: KeyboardEvent) {
   // Otherwise letting go of Space would press whichever button has the focus.
   if @takes_keys and control_for(event.code) is not none { event.prevent_default() }
   game.release(:key(event.code))

@@ -23,6 +23,11 @@ pub fn Held.press(edit self, holder: Holder, control: Control) {
   @pressed.push(control)
 }
 
+// Adds holds that began before any that it knows of.
+pub fn Held.add_earlier(edit self, earlier: [Hold]) {
+  @holds = earlier.filter(hold => not @holds.has(hold)) + @holds
+}
+
 pub fn Held.release(edit self, holder: Holder) { @holds.retain(hold => hold.holder != holder) }
 
 pub fn Held.has(self, control: Control) -> Bool { @holds.any(hold => hold.control == control) }

@@ -47,3 +47,11 @@ test "the next frame hears of every press, whenever it's let go" (presses: List<
   expect controls_of(held.all()).is_inhaling == presses.has((:inhale, false))
   expect (controls_of(held.all()) == Controls {}) == presses.all(((_, is_let_go)) => is_let_go)
 }
+
+test "a key that was down already doesn't win over a later one, and isn't held twice" {
+  var held = Held {}
+  held.press(:key("KeyD"), :kick(:right))
+  held.end_frame()
+  held.add_earlier([Hold { holder: :key("KeyA"), control: :kick(:left) }, held.holds[0]].list())
+  expect held.all() == [:kick(:left), :kick(:right)]
+}
