@@ -28,11 +28,8 @@ fn lift(finger: browser.PointerEvent) {
   box = button.get_bounding_client_rect()
   is_on_it = box.left - reach <= finger.client_x <= box.right + reach
     and box.top - reach <= finger.client_y <= box.bottom + reach
-  if @is_crowded and is_on_it { click(button) }
-}
-
-action click(button: HTMLElement) {
-  overlap if running
-
-  await button.click()
+  if not @is_crowded or not is_on_it { return }
+  index = document.query_selector_all("button").find_where(other => other.is_same_node(button))
+    else return
+  Window.click_match("button", index)
 }
