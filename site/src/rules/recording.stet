@@ -54,7 +54,9 @@ pub fn Recording.new(site: Site) -> Recording {
 
 pub fn Recording.is_practice(self) -> Bool { @takeover is not none }
 
-pub fn Recording.gap_between_stills(self) -> Int { max(still_gap, @dive.elapsed_ms / gaps_per_dive) }
+pub fn Recording.gap_between_stills(self) -> Int {
+  max(still_gap, @dive.elapsed_ms / gaps_per_dive)
+}
 
 pub fn Recording.advance(edit self, held: List<Control>, ms: FrameTime, show_time: F64) {
   // What has happened stays as it was.
