@@ -100,6 +100,7 @@ then doesn't, and nor does a key that was down when the window was left, unless 
 - She floats in a pocket of air just as she does in water.
 - On a small phone, a hatch is behind the instruments when she's far below it, and its leak shows only
   dimly through them.
+- At the very ends of a site, her gauge is off the side of the screen while she faces inward.
 
 ## The rules
 
@@ -172,7 +173,8 @@ The rest is **only tested**:
   She's the diver behind the menu
 - the controls and figures on the page, and that from 320 px up they stand apart
 - that none of them hides her, her gauge or the dashed line beside her. That's tried from the surface to
-  the seabed of every site, in 20 sizes of window
+  the seabed of every site, in 20 sizes of window. A replay's buttons and timeline don't hide her on any
+  screen that's at least 320 px each way
 - that a count has just the keys that are down
 - that one Esc opens the log from a dive, a count or a replay, with any tooltip showing
 - that a tap presses a button once with another finger down, on Chromium's emulated touch screen
