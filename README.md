@@ -81,7 +81,7 @@ Moments are tried 0.1 s apart, in frames like the dive's own: the median of its 
 and the practice have frames of one steady length, from 4 to 100 ms, letting go at the last chance keeps
 her from surfacing for 30 s. It may be up to 0.2 s early. **With uneven frames it can be late,** since her
 lungs empty further in longer frames. In trials at 60 to 240 frames a second, and in frames of 4 to 40 ms
-at random, about 1 last chance in 100 or fewer was late, by 0.1 s. When a dive in frames of 20 ms was
+at random, fewer than 2 last chances in 100 were late, by 0.1 s. When a dive in frames of 20 ms was
 practiced in frames of 4 ms, over half were late, by up to 1.1 s.
 
 Taking over starts a **practice** dive from the moment shown, unless the dive ended at that moment. Time
