@@ -101,6 +101,11 @@ then doesn't, and nor does a key that was down when the window was left, unless 
 - On a small phone, a hatch is behind the instruments when she's far below it, and its leak shows only
   dimly through them.
 - At the very ends of a site, her gauge is off the side of the screen while she faces inward.
+- R does nothing in the log, even after a practice dive has ended.
+- R, M, S and T go by their letters, so they don't work on a Russian layout.
+- On a small phone, a double tap on a touch can land on the replay's timeline, and the arrow to the next
+  ring can be behind a pad.
+- Saved stars that can't be read show as none, with no notice.
 
 ## The rules
 
