@@ -1,7 +1,7 @@
 import test_tabs { BoundingBox, BrowserTab, css, open_tab, wait }
 import ./paint/camera
 import ./playing {
-  dive_on_a_phone, follow_guide, hold, numbers, open_game, replay_time, start_dive,
+  dive_on_a_phone, follow_guide, hold, is_lit, numbers, open_game, replay_time, start_dive,
 }
 import ./rules/dive_site { Site }
 import ./rules/diver { Diver }
@@ -18,8 +18,6 @@ test "the water darkens with depth" {
   deep = tab.color_at(css("#sea"), 640.0, 600.0)
   expect shallow.b > deep.b and deep.b > deep.r
 }
-
-fn is_lit(tab: BrowserTab, pad: Str) -> Bool { tab.attribute(pad, "aria-pressed") == "true" }
 
 test "each key lights its pad for as long as it's held" {
   tab = start_dive()

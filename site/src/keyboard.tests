@@ -1,5 +1,5 @@
 import test_tabs { BrowserTab, css, role, wait }
-import ./playing { hold, start_dive }
+import ./playing { depth_and_lift, hold, is_lit, replay_time, start_dive }
 
 with test_tabs
 
@@ -102,4 +102,62 @@ test "one Esc opens the log from every screen, whichever other key is down" {
     expect_escape_to_pause(tab)
     tab.key_up(key)
   }
+}
+
+test "a key that goes down under Ctrl, Alt or Meta is the browser's" {
+  tab = start_dive()
+  (modifier, key) = each(("ctrl", "space"), ("alt", "w"), ("meta", "up"))
+  tab.key_down(modifier)
+  tab.key_down(key)
+  wait(1s)
+  expect not is_lit(tab, "Breathe in") and depth_and_lift(tab) == ["13.0 m", "0.0 kg"]
+}
+
+test "a key breathes under Shift, and goes on until it's let go if Ctrl comes after it" {
+  tab = start_dive()
+  for key in each(["shift", "space"], ["space", "ctrl"]) { tab.key_down(key) }
+  wait(1s)
+  expect is_lit(tab, "Breathe in") and depth_and_lift(tab) == ["12.9 m", "+1.2 kg"]
+  tab.key_up("space")
+  expect not is_lit(tab, "Breathe in")
+}
+
+test "no shortcut works under Ctrl, Alt or Meta" {
+  set_time_limit(120s)
+  tab = start_dive()
+  hold(tab, "space", 1s)
+  modifiers = each("ctrl", "alt", "meta", "ctrl+alt")
+  for key in ["r", "m"] { tab.press("{modifiers}+{key}") }
+  expect depth_and_lift(tab) == ["12.9 m", "+1.2 kg"] and tab.is_visible("Mute")
+  tab.press("escape")
+  tab.click("Replay")
+  opened = tab.screen()
+  for key in ["space", "right", "s", "t"] { tab.press("{modifiers}+{key}") }
+  expect tab.screen() == opened
+}
+
+test "the log, a replay and a dive each hear only their own shortcuts" {
+  tab = start_dive()
+  hold(tab, "space", 3s)
+  tab.press("escape")
+  log = tab.screen()
+  for key in ["m", "r"] { tab.press(key) }
+  expect tab.screen() == log
+
+  tab.click("Replay")
+  for key in ["m", "s", "space"] { tab.press(key) }
+  wait(2s)
+  expect replay_time(tab) == "0:01.0"
+  tab.press("escape")
+  tab.click("Replay")
+  wait(500ms)
+  expect replay_time(tab) == "0:00.0" and tab.is_visible("Play")
+  expect tab.attribute("Half speed", "aria-pressed") == "false"
+
+  tab.press("escape")
+  tab.click("Go on")
+  for key in ["s", "t"] { tab.press(key) }
+  wait(1s)
+  expect depth_and_lift(tab)[0] == "11.9 m" and tab.is_visible("Paused. Take a breath to go on.")
+  expect not tab.is_visible("Practice") and tab.is_visible("Mute")
 }

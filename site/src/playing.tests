@@ -102,3 +102,7 @@ pub fn held_lamps(tab: BrowserTab) -> List<Text> {
   labels: List<Text> = ["Kick left", "Kick right", "Breathe in"]
   labels.filter(label => tab.count(css(".lamp.held[aria-label='{label}, held']")) == 1)
 }
+
+pub fn is_lit(tab: BrowserTab, pad: Str) -> Bool { tab.attribute(pad, "aria-pressed") == "true" }
+
+pub fn depth_and_lift(tab: BrowserTab) -> List<Text> { tab.texts(css("#depth dd, #lift dd")) }

@@ -29,6 +29,16 @@ test "the wheelhouse has no hatch, so the guide's dive there is as it was before
   expect (shares[0].liters, shares[3].liters) == (307, 25)
 }
 
+test "the guide's dives through the hatches take just this time, air and number of breaths" {
+  (site, expected) = each(
+    (saloon.site, (68_540, 487_572, 67)),
+    (cargo_hold.site, (104_600, 775_481, 110)),
+    (winter_garden.site, (68_200, 288_678, 66)),
+  )
+  dive = guided(site)
+  expect (dive.elapsed_ms, dive.air.tank, dive.log.breaths.size) == expected
+}
+
 test "full lungs lift her off the bottom of each site" {
   dive = Dive(all[each(0..all.size)])
   for solid in dive.site.solids {

@@ -305,3 +305,34 @@ test "the log says that there's more below until her touch is in view, and not i
   tab.resize(568, 320)
   expect becomes_true(5s, () => tab.is_visible("More below"))
 }
+
+test "the log of a dive whose tank ran dry has no star and no last chance" {
+  set_time_limit(480s)
+  tab = start_dive()
+
+  // A tiny window is quick to paint.
+  tab.resize(100, 100)
+  for _ in 0..73 {
+    hold(tab, "space", 1s)
+    wait(2s)
+  }
+
+  tab.resize(760, 475)
+  expect tab.is_visible("The tank ran dry")
+  summary = tab.texts(css(".summary dd"))
+  expect summary[0] == "3:37" and summary[3..] == ["73", "1"]
+  expect tab.texts(css("tbody td:nth-child(-n + 3)")) == ["Seabed", "Bumped", "0:11"]
+  expect tab.texts(css(".air dd")) == ["0 L", "27 L", "17 L", "0 L", "356 L"]
+  expect tab.count(css(".earned, .last-chance, .chance")) == 0
+  expect tab.texts(css("footer button")) == ["Choose a site", "Dive again", "Replay"]
+}
+
+test "the last site's log offers no next one" {
+  set_time_limit(240s)
+  tab = start_dive("The Winter Garden")
+  tab.resize(100, 100)
+  _ = follow_guide(tab, winter_garden.site, _ => false)
+  tab.resize(760, 475)
+  expect tab.is_visible("Back at the line")
+  expect tab.texts(css("footer button")) == ["Choose a site", "Dive again", "Replay"]
+}
