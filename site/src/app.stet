@@ -22,7 +22,7 @@ claim before Dive.advance(ms: ms) { ms < full_swing }
 claim never uses Storage.set except [game.finish, sound.toggle_mute]
 
 view Page() {
-  <main class="dark" on.keydown={keyboard.key_down(event)}>
+  <main class="dark" on.keydown={keyboard.run_shortcut(event)}>
     <canvas
       id="sea"
       class.behind-menu={game.phase == :choosing}

@@ -5,7 +5,7 @@ import ./rules/cues { Snapshot }
 import ./rules/dive { Dive }
 import ./rules/dive_site { Site }
 import ./rules/guide { Guide }
-import ./rules/held { Control, Held, Hold, Holder }
+import ./rules/held { Control, Held, Holder }
 import ./rules/last_chance { Search }
 import ./rules/recording { Recording }
 import ./rules/replay { Replay }
@@ -30,14 +30,11 @@ pub type Phase =
 
 pub var phase = Phase.choosing
 pub var recording = Recording(sites.all[0])
-pub var held = Held {}
+pub var held = Held()
 pub var replay: Replay? = none
 var search = Search(Recording(sites.all[0]))
 var guide = Guide()
 var guided = Dive(sites.all[0])
-
-// The breath and kick keys that are down, whichever screen they went down on.
-var keys_down: List<Hold> = []
 
 live saved_records = storage.slot("records", Records {})
 
@@ -67,24 +64,17 @@ pub fn start(site: Site) {
 
 pub fn restart() {
   @recording = @recording.restarted()
-  if @recording.is_practice() { count_in() } else { enter(:waiting) }
+  if @recording.is_practice() { enter(:counting(count_time)) } else { enter(:waiting) }
 }
 
 pub fn take_over() {
   @recording = @replay?.take_over() else return
-  count_in()
-}
-
-// The count doesn't wait for a press, so it has all that's down already.
-fn count_in() {
-  @phase = :counting(count_time)
-  @replay = none
-  @held.add_earlier(@keys_down)
+  enter(:counting(count_time))
 }
 
 // A key that's let go in another window is never reported.
 pub fn leave_window() {
-  @keys_down.clear()
+  @held = Held()
   pause()
 }
 
@@ -128,29 +118,19 @@ pub fn go_to(ms: Int) {
   if edit @replay is some(replay) { replay.go_to(ms) }
 }
 
-// A pad that's taken away never reports a release, so each of these phases starts with nothing
-// held.
+// A count doesn't wait for a press, so all that's down steers her. Any other phase starts afresh.
 fn enter(next: Phase) {
   @phase = next
-  @held = Held {}
+  if next is :counting(_) { @held.steer_with_all() } else { @held.stop_steering() }
   @replay = none
 }
 
 pub fn press(holder: Holder, control: Control) {
-  if not @is_in_control { return }
   if @phase == :waiting { @phase = :diving }
-  @held.press(holder, control)
+  if @is_in_control { @held.press(holder, control) } else { @held.note(holder, control) }
 }
 
-pub fn note_key_down(code: Str, control: Control) {
-  hold = Hold { holder: :key(code), control }
-  if not @keys_down.has(hold) { @keys_down.push(hold) }
-}
-
-pub fn release(holder: Holder) {
-  @held.release(holder)
-  @keys_down.retain(hold => hold.holder != holder)
-}
+pub fn release(holder: Holder) { @held.release(holder) }
 
 pub fn tick(ms: Int, show_time: F64) {
   if @recording.dive.ending == :surfaced and not @search.is_over() { @search.take_turn(@recording) }
@@ -178,7 +158,7 @@ fn advance_player(ms: Int, show_time: F64) {
   // A coarse clock can give two frames the same time, and the second mustn't use up a tap.
   if ms <= 0 { return }
   before = Snapshot(@dive)
-  @recording.advance(@held.all(), ms, show_time)
+  @recording.advance(@held.steering(), ms, show_time)
   @held.end_frame()
   sound.play_breath(before.breath_until(@dive), ms)
   for cue in before.cues_until(@dive) { sound.play(cue) }

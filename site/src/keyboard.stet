@@ -1,13 +1,31 @@
+// What every key does, on every screen.
+//
+//   Screen   Breath and kick keys              Esc             Shortcuts
+//   Menu     are noted                         does nothing    none
+//   Dive     steer her                         opens the log   R and M
+//   Replay   are noted                         opens the log   Space, ←, →, S and T
+//   Log      are noted, and muffled at first   closes it       none
+//
+// A dive's screen includes its wait and its count. A key that's noted steers her in the next count,
+// if it's still down.
 import browser
 import widgets/shortcuts { Command }
 import ./game
-import ./rules/held { control_for }
+import ./rules/held { Control }
 import ./sound
 
-type Shortcut = restart | mute
+// These go by their place on the keyboard, whatever its layout. Shortcuts go by their letters.
+table control_for(code: Str) -> Control? {
+  "Space" or "ArrowUp" or "KeyW" => :inhale
+  "ArrowLeft" or "KeyA"          => :kick(:left)
+  "ArrowRight" or "KeyD"         => :kick(:right)
+  else                           => none
+}
+
+type DiveShortcut = restart | mute
 type ReplayShortcut = play | back | forward | speed | take_over
 
-const commands: List<Command<Shortcut>> = [
+const dive_commands: List<Command<DiveShortcut>> = [
   Command { id: :restart, label: "Start the dive again", keys: "r" },
   Command { id: :mute, label: "Mute or unmute", keys: "m" },
 ]
@@ -23,23 +41,31 @@ live replay_commands: List<Command<ReplayShortcut>> = [
 
 var listener = shortcuts.Listener()
 
-live takes_keys = game.is_in_control or game.phase == :replaying
+live is_dive_or_replay = game.is_in_control or game.phase == :replaying
 
 // A tooltip keeps Esc from the page's handlers, and the log keeps every key, so these hear keys on
 // their way in.
 task listen {
-  window.on_keydown(event => overhear(event), capture: true)
+  window.on_keydown(event => key_down(event), capture: true)
   window.on_keyup(event => key_up(event), capture: true)
 }
 
-fn overhear(event: KeyboardEvent) {
+fn key_down(event: KeyboardEvent) {
   if event.key == "Escape" { escape(event) }
+  control = control_for(event.code) else return
   if event.ctrl_key or event.alt_key or event.meta_key { return }
-  if control_for(event.code) is some(control) { game.note_key_down(event.code, control) }
+  if game.is_in_control { event.prevent_default() }
+  game.press(:key(event.code), control)
+}
+
+fn key_up(event: KeyboardEvent) {
+  // Otherwise letting go of Space would press whichever button has the focus.
+  if @is_dive_or_replay and control_for(event.code) is not none { event.prevent_default() }
+  game.release(:key(event.code))
 }
 
 fn escape(event: KeyboardEvent) {
-  if event.repeat or not @takes_keys { return }
+  if event.repeat or not @is_dive_or_replay { return }
 
   // The log opens while this press is still on its way, and would take it for one of its own.
   event.prevent_default()
@@ -47,24 +73,26 @@ fn escape(event: KeyboardEvent) {
   game.open_log()
 }
 
-pub fn key_down(event: KeyEvent) {
-  if event.ctrl or event.alt or event.meta { return }
-  if game.is_in_control { diving_key(event) } else if game.phase == :replaying { replay_key(event) }
-}
-
-fn diving_key(event: KeyEvent) {
-  if control_for(event.code) is some(control) {
-    event.prevent_default()
-    game.press(:key(event.code), control)
-  } else if not event.repeat and @listener.press(event, commands) is some(shortcut) {
-    match shortcut {
-      :restart => game.restart()
-      :mute => sound.toggle_mute()
-    }
+// To the listener, a key with Ctrl, Alt or Meta is another shortcut, and none of these.
+pub fn run_shortcut(event: KeyEvent) {
+  match game.phase {
+    :waiting | :counting(_) | :diving => run_dive_shortcut(event)
+    :replaying => run_replay_shortcut(event)
+    :choosing | :reading_log(_) => return
   }
 }
 
-fn replay_key(event: KeyEvent) {
+fn run_dive_shortcut(event: KeyEvent) {
+  // A key that steers does nothing else, whatever letter the layout gives it.
+  if event.repeat or control_for(event.code) is not none { return }
+  shortcut = @listener.press(event, dive_commands) else return
+  match shortcut {
+    :restart => game.restart()
+    :mute => sound.toggle_mute()
+  }
+}
+
+fn run_replay_shortcut(event: KeyEvent) {
   shortcut = @listener.press(event, @replay_commands) else return
   if event.repeat and shortcut is not :back | :forward { return }
   match shortcut {
@@ -76,8 +104,10 @@ fn replay_key(event: KeyEvent) {
   }
 }
 
-fn key_up(event: KeyboardEvent) {
-  // Otherwise letting go of Space would press whichever button has the focus.
-  if @takes_keys and control_for(event.code) is not none { event.prevent_default() }
-  game.release(:key(event.code))
+// Keeps a key that's left over from the dive from scrolling or closing the log. The log is muffled
+// until a key goes down anew, once it's no longer fresh.
+pub fn muffle_in_log(event: KeyEvent, is_fresh: Bool, edit is_muffled: Bool) {
+  if not is_fresh and not event.repeat { is_muffled = false }
+  is_for_diving = event.key == "Escape" or control_for(event.code) is not none
+  if is_muffled and is_for_diving { event.prevent_default() }
 }

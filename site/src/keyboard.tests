@@ -3,6 +3,17 @@ import ./playing { depth_and_lift, hold, is_lit, replay_time, start_dive }
 
 with test_tabs
 
+test control_for {
+  "Space"      => :inhale
+  "ArrowUp"    => :inhale
+  "KeyW"       => :inhale
+  "ArrowLeft"  => :kick(:left)
+  "KeyA"       => :kick(:left)
+  "ArrowRight" => :kick(:right)
+  "KeyD"       => :kick(:right)
+  "KeyR"       => none
+}
+
 fn has_tooltip(tab: BrowserTab) -> Bool { tab.count(role(:tooltip)) == 1 }
 
 test "after a click on Mute or Restart, one Esc opens the log, which stays open" {

@@ -9,18 +9,21 @@ pub data Session { recording: Recording, lived: List<Dive> }
 // She sinks through a sea fan, and kicks along the seabed toward a vase. A third of her presses are
 // let go before their frame.
 pub fn uneven_minute(seed: u64) -> Session {
-  var rng = random.new(seed), held = Held {}
+  var rng = random.new(seed), held = Held()
   var recording = Recording(wheelhouse.site), dive = Dive(wheelhouse.site)
   var lived: List<Dive> = [dive]
   while dive.elapsed_ms < 60_000 {
-    if rng.below(4) == 0 { held = Held {} }
+    if rng.below(4) == 0 { held = Held() }
     if rng.below(8) == 0 { held.press(:key("Space"), :inhale) }
     if rng.below(4) == 0 { held.press(:key("KeyD"), :kick(:right)) }
     if rng.below(40) == 0 { held.press(:key("KeyA"), :kick(:left)) }
-    if rng.below(3) == 0 { held.holds.clear() }
+    if rng.below(3) == 0 {
+      for code in ["Space", "KeyD", "KeyA"] { held.release(:key(code)) }
+    }
+
     ms = 1 + rng.below(100)
-    recording.advance(held.all(), ms, 0.0)
-    dive.advance(controls_of(held.all()), ms)
+    recording.advance(held.steering(), ms, 0.0)
+    dive.advance(controls_of(held.steering()), ms)
     held.end_frame()
     lived.push(dive)
   }

@@ -3,9 +3,9 @@ import browser
 import icons { Icon }
 import widgets/dialog
 import ../game
+import ../keyboard
 import ../rules/air_account { shares_of }
 import ../rules/dive { Dive, Ending }
-import ../rules/held { control_for }
 import ../rules/recording { Recording }
 import ../rules/wording
 import ../sites/sites
@@ -33,19 +33,12 @@ table lesson(ending: Ending?) -> Str? {
 // fresh to take a tap or one of the dive's keys.
 pub view Logbook(recording: Recording, has_just_ended: Bool) {
   var is_fresh = has_just_ended
-  var takes_keys = false
+  var is_muffled = true
   var has_more_below = false
 
   task settle {
     await sleep(1s)
     @is_fresh = false
-  }
-
-  // Until a key goes down anew, any that repeats is left over from the dive.
-  fn screen_key(key: KeyEvent) {
-    if not @is_fresh and not key.repeat { @takes_keys = true }
-    is_for_diving = key.key == "Escape" or control_for(key.code) is not none
-    if is_for_diving and not @takes_keys { key.prevent_default() }
   }
 
   fn follow_scrolling(log: HTMLElement) {
@@ -59,7 +52,7 @@ pub view Logbook(recording: Recording, has_just_ended: Bool) {
     class="logbook"
     aria-label="Dive log"
     on.mount={follow_scrolling(element)}
-    on.keydown={screen_key(event)}
+    on.keydown={keyboard.muffle_in_log(event, @is_fresh, edit @is_muffled)}
     on.close={game.close_log()}
   >
     <hgroup>

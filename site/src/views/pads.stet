@@ -17,7 +17,7 @@ pub view Pads() {
 view Pad(control: Control, children: view(), ...button) {
   <button
     tabindex="-1"
-    aria-pressed={game.held.has(control)}
+    aria-pressed={game.held.is_steering(control)}
     on.pointerdown={if event.button == 0 { game.press(:pointer(event.id), control) }}
     on.pointermove={}
     on.pointerup={game.release(:pointer(event.id))}
