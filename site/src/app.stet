@@ -25,19 +25,19 @@ view Page() {
   <main class="dark" on.keydown={keyboard.run_shortcut(event)}>
     <canvas
       id="sea"
-      class.behind-menu={game.phase == :choosing}
+      class.behind-menu={game.phase is :choosing(_)}
       role="img"
       aria-label="A diver at a wreck"
       on.mount={await animate(element)}
     ></canvas>
     match game.phase {
-      :choosing => <Menu/>
+      :choosing(_) => <Menu/>
       :waiting | :counting(_) | :diving => { <Instruments/> <Advice/> <Pads/> }
       :reading_log(has_just_ended) => <Logbook
         recording={game.recording}
         has_just_ended={has_just_ended}
       />
-      :replaying => { <Instruments/> <ReplayBar/> }
+      :replaying(replay) => { <Instruments/> <ReplayBar replay={replay}/> }
     }
     <Tooltips/>
   </main>
@@ -61,6 +61,7 @@ fn animate(canvas: HTMLCanvasElement) {
 
     // The view makes way for the panels, which this frame may have changed.
     await next_draw()
-    scene.paint(pen, game.dive, game.replay?.show_time() else show_time)
+    time = if game.phase is :replaying(replay) { replay.show_time() } else { show_time }
+    scene.paint(pen, game.dive, time)
   }
 }

@@ -41,7 +41,7 @@ live replay_commands: List<Command<ReplayShortcut>> = [
 
 var listener = shortcuts.Listener()
 
-live is_dive_or_replay = game.is_in_control or game.phase == :replaying
+live is_dive_or_replay = game.is_in_control or game.phase is :replaying(_)
 
 // A tooltip keeps Esc from the page's handlers, and the log keeps every key, so these hear keys on
 // their way in.
@@ -77,8 +77,8 @@ fn escape(event: KeyboardEvent) {
 pub fn run_shortcut(event: KeyEvent) {
   match game.phase {
     :waiting | :counting(_) | :diving => run_dive_shortcut(event)
-    :replaying => run_replay_shortcut(event)
-    :choosing | :reading_log(_) => return
+    :replaying(_) => run_replay_shortcut(event)
+    :choosing(_) | :reading_log(_) => return
   }
 }
 
@@ -96,10 +96,10 @@ fn run_replay_shortcut(event: KeyEvent) {
   shortcut = @listener.press(event, @replay_commands) else return
   if event.repeat and shortcut is not :back | :forward { return }
   match shortcut {
-    :play => game.toggle_playing()
-    :back => game.skip(-1s)
-    :forward => game.skip(1s)
-    :speed => game.toggle_speed()
+    :play => game.change_replay(it => it.toggle_playing())
+    :back => game.change_replay(it => it.skip(-1s))
+    :forward => game.change_replay(it => it.skip(1s))
+    :speed => game.change_replay(it => it.toggle_speed())
     :take_over => game.take_over()
   }
 }

@@ -49,6 +49,7 @@ pub fn Replay.go_to(edit self, ms: Int) {
   if @is_at_end() { @is_playing = false }
 }
 
+pub fn Replay.skip(edit self, by: Duration) { @go_to(@ms + by.ms()) }
 pub fn Replay.pause(edit self) { @is_playing = false }
 pub fn Replay.toggle_playing(edit self) { @is_playing = not @is_playing and not @is_at_end() }
 pub fn Replay.toggle_speed(edit self) { @is_slow = not @is_slow }

@@ -5,7 +5,7 @@ import ../rules/wording
 
 live sentence = if game.phase is :counting(_) {
   "Get ready to go on from {wording.fine_clock(game.dive.elapsed_ms)}."
-} else if game.phase != :waiting {
+} else if game.phase is not :waiting {
   coach.advice(game.dive)
 } else if game.dive.elapsed_ms == 0 and not game.recording.is_practice() {
   "Hold to breathe in, and let go to breathe out. She rises or sinks a moment later."

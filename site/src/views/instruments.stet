@@ -20,7 +20,7 @@ pub view Instruments() {
       <Reading id="touches" label="Touches" value="{game.dive.log.touches.size}"/>
     </dl>
     <div class="glass supply"><AirBar shares={shares_of(game.dive.air)}/></div>
-    if game.phase == :replaying {
+    if game.phase is :replaying(_) {
       <div class="glass tools alone">
         <Tool label="Back to the log" keys="Esc" on.click={game.open_log()}>
           <Icon name={icons.x}/>

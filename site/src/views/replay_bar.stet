@@ -1,15 +1,13 @@
 // The controls of a replay, which take the place of the pads and the advice.
 import icons { Icon }
 import ../game
-import ../rules/held { Control }
+import ../rules/replay { Replay }
 import ../rules/wording
 import ./advice { HatchGauge }
 import ./instruments { Tool }
 import ./timeline { Timeline }
 
-pub view ReplayBar() {
-  replay = game.replay else return
-
+pub view ReplayBar(replay: Replay) {
   <section class="glass replay" aria-label="Replay">
     if game.dive.hatch_overhead() is some(pocket) {
       <div class="glass hatch"><HatchGauge pocket={pocket}/></div>
@@ -17,20 +15,24 @@ pub view ReplayBar() {
     <p><strong>"Replay"</strong><span role="timer">{wording.fine_clock(replay.ms)}</span></p>
     <Timeline class="slider" dive={game.recording.dive} ms={replay.ms}/>
     <div class="buttons">
-      <Tool label="Back 1 s" keys="←" on.click={game.skip(-1s)}>"−1 s"</Tool>
+      <Tool label="Back 1 s" keys="←" on.click={game.change_replay(it => it.skip(-1s))}>
+        "−1 s"
+      </Tool>
       <Tool
         label={if replay.is_playing { "Pause" } else { "Play" }}
         keys="Space"
-        on.click={game.toggle_playing()}
+        on.click={game.change_replay(it => it.toggle_playing())}
       >
         <Icon name={if replay.is_playing { icons.pause } else { icons.play }}/>
       </Tool>
-      <Tool label="Forward 1 s" keys="→" on.click={game.skip(1s)}>"+1 s"</Tool>
+      <Tool label="Forward 1 s" keys="→" on.click={game.change_replay(it => it.skip(1s))}>
+        "+1 s"
+      </Tool>
       <Tool
         label="Half speed"
         keys="S"
         aria-pressed={replay.is_slow}
-        on.click={game.toggle_speed()}
+        on.click={game.change_replay(it => it.toggle_speed())}
       >
         "½×"
       </Tool>
@@ -45,9 +47,13 @@ pub view ReplayBar() {
       </button>
     </div>
     <div class="controls" role="group" aria-label="Her controls">
-      <Lamp control={:kick(:left)} label="Kick left"><Icon name={icons.arrow_left}/></Lamp>
-      <Lamp control={:kick(:right)} label="Kick right"><Icon name={icons.arrow_right}/></Lamp>
-      <Lamp control={:inhale} label="Breathe in">
+      <Lamp is_held={replay.was_held(:kick(:left))} label="Kick left">
+        <Icon name={icons.arrow_left}/>
+      </Lamp>
+      <Lamp is_held={replay.was_held(:kick(:right))} label="Kick right">
+        <Icon name={icons.arrow_right}/>
+      </Lamp>
+      <Lamp is_held={replay.was_held(:inhale)} label="Breathe in">
         <Icon name={icons.wind}/><span>"Breathe in"</span>
       </Lamp>
     </div>
@@ -55,9 +61,7 @@ pub view ReplayBar() {
 }
 
 // It's lit while its control was held.
-view Lamp(control: Control, label: Str, children: view()) {
-  is_held = game.replay?.was_held(control) else false
-
+view Lamp(is_held: Bool, label: Str, children: view()) {
   <div
     class="lamp"
     class.held={is_held}

@@ -22,8 +22,8 @@ pub view Timeline(dive: Dive, ms: Int, ...div) {
       max={@end_ms}
       step={step_ms}
       value={thumb_ms}
-      on.pointerdown={game.pause()}
-      on.input={game.go_to(value)}
+      on.pointerdown={game.change_replay(it => it.pause())}
+      on.input={game.change_replay(it => it.go_to(value))}
     />
   </div>
 }
