@@ -3,6 +3,7 @@ import widgets/tooltips { Tooltips }
 import ./game
 import ./keyboard
 import ./paint/scene
+import ./player
 import ./rules/dive { Dive }
 import ./rules/pocket { full_swing }
 import ./rules/recording { longest_frame }
@@ -34,7 +35,7 @@ view Page() {
       :choosing(_) => <Menu/>
       :waiting | :counting(_) | :diving => { <Instruments/> <Advice/> <Pads/> }
       :reading_log(has_just_ended) => <Logbook
-        recording={game.recording}
+        recording={player.recording}
         has_just_ended={has_just_ended}
       />
       :replaying(replay) => { <Instruments/> <ReplayBar replay={replay}/> }

@@ -4,6 +4,7 @@ import icons { Icon }
 import widgets/dialog
 import ../game
 import ../keyboard
+import ../player
 import ../rules/air_account { shares_of }
 import ../rules/dive { Dive, Ending }
 import ../rules/recording { Recording }
@@ -76,7 +77,7 @@ pub view Logbook(recording: Recording, has_just_ended: Bool) {
       <p class="units">"Air, in liters at surface pressure"</p>
       <AirBar shares={shares_of(dive.air)}/>
     </div>
-    <DepthChart dive={dive} last_chance={game.last_chance}/>
+    <DepthChart dive={dive} last_chance={player.last_chance}/>
     if dive.log.touches.is_empty() {
       <p>"She touched nothing at all."</p>
     } else {
@@ -93,7 +94,7 @@ fn can_scroll_down(log: HTMLElement) -> Bool {
 
 // It's there while the search goes on, so that the rest of the log doesn't move when that ends.
 view LastChance(...button) {
-  chance = game.last_chance
+  chance = player.last_chance
 
   <button
     class="last-chance"

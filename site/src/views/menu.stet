@@ -1,6 +1,7 @@
 // The first screen. Behind it, the guide dives whichever site is chosen.
 import ../game
 import ../sites/sites
+import ../stars
 
 pub view Menu() {
   <section class="menu">
@@ -11,17 +12,17 @@ pub view Menu() {
     </p>
     <div class="sites" role="group" aria-label="Dive sites">
       for site in sites.all key site.name {
-        stars = game.records.stars_at(site.name)
+        best = stars.best.stars_at(site.name)
         <button
           class="plain"
           aria-label={site.name}
-          aria-description="{stars} of 3 stars"
+          aria-description="{best} of 3 stars"
           aria-pressed={site.name == game.dive.site.name}
           on.click={game.preview(site)}
         >
           <span class="depth">"{site.start.y.to_fixed(0)} m"</span>
           <strong>{site.name}</strong>
-          <span class="stars">{"★".repeat(stars) + "☆".repeat(3 - stars)}</span>
+          <span class="stars">{"★".repeat(best) + "☆".repeat(3 - best)}</span>
         </button>
       }
     </div>

@@ -1,6 +1,7 @@
 // The controls of a replay, which take the place of the pads and the advice.
 import icons { Icon }
 import ../game
+import ../player
 import ../rules/replay { Replay }
 import ../rules/wording
 import ./advice { HatchGauge }
@@ -13,7 +14,7 @@ pub view ReplayBar(replay: Replay) {
       <div class="glass hatch"><HatchGauge pocket={pocket}/></div>
     }
     <p><strong>"Replay"</strong><span role="timer">{wording.fine_clock(replay.ms)}</span></p>
-    <Timeline class="slider" dive={game.recording.dive} ms={replay.ms}/>
+    <Timeline class="slider" dive={player.recording.dive} ms={replay.ms}/>
     <div class="buttons">
       <Tool label="Back 1 s" keys="←" on.click={game.change_replay(it => it.skip(-1s))}>
         "−1 s"

@@ -1,5 +1,6 @@
 // A slider over a plot of the whole dive.
 import ../game
+import ../player
 import ../rules/chart { Chart, height, width }
 import ../rules/dive { Dive }
 import ../rules/wording
@@ -36,7 +37,7 @@ view Plot(dive: Dive, end_ms: Int) {
   <svg viewBox="0 0 {width} {height}" preserveAspectRatio="none" aria-hidden="true">
     <polygon points="0,0 {profile} {plot.x(dive.elapsed_ms)},0"/>
     <polyline points={profile}/>
-    if game.last_chance is some(chance) {
+    if player.last_chance is some(chance) {
       <line class="chance" x1={plot.x(chance.ms)} x2={plot.x(chance.ms)} y1="0" y2={height}/>
     }
     for index, touch in dive.log.touches key index {
