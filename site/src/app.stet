@@ -3,6 +3,7 @@ import widgets/tooltips { Tooltips }
 import ./game
 import ./keyboard
 import ./paint/scene
+import ./paint/viewport
 import ./player
 import ./rules/dive { Dive }
 import ./rules/pocket { full_swing }
@@ -63,6 +64,6 @@ fn animate(canvas: HTMLCanvasElement) {
     // The view makes way for the panels, which this frame may have changed.
     await next_draw()
     time = if game.phase is :replaying(replay) { replay.show_time() } else { show_time }
-    scene.paint(pen, game.dive, time)
+    scene.paint(pen, viewport.aim(pen, game.dive), game.dive, time)
   }
 }

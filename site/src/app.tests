@@ -79,7 +79,7 @@ fn hidden_among(
   canvas = tab.bounding_box(css("#sea"))
   panels = tab.bounding_boxes(css(selector))
   places.filter(at => {
-    seen = camera.view_of(site, at, canvas.width / canvas.height)
+    seen = camera.usual_view(site, at, canvas.width / canvas.height)
     scale = canvas.width / seen.width()
     body = Diver { at }.body()
     on_screen = BoundingBox {

@@ -22,7 +22,7 @@ const line_reach = 1.0
 const line_margin = 0.1
 
 // The view that there would be with no panels. `aspect` is the screen's width over its height.
-pub fn view_of(site: Site, diver: Point, aspect: F64) -> Rect {
+pub fn usual_view(site: Site, diver: Point, aspect: F64) -> Rect {
   height = max(least_height, least_width / aspect)
   width = height * aspect
   inset = min(width, site.width) / 2.0

@@ -12,7 +12,7 @@ import ./figure
 
 test "she's in view wherever she goes, on a screen of any shape" {
   diver = Point(each(0.85, 15.0, 29.15), each(0.3, 10.0, 30.0))
-  seen = view_of(sandy_bottom, diver, each(0.4, 1.6, 5.0))
+  seen = usual_view(sandy_bottom, diver, each(0.4, 1.6, 5.0))
   expect seen.left < diver.x - 0.8 and diver.x + 0.8 < seen.right
   expect seen.top < diver.y - 2.0 and diver.y + 2.0 < seen.bottom
 }
@@ -29,7 +29,7 @@ fn view_behind(
   at: Point,
   line: F64,
 ) -> Rect {
-  usual = view_of(site, at, canvas.width / canvas.height)
+  usual = usual_view(site, at, canvas.width / canvas.height)
   scale = usual.width() / canvas.width
   covered = panels.map(box => {
     middle = Point(box.x + box.width / 2.0, box.y + box.height / 2.0) * scale
@@ -44,7 +44,7 @@ fn view_behind(
 // She mustn't have kicked.
 fn is_in_plain_sight(tab: BrowserTab, site: Site) -> Bool {
   canvas = tab.bounding_box(css("#sea"))
-  usual = view_of(site, site.start, canvas.width / canvas.height)
+  usual = usual_view(site, site.start, canvas.width / canvas.height)
   scale = canvas.width / usual.width()
   x = (site.start.x - usual.left) * scale
   foot = List.filled_by(canvas.height.to_int_clamped(low: 0), row => F64(row)).last_where(row => {

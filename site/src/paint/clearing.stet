@@ -1,4 +1,4 @@
-// Finds room on the screen for words that have to be read.
+// Finds room among the page's panels for something that has to be seen, such as her or a caption.
 import ../rules/geometry { Rect }
 
 // The nearest place to `wanted` that's of its size, lies `within` an area, and is clear of the

@@ -26,7 +26,7 @@ fn runs_of_white(tab: BrowserTab, y: F64, space: F64) -> List<BoundingBox> {
 fn shows_whole_caption(tab: BrowserTab, dive: Dive) -> Bool {
   canvas = tab.bounding_box(css("#sea"))
   panels = tab.bounding_boxes(css(".glass, .pads button"))
-  seen = camera.view_of(dive.site, dive.diver.at, canvas.width / canvas.height)
+  seen = camera.usual_view(dive.site, dive.diver.at, canvas.width / canvas.height)
   scale = canvas.width / seen.width()
   [0.22, 0.12].any(height => {
     y = (breath.runaway_depth(dive.air) - height - seen.top) * scale

@@ -16,7 +16,7 @@ with test_tabs
 
 fn color_at(tab: BrowserTab, dive: Dive, place: Point) -> TestColor {
   canvas = tab.bounding_box(css("#sea"))
-  seen = camera.view_of(dive.site, dive.diver.at, canvas.width / canvas.height)
+  seen = camera.usual_view(dive.site, dive.diver.at, canvas.width / canvas.height)
   scale = canvas.width / seen.width()
   tab.color_at(css("#sea"), (place.x - seen.left) * scale, (place.y - seen.top) * scale)
 }

@@ -69,7 +69,7 @@ test "every solid that can stop her is drawn where it is" {
   // This shows the whole of each site, apart from the hold's upper hatch.
   tab.resize(2200, 475)
   wait(100ms)
-  seen = camera.view_of(site, site.start, 2200.0 / 475.0)
+  seen = camera.usual_view(site, site.start, 2200.0 / 475.0)
   for solid in site.solids {
     if solid.part == :seabed or not solid.rect.overlaps(seen) { continue }
     middle = (solid.rect.center() - Point(seen.left, seen.top)) * 50.0
@@ -94,7 +94,7 @@ test "air that joins two bays is drawn level, and goes on under the beam between
   tab.resize(760, 475)
   wait(1s)
   dive.advance(exhale, 1000)
-  seen = camera.view_of(dive.site, dive.diver.at, 1.6)
+  seen = camera.usual_view(dive.site, dive.diver.at, 1.6)
   for x in [25.0, 26.52, 28.0] {
     expect color(tab, (x - seen.left) * 50.0, (12.1 - seen.top) * 50.0).r > 190
     expect color(tab, (x - seen.left) * 50.0, (12.3 - seen.top) * 50.0).r < 110

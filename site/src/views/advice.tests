@@ -23,7 +23,7 @@ test "under a hatch, the page shows the lift of the air that's trapped there" {
   expect numbers(tab, ".in-pockets dd")[0].is_near(in_pockets, 1.0)
 
   // Those 4.4 liters make a white layer 10 cm thick, and the window has 50 pixels to a meter.
-  seen = camera.view_of(dive.site, dive.diver.at, 1.6)
+  seen = camera.usual_view(dive.site, dive.diver.at, 1.6)
   x = (28.8 - seen.left) * 50.0
   expect tab.color_at(css("#sea"), x, (17.56 - seen.top) * 50.0).r > 190
   expect tab.color_at(css("#sea"), x, (17.68 - seen.top) * 50.0).r < 110
