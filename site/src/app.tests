@@ -1,5 +1,5 @@
 import test_tabs { BoundingBox, BrowserTab, css, open_tab, wait }
-import ./paint/camera
+import ./paint/screen { Screen }
 import ./playing {
   dive_on_a_phone, follow_guide, hold, is_lit, numbers, open_game, replay_time, start_dive,
 }
@@ -68,34 +68,15 @@ test "on a phone, a finger breathes and everything fits" {
   expect not tab.overflows_horizontally(css(".instruments"))
 }
 
-// The places at which a panel or a pad would be in front of some of her body, if the view didn't
-// make way for it. paint/camera.tests has the view that does.
-fn hidden_among(
-  places: [Point],
-  site: Site,
-  tab: BrowserTab,
-  selector: Str = ".glass, .pads button",
-) -> List<Point> {
-  canvas = tab.bounding_box(css("#sea"))
-  panels = tab.bounding_boxes(css(selector))
-  places.filter(at => {
-    seen = camera.usual_view(site, at, canvas.width / canvas.height)
-    scale = canvas.width / seen.width()
-    body = Diver { at }.body()
-    on_screen = BoundingBox {
-      x: (body.left - seen.left) * scale,
-      y: (body.top - seen.top) * scale,
-      width: body.width() * scale,
-      height: body.height() * scale,
-    }
-
-    panels.any(panel => panel.overlaps(on_screen))
-  })
+// The places at which the view has to move, or else a panel would be in front of some of her body.
+// That nothing hides her once it has moved is tested in paint/camera.tests.
+fn needing_a_move(places: [Point], site: Site, screen: Screen) -> List<Point> {
+  places.filter(at => screen.covers(screen.unmoved_view(site, at).box_around(Diver { at }.body())))
 }
 
-test "on a phone on its side, she can be seen as she photographs the seahorse" {
+test "on a phone on its side, the view needn't move to show her photographing the seahorse" {
   tab = dive_on_a_phone(640, 360, site: "The Saloon")
-  expect hidden_among([saloon.site.sights[2].ring], saloon.site, tab) == []
+  expect needing_a_move([saloon.site.sights[2].ring], saloon.site, Screen(tab)) == []
 }
 
 const phones: List<(Int, Int)> = [
@@ -103,15 +84,15 @@ const phones: List<(Int, Int)> = [
 ]
 
 // The hold's figures are the widest.
-test "on any phone, either way up, nothing hides her on the way through any site" {
+test "on any phone, either way up, the view needn't move to show her on the way through any site" {
   set_time_limit(120s)
   tab = dive_on_a_phone(360, 640, site: "The Hold")
   for (short, long) in phones {
     for (width, height) in [(short, long), (long, short)] {
       tab.resize(width, height)
       for site in sites.all {
-        hidden = hidden_among(site.route + [site.start, site.line], site, tab)
-        expect (width, hidden) == (width, [])
+        places = site.route + [site.start, site.line]
+        expect (width, needing_a_move(places, site, Screen(tab))) == (width, [])
       }
 
       expect not tab.overflows_horizontally(css(".instruments, .glass"))
@@ -198,7 +179,7 @@ fn everywhere(site: Site) -> List<Point> {
 // These include both sides of each size at which the bar's layout changes.
 const replay_sides = [320, 360, 480, 512, 513, 560, 561, 568, 740, 1280]
 
-test "from 320 px up, either way up, a replay's controls stand apart and don't hide her anywhere" {
+test "from 320 px up, either way up, a replay's controls stand apart, and the view needn't move for them" {
   set_time_limit(240s)
   tab = dive_on_a_phone(320, 568)
   hold(tab, "space", 1s)
@@ -209,14 +190,14 @@ test "from 320 px up, either way up, a replay's controls stand apart and don't h
       tab.resize(width, height)
       expect (width, height, has_controls_apart(tab)) == (width, height, true)
       for site in sites.all {
-        hidden = hidden_among(everywhere(site), site, tab, selector: ".replay, .tools")
-        expect (width, height, hidden) == (width, height, [])
+        places = needing_a_move(everywhere(site), site, Screen(tab, panels: ".replay, .tools"))
+        expect (width, height, places) == (width, height, [])
       }
     }
   }
 }
 
-test "in a replay on a phone, a hatch's gauge doesn't hide her anywhere under a hatch" {
+test "in a replay on a phone, the view needn't move for a hatch's gauge, anywhere under a hatch" {
   set_time_limit(240s)
   tab = dive_on_a_phone(320, 568, site: "The Saloon")
   _ = follow_guide(tab, saloon.site, dive => dive.hatch_overhead() is not none)
@@ -235,13 +216,13 @@ test "in a replay on a phone, a hatch's gauge doesn't hide her anywhere under a 
           })
         })
 
-        expect (width, hidden_among(places, site, tab, selector: ".hatch")) == (width, [])
+        expect (width, needing_a_move(places, site, Screen(tab, panels: ".hatch"))) == (width, [])
       }
     }
   }
 }
 
-test "on any phone, the count and the mark of practice don't hide her on the way through any site" {
+test "on any phone, the view needn't move for the count or the mark of practice, on any site's route" {
   set_time_limit(120s)
   tab = dive_on_a_phone(360, 640)
   hold(tab, "space", 200ms)
@@ -254,7 +235,7 @@ test "on any phone, the count and the mark of practice don't hide her on the way
       tab.resize(width, height)
       for site in sites.all {
         places = site.route + [site.start, site.line]
-        expect (width, hidden_among(places, site, tab, selector: ".advice, .practice"))
+        expect (width, needing_a_move(places, site, Screen(tab, panels: ".advice, .practice")))
           == (width, [])
       }
 

@@ -9,6 +9,7 @@ import ../sites/saloon
 import ../sites/sites
 import ../sites/wheelhouse
 import ./figure
+import ./screen { Screen, View }
 
 test "she's in view wherever she goes, on a screen of any shape" {
   diver = Point(each(0.85, 15.0, 29.15), each(0.3, 10.0, 30.0))
@@ -17,37 +18,42 @@ test "she's in view wherever she goes, on a screen of any shape" {
   expect seen.top < diver.y - 2.0 and diver.y + 2.0 < seen.bottom
 }
 
-// All that the page puts in front of the canvas, during a dive or a replay.
-fn panels_of(tab: BrowserTab) -> List<BoundingBox> {
-  tab.bounding_boxes(css("main :is(.glass, .practice, button, input), [role=tooltip]"))
+// What the camera itself makes of a screen, where the other tests ask their model of it.
+fn camera_view(screen: Screen, site: Site, diver: Point, runaway_depth: F64) -> View {
+  usual = usual_view(site, diver, screen.width / screen.height)
+  covered = screen.panels.map(box => filling(screen, usual).area_behind(box))
+  filling(screen, clear_of_panels(usual, covered, diver.y, runaway_depth))
 }
 
-fn view_behind(
-  panels: [BoundingBox],
-  canvas: BoundingBox,
-  site: Site,
-  at: Point,
-  line: F64,
-) -> Rect {
-  usual = usual_view(site, at, canvas.width / canvas.height)
-  scale = usual.width() / canvas.width
-  covered = panels.map(box => {
-    middle = Point(box.x + box.width / 2.0, box.y + box.height / 2.0) * scale
-    Rect.around(Point(usual.left, usual.top) + middle, box.width * scale, box.height * scale)
-  })
+fn filling(screen: Screen, seen: Rect) -> View {
+  View { corner: Point(seen.left, seen.top), scale: screen.width / seen.width() }
+}
 
-  clear_of_panels(usual, covered, at.y, line)
+fn are_alike(view: View, other: View) -> Bool {
+  view.corner.distance_to(other.corner) < 1e-6 and view.scale.is_near(other.scale, 1e-6)
+}
+
+test "with no panels, the camera has the model's unmoved view, anywhere and in any window" {
+  for (width, height) in windows {
+    screen = Screen { width: F64(width), height: F64(height) }
+    for site in sites.all {
+      runaway_depth = breath.runaway_depth(Dive(site).air)
+      for at in places_in(site, runaway_depth) + site.route {
+        view = camera_view(screen, site, at, runaway_depth)
+        expect (screen, at, are_alike(view, screen.unmoved_view(site, at))) == (screen, at, true)
+      }
+    }
+  }
 }
 
 // Whether she and her gauge can be seen, and the dashed line beside them if it's within 1 m. This
-// doesn't ask the camera how high she is, but looks for the foot of her gauge, 0.5 m below her.
-// She mustn't have kicked.
+// doesn't ask the camera or its model how high she is, but looks for the foot of her gauge, 0.5 m
+// below her. She mustn't have kicked.
 fn is_in_plain_sight(tab: BrowserTab, site: Site) -> Bool {
-  canvas = tab.bounding_box(css("#sea"))
-  usual = usual_view(site, site.start, canvas.width / canvas.height)
-  scale = canvas.width / usual.width()
-  x = (site.start.x - usual.left) * scale
-  foot = List.filled_by(canvas.height.to_int_clamped(low: 0), row => F64(row)).last_where(row => {
+  screen = Screen(tab)
+  view = screen.unmoved_view(site, site.start)
+  (x, scale) = (view.pixel_at(site.start).x, view.scale)
+  foot = List.filled_by(screen.height.to_int_clamped(low: 0), row => F64(row)).last_where(row => {
     color = tab.color_at(css("#sea"), x - 1.25 * scale, row)
     110 < color.r < 145 and color.g > 215 and color.b > 235
   }) else return false
@@ -59,14 +65,12 @@ fn is_in_plain_sight(tab: BrowserTab, site: Site) -> Bool {
     (0.6, 0.6)
   }
 
-  needed = BoundingBox {
+  not screen.covers(BoundingBox {
     x: x - 1.4 * scale,
     y: foot - (0.5 + above) * scale,
     width: 2.8 * scale,
     height: (above + below) * scale,
-  }
-
-  not panels_of(tab).any(panel => panel.overlaps(needed))
+  })
 }
 
 test "on a short phone, she's seen under the hold's dashed line, and in a replay and practice"
@@ -145,35 +149,30 @@ fn stretched_to(rect: Rect, point: Point) -> Rect {
   }
 }
 
+// Across a site, from the surface to the seabed, and just within 1 m of the dashed line.
+fn places_in(site: Site, runaway_depth: F64) -> List<Point> {
+  depths = List.filled_by(41, row => 0.3 + (site.seabed() - 0.55) * F64(row) / 40.0)
+    + [runaway_depth - 0.999, runaway_depth + 0.999]
+  depths.flat_map(y => [0.85, 3.0, site.width / 2.0, site.width - 0.85].map(x => Point(x, y)))
+}
+
 // The places in any site at which she, her gauge or the dashed line within 1 m of her would be
-// behind a panel, or off the top or bottom of the screen.
-fn hiding_places(tab: BrowserTab, reach: Rect) -> List<(Text, Point)> {
-  canvas = tab.bounding_box(css("#sea"))
-  panels = panels_of(tab)
+// behind a panel, or off the top or bottom of the screen. The model has to agree at each.
+fn hiding_places(screen: Screen, reach: Rect) -> List<(Text, Point)> {
   sites.all.flat_map(site => {
-    line = breath.runaway_depth(Dive(site).air)
-    depths = List.filled_by(41, row => 0.3 + (site.seabed() - 0.55) * F64(row) / 40.0)
-      + [line - 0.999, line + 0.999]
-    places =
-      depths.flat_map(y => [0.85, 3.0, site.width / 2.0, site.width - 0.85].map(x => Point(x, y)))
-    places.map(at => (site.name, at)).filter(((_, at)) => {
-      seen = view_behind(panels, canvas, site, at, line)
-      scale = canvas.width / seen.width()
-      to_line = line - at.y
+    runaway_depth = breath.runaway_depth(Dive(site).air)
+    places_in(site, runaway_depth).map(at => (site.name, at)).filter(((_, at)) => {
+      view = camera_view(screen, site, at, runaway_depth)
+      expect (at, are_alike(view, screen.view(site, at, runaway_depth))) == (at, true)
+      to_line = runaway_depth - at.y
       needed = if to_line.abs() > 1.0 {
         reach
       } else {
         stretched_to(reach, Point(0.0, to_line * 1.02))
       }
 
-      box = BoundingBox {
-        x: (at.x + needed.left - seen.left) * scale,
-        y: (at.y + needed.top - seen.top) * scale,
-        width: needed.width() * scale,
-        height: needed.height() * scale,
-      }
-
-      box.y < 0.0 or box.y + box.height > canvas.height or panels.any(panel => panel.overlaps(box))
+      box = view.box_around(Rect.around(at + needed.center(), needed.width(), needed.height()))
+      box.y < 0.0 or box.y + box.height > screen.height or screen.covers(box)
     })
   })
 }
@@ -185,11 +184,11 @@ const windows: List<(Int, Int)> = [
   (737, 384), (737, 385), (1280, 720), (2200, 320),
 ]
 
-fn expect_nowhere_to_hide(tab: BrowserTab, screen: Str, reach: Rect) {
+fn expect_nowhere_to_hide(tab: BrowserTab, stage: Str, reach: Rect) {
   for (width, height) in windows {
     tab.resize(width, height)
-    expect (screen, width, height, hiding_places(tab, reach).first())
-      == (screen, width, height, none)
+    expect (stage, width, height, hiding_places(Screen(tab), reach).first())
+      == (stage, width, height, none)
   }
 }
 

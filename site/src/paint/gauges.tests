@@ -1,7 +1,7 @@
 import test_tabs { BoundingBox, BrowserTab, css, wait }
 import ../playing { follow_guide, start_dive }
 import ../sites/winter_garden
-import ./camera
+import ./screen { Screen, View }
 
 with test_tabs
 
@@ -24,18 +24,16 @@ fn runs_of_white(tab: BrowserTab, y: F64, space: F64) -> List<BoundingBox> {
 // Whether there's a caption over the line, with water between its ends and any edge or panel. It's
 // about 3 m long, by the font, and may sit as low as the line itself.
 fn shows_whole_caption(tab: BrowserTab, dive: Dive) -> Bool {
-  canvas = tab.bounding_box(css("#sea"))
-  panels = tab.bounding_boxes(css(".glass, .pads button"))
-  seen = camera.usual_view(dive.site, dive.diver.at, canvas.width / canvas.height)
-  scale = canvas.width / seen.width()
+  (screen, view) = (Screen(tab), View(tab, dive))
+  scale = view.scale
   [0.22, 0.12].any(height => {
-    y = (breath.runaway_depth(dive.air) - height - seen.top) * scale
+    y = view.pixel_at(Point(0.0, breath.runaway_depth(dive.air) - height)).y
     runs_of_white(tab, y, 0.4 * scale).any(run => {
       margins = BoundingBox { ..run, x: run.x - 0.08 * scale, width: run.width + 0.16 * scale }
       run.width > 2.4 * scale
         and margins.x > 0.0
-        and margins.x + margins.width < canvas.width
-        and not panels.any(panel => panel.overlaps(margins))
+        and margins.x + margins.width < screen.width
+        and not screen.covers(margins)
     })
   })
 }

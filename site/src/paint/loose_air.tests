@@ -1,6 +1,6 @@
 // Most of these follow the guide to the winter garden's hatch, which lies at 5.4 m from x = 27.4 to
 // 30.4.
-import test_tabs { BrowserTab, TestColor, css, wait }
+import test_tabs { BrowserTab, wait }
 import ../playing { dive_on_a_phone, follow_guide, follow_guide_on, start_dive }
 import ../rules/air { Bubble }
 import ../rules/dive { Dive }
@@ -10,16 +10,9 @@ import ../rules/guide { Guide }
 import ../rules/pocket { Pocket }
 import ../sites/saloon
 import ../sites/winter_garden
-import ./camera
+import ./screen { View }
 
 with test_tabs
-
-fn color_at(tab: BrowserTab, dive: Dive, place: Point) -> TestColor {
-  canvas = tab.bounding_box(css("#sea"))
-  seen = camera.usual_view(dive.site, dive.diver.at, canvas.width / canvas.height)
-  scale = canvas.width / seen.width()
-  tab.color_at(css("#sea"), (place.x - seen.left) * scale, (place.y - seen.top) * scale)
-}
 
 fn hatch_of(dive: Dive) -> Pocket {
   dive.air.pockets.first_where(pocket => pocket.hatch is not none) else panic("there's no hatch")
@@ -29,8 +22,9 @@ type Lid = shut | swinging | open
 
 // A shut lid covers both ends of the hatchway, and an open one lies back beyond the deck's end.
 fn lid_on_screen(tab: BrowserTab, dive: Dive) -> Lid? {
+  view = View(tab, dive)
   is_brass = [Point(27.6, 5.46), Point(30.0, 5.46), Point(33.1, 5.23)].map(place => {
-    color = color_at(tab, dive, place)
+    color = view.color_at(tab, place)
     color.r > color.b + 80
   })
 
@@ -60,9 +54,10 @@ test "a hatch is drawn shut until its air lifts it, and open once it's open" {
 
 // The centimeters across a bubble's rim, which is the brightest thing on each side of its middle.
 fn width_on_screen(tab: BrowserTab, dive: Dive, bubble: Bubble) -> Int {
+  view = View(tab, dive)
   [-0.01, 0.01].sum(step => {
     brightness =
-      List.filled_by(65, cm => color_at(tab, dive, bubble.at + Point(step * F64(cm), 0.0)).r)
+      List.filled_by(65, cm => view.color_at(tab, bubble.at + Point(step * F64(cm), 0.0)).r)
     brightness.find_where(value => value == brightness.max()) else panic("there's no brightest")
   })
 }
@@ -93,9 +88,10 @@ test "the bubble from a hatch is drawn larger as it rises, by Boyle's law" {
 // That hatch's top is at 17.4 m, and its middle at x = 29.7. A pixel on the smallest phone is 2.66
 // cm.
 pub fn bright_rows_over_hatch(tab: BrowserTab, dive: Dive, x: F64) -> Int {
+  view = View(tab, dive)
   List.filled_by(40, row => 17.35 - 0.0266 * F64(row)).count(y => {
     [-3, -2, -1, 0, 1, 2, 3].any(column => {
-      color_at(tab, dive, Point(x + 0.0266 * F64(column), y)).r > 130
+      view.color_at(tab, Point(x + 0.0266 * F64(column), y)).r > 130
     })
   })
 }

@@ -4,7 +4,7 @@ import ../playing { follow_guide, hold, start_dive }
 import ../rules/fixtures { exhale, inhale }
 import ../rules/geometry { Point }
 import ../sites/sites
-import ./camera
+import ./screen { View }
 
 with test_tabs
 
@@ -69,11 +69,11 @@ test "every solid that can stop her is drawn where it is" {
   // This shows the whole of each site, apart from the hold's upper hatch.
   tab.resize(2200, 475)
   wait(100ms)
-  seen = camera.usual_view(site, site.start, 2200.0 / 475.0)
+  view = View(tab, Dive(site))
+  canvas = tab.bounding_box(css("#sea"))
   for solid in site.solids {
-    if solid.part == :seabed or not solid.rect.overlaps(seen) { continue }
-    middle = (solid.rect.center() - Point(seen.left, seen.top)) * 50.0
-    pixel = color(tab, middle.x, middle.y)
+    if solid.part == :seabed or not view.box_around(solid.rect).overlaps(canvas) { continue }
+    pixel = view.color_at(tab, solid.rect.center())
     expect pixel.r * 4 > pixel.g * 3
   }
 }
@@ -94,9 +94,9 @@ test "air that joins two bays is drawn level, and goes on under the beam between
   tab.resize(760, 475)
   wait(1s)
   dive.advance(exhale, 1000)
-  seen = camera.usual_view(dive.site, dive.diver.at, 1.6)
+  view = View(tab, dive)
   for x in [25.0, 26.52, 28.0] {
-    expect color(tab, (x - seen.left) * 50.0, (12.1 - seen.top) * 50.0).r > 190
-    expect color(tab, (x - seen.left) * 50.0, (12.3 - seen.top) * 50.0).r < 110
+    expect view.color_at(tab, Point(x, 12.1)).r > 190
+    expect view.color_at(tab, Point(x, 12.3)).r < 110
   }
 }

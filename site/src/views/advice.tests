@@ -1,9 +1,10 @@
 import test_tabs { BrowserTab, css, wait }
-import ../paint/camera
 import ../paint/loose_air { bright_rows_over_hatch }
+import ../paint/screen { View }
 import ../playing { dive_on_a_phone, follow_guide, numbers, start_dive }
 import ../rules/dive { Dive }
 import ../rules/fixtures { exhale }
+import ../rules/geometry { Point }
 import ../sites/saloon
 
 with test_tabs
@@ -22,11 +23,10 @@ test "under a hatch, the page shows the lift of the air that's trapped there" {
   in_pockets = F64(dive.air.pockets.sum(pocket => pocket.amount)) / 1000.0
   expect numbers(tab, ".in-pockets dd")[0].is_near(in_pockets, 1.0)
 
-  // Those 4.4 liters make a white layer 10 cm thick, and the window has 50 pixels to a meter.
-  seen = camera.usual_view(dive.site, dive.diver.at, 1.6)
-  x = (28.8 - seen.left) * 50.0
-  expect tab.color_at(css("#sea"), x, (17.56 - seen.top) * 50.0).r > 190
-  expect tab.color_at(css("#sea"), x, (17.68 - seen.top) * 50.0).r < 110
+  // Those 4.4 liters make a white layer 10 cm thick.
+  view = View(tab, dive)
+  expect view.color_at(tab, Point(28.8, 17.56)).r > 190
+  expect view.color_at(tab, Point(28.8, 17.68)).r < 110
 }
 
 // Lets the page and its model go on to a time, with nothing pressed. A tiny window is quick to
