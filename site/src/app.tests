@@ -1,10 +1,12 @@
 import test_tabs { BoundingBox, BrowserTab, css, open_tab, wait }
 import ./paint/screen { Screen }
 import ./playing {
-  dive_on_a_phone, follow_guide, hold, is_lit, numbers, open_game, replay_time, start_dive,
+  dive_on_a_phone, follow_guide, go_to_the_end, hold, is_lit, numbers, open_game, open_replay,
+  replay_time, start_dive, take_over_at,
 }
 import ./rules/dive_site { Site }
 import ./rules/diver { Diver }
+import ./rules/fixtures { hatches_in }
 import ./rules/geometry { Point }
 import ./sites/saloon
 import ./sites/sites
@@ -183,8 +185,7 @@ test "from 320 px up, either way up, a replay's controls stand apart, and the vi
   set_time_limit(240s)
   tab = dive_on_a_phone(320, 568)
   hold(tab, "space", 1s)
-  tab.press("escape")
-  tab.tap("Replay")
+  open_replay(tab, by_finger: true)
   for width in replay_sides {
     for height in replay_sides {
       tab.resize(width, height)
@@ -201,15 +202,14 @@ test "in a replay on a phone, the view needn't move for a hatch's gauge, anywher
   set_time_limit(240s)
   tab = dive_on_a_phone(320, 568, site: "The Saloon")
   _ = follow_guide(tab, saloon.site, dive => dive.hatch_overhead() is not none)
-  tab.press("escape")
-  tab.tap("Replay")
-  tab.type("Timeline", tab.attribute("Timeline", "max") else "")
+  open_replay(tab, by_finger: true)
+  go_to_the_end(tab)
   for (short, long) in phones[..3] {
     for (width, height) in [(short, long), (long, short)] {
       tab.resize(width, height)
       expect has_controls_apart(tab)
       for site in sites.all {
-        hatches = site.solids.filter(solid => solid.part is :hatch(_)).map(solid => solid.rect)
+        hatches = hatches_in(site).map(solid => solid.rect)
         places = hatches.flat_map(hatch => {
           [hatch.left - 0.7, hatch.right + 0.7].flat_map(x => {
             [0.3, 2.0, 3.5, 4.3].map(drop => Point(x, hatch.bottom + drop))
@@ -226,9 +226,7 @@ test "on any phone, the view needn't move for the count or the mark of practice,
   set_time_limit(120s)
   tab = dive_on_a_phone(360, 640)
   hold(tab, "space", 200ms)
-  tab.press("escape")
-  tab.tap("Replay")
-  tab.press("t")
+  take_over_at(tab, 0, by_finger: true)
   wait(each(100ms, 2100ms))
   for (short, long) in phones {
     for (width, height) in [(short, long), (long, short)] {
@@ -278,9 +276,7 @@ test "on the smallest phone, a last chance and practice still leave the log's li
   set_time_limit(120s)
   tab = dive_on_a_phone(320, 568, site: "The Winter Garden")
   hold(tab, "space", 1s)
-  tab.press("escape")
-  tab.tap("Replay")
-  tab.press("t")
+  take_over_at(tab, 0, by_finger: true)
   hold(tab, "space", 10s)
   expect tab.is_visible("Last chance to breathe out") and tab.is_visible("Practice")
   note = tab.bounding_box(css("dialog p", text: "Air, in liters at surface pressure"))

@@ -1,7 +1,7 @@
 // Which of the keys and fingers that are down steer her, as the screen changes.
 import test_tabs { BrowserTab, css, wait }
 import ./playing {
-  depth_and_lift, dive_on_a_phone, hold, is_lit, start_dive, tap_with_second_finger,
+  depth_and_lift, dive_on_a_phone, hold, is_lit, open_replay, start_dive, tap_with_second_finger,
 }
 
 with test_tabs
@@ -28,8 +28,7 @@ test "of two kicks that are held through T, the later one wins" {
   )
   tab = start_dive()
   hold(tab, "space", 1s)
-  tab.press("escape")
-  tab.click("Replay")
+  open_replay(tab)
   for key in keys { tab.key_down(key) }
   tab.press("t")
   expect is_lit(tab, "Kick left") and is_lit(tab, "Kick right")
@@ -44,8 +43,7 @@ test "of two kicks that are held through T, the later one wins" {
 test "a finger that stays on a pad through Restart goes on breathing in practice" {
   tab = dive_on_a_phone(390, 844)
   hold(tab, "space", 2500ms)
-  tab.press("escape")
-  tab.tap("Replay")
+  open_replay(tab, by_finger: true)
   tab.type("Timeline", "2000")
   tab.tap("Take over")
   wait(2s)

@@ -5,24 +5,13 @@ import ./rules/dive { Dive }
 import ./rules/guide { Guide }
 import ./sites/saloon
 import ./playing {
-  follow_guide_on, held_lamps, hold, numbers, replay_of_surfacing, replay_time, start_dive,
+  count_shown, follow_guide_on, held_lamps, hold, is_lit, land_on_the_seabed, numbers, practice_at,
+  replay_of_surfacing, replay_time, start_dive,
 }
 
 with test_tabs
 
-// Space is held for a little longer than that.
-fn take_over_at(seconds: Int) -> BrowserTab {
-  tab = start_dive()
-  hold(tab, "space", 1s * seconds + 500ms)
-  tab.press("escape")
-  tab.click("Replay")
-  for _ in 0..seconds { tab.press("right") }
-  tab.press("t")
-  tab
-}
-
 fn figures(tab: BrowserTab) -> List<Text> { tab.texts(css(".instruments dd")) }
-fn count(tab: BrowserTab) -> List<Text> { tab.texts(css(".advice [role=timer]")) }
 
 test "taken over at 3 s, she waits for the count, then rises, sinks and lands, and R takes her back" {
   set_time_limit(120s)
@@ -30,11 +19,11 @@ test "taken over at 3 s, she waits for the count, then rises, sinks and lands, a
   for _ in 0..3 { tab.press("right") }
   shown = figures(tab)
   tab.click("Take over")
-  expect tab.is_visible("Practice") and count(tab) == ["2"]
+  expect tab.is_visible("Practice") and count_shown(tab) == ["2"]
   wait(1900ms)
-  expect figures(tab) == shown and shown[0] == "11.9 m" and count(tab) == ["1"]
+  expect figures(tab) == shown and shown[0] == "11.9 m" and count_shown(tab) == ["1"]
   wait(12100ms)
-  expect tab.is_visible("Practice") and count(tab) == []
+  expect tab.is_visible("Practice") and count_shown(tab) == []
 
   tab.press("escape")
   expect tab.is_visible("Dive log · The Wheelhouse · Practice")
@@ -44,13 +33,13 @@ test "taken over at 3 s, she waits for the count, then rises, sinks and lands, a
 
   tab.click("Go on")
   if each(false, true) { tab.click("Restart") } else { tab.press("r") }
-  expect figures(tab) == shown and count(tab) == ["2"]
+  expect figures(tab) == shown and count_shown(tab) == ["2"]
   expect tab.is_visible("Get ready to go on from 0:03.0.")
 }
 
 test "taken over at 5 s, she surfaces, and her last chance is from before the takeover" {
   set_time_limit(120s)
-  tab = take_over_at(5)
+  tab = practice_at(5)
   expect becomes_true(20s, () => tab.is_visible("Swept to the surface"))
   expect tab.is_visible("Practice") and tab.is_visible("0:04, at 10.4 m")
 }
@@ -67,30 +56,30 @@ test "she can't be taken over at the moment when the dive ended" {
 }
 
 test "leaving the window stops the count, and she waits for a key" {
-  tab = take_over_at(each(0, 3))
+  tab = practice_at(each(0, 3))
   shown = figures(tab)
   wait(1s)
   tab.hide()
   tab.show()
   wait(3s)
-  expect figures(tab) == shown and count(tab) == []
+  expect figures(tab) == shown and count_shown(tab) == []
   expect tab.is_visible("Paused. Take a breath to go on.") and tab.is_visible("Practice")
   hold(tab, "space", 500ms)
   expect figures(tab) != shown
 }
 
 test "a tap during the count neither cuts it short nor counts as a breath" {
-  tab = take_over_at(0)
+  tab = practice_at(0)
   tab.press("space")
   wait(1900ms)
-  expect count(tab) == ["1"]
+  expect count_shown(tab) == ["1"]
   wait(1100ms)
   tab.press("escape")
   expect tab.texts(css(".summary dd:is(:first-child > *, :nth-child(4) > *)")) == ["0:01", "0"]
 }
 
 test "a breath that's held through R is still held when the count ends" {
-  tab = take_over_at(0)
+  tab = practice_at(0)
   tab.key_down("space")
   tab.press("r")
   wait(3s)
@@ -110,7 +99,7 @@ test "a breath that's held through T is lit for the count, and goes on after it"
   tab = holding_up_in_a_replay()
   tab.press("t")
   wait(1s)
-  expect tab.attribute("Breathe in", "aria-pressed") == "true"
+  expect is_lit(tab, "Breathe in")
   wait(3s)
   expect figures(tab)[..2] == ["11.0 m", "+2.9 kg"]
 }
@@ -155,7 +144,7 @@ fn wander(tab: BrowserTab, edit rng: random.Rng) {
 // repeat.
 test "a count has just the keys that are down, wherever they went down or came up" {
   set_time_limit(240s)
-  tab = take_over_at(1)
+  tab = practice_at(1)
   var rng = random.new(each(0..3)), down = Set<Text>(), unsure = Set<Text>(), counts = 0
   for step in 0..100 {
     key = pad_keys[rng.below(pad_keys.size)].0
@@ -176,11 +165,11 @@ test "a count has just the keys that are down, wherever they went down or came u
       }
     }
 
-    if count(tab) == [] { continue }
+    if count_shown(tab) == [] { continue }
     counts += 1
     for pad in ["Breathe in", "Kick left", "Kick right"] {
       is_down = pad_keys.any(((name, its_pad)) => its_pad == pad and down.has(name))
-      expect (step, pad, tab.attribute(pad, "aria-pressed") == "true") == (step, pad, is_down)
+      expect (step, pad, is_lit(tab, pad)) == (step, pad, is_down)
     }
   }
 
@@ -188,19 +177,18 @@ test "a count has just the keys that are down, wherever they went down or came u
 }
 
 test "Dive again and the menu start real dives, which R starts from the beginning" {
-  tab = take_over_at(3)
+  tab = practice_at(3)
   tab.press("escape")
   for label in each(["Dive again"].list(), ["Choose a site", "Dive"].list()) { tab.click(label) }
   hold(tab, "space", 1s)
   tab.press("r")
-  expect not tab.is_visible("Practice") and count(tab) == [] and figures(tab)[0] == "13.0 m"
+  expect not tab.is_visible("Practice") and count_shown(tab) == [] and figures(tab)[0] == "13.0 m"
 }
 
 test "a touch is undone by taking over before it, and the practice's replay has both breaths" {
   set_time_limit(120s)
   tab = start_dive()
-  hold(tab, "space", 2s)
-  wait(13s)
+  land_on_the_seabed(tab)
   tab.press("escape")
   expect tab.texts(css(".in-sky dd")) == ["9 L"]
   tab.click("Seabed")

@@ -1,5 +1,5 @@
 import test_tabs { BrowserTab, css, role, wait }
-import ./playing { depth_and_lift, hold, is_lit, replay_time, start_dive }
+import ./playing { depth_and_lift, hold, is_lit, open_replay, replay_time, start_dive }
 
 with test_tabs
 
@@ -39,8 +39,7 @@ test "one Esc opens the log while the pointer rests on Pause" {
 test "one Esc leaves a replay after a click on Play and a press of →" {
   tab = start_dive()
   hold(tab, "space", 3s)
-  tab.press("escape")
-  tab.click("Replay")
+  open_replay(tab)
   tab.click("Play")
   tab.point_at(css("#sea"), 2.0, 200.0)
   tab.press("right")
@@ -56,8 +55,7 @@ fn leave_log(tab: BrowserTab, screen: Screen) {
   tab.click("Dive again")
   if screen != :waiting { hold(tab, "space", 200ms) }
   if screen is :waiting | :diving { return }
-  tab.press("escape")
-  tab.click("Replay")
+  open_replay(tab)
   if screen == :counting { tab.press("t") }
 }
 
@@ -140,8 +138,7 @@ test "no shortcut works under Ctrl, Alt or Meta" {
   modifiers = each("ctrl", "alt", "meta", "ctrl+alt")
   for key in ["r", "m"] { tab.press("{modifiers}+{key}") }
   expect depth_and_lift(tab) == ["12.9 m", "+1.2 kg"] and tab.is_visible("Mute")
-  tab.press("escape")
-  tab.click("Replay")
+  open_replay(tab)
   opened = tab.screen()
   for key in ["space", "right", "s", "t"] { tab.press("{modifiers}+{key}") }
   expect tab.screen() == opened

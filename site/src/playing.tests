@@ -88,6 +88,44 @@ fn change_key(tab: BrowserTab, key: Str, was_down: Bool, is_down: Bool) {
   if was_down and not is_down { tab.key_up(key) }
 }
 
+// In the wheelhouse, she kicks over to the first sea fan without breathing in, and sinks through it
+// to the seabed, by 5.3 s.
+pub fn sink_through_the_fan(tab: BrowserTab, until: Duration = 10s) {
+  hold(tab, "right", 2s)
+  wait(until - 2s)
+}
+
+// In the wheelhouse, she takes one breath, and lands at 10.1 s.
+pub fn land_on_the_seabed(tab: BrowserTab, until: Duration = 15s) {
+  hold(tab, "space", 2s)
+  wait(until - 2s)
+}
+
+// Goes from a dive to its replay, by way of the log.
+pub fn open_replay(tab: BrowserTab, by_finger: Bool = false) {
+  tab.press("escape")
+  if by_finger { tab.tap("Replay") } else { tab.click("Replay") }
+}
+
+pub fn go_to_the_end(tab: BrowserTab) {
+  tab.type("Timeline", tab.attribute("Timeline", "max") else "")
+}
+
+// Goes from a dive to the count for its practice.
+pub fn take_over_at(tab: BrowserTab, seconds: Int, by_finger: Bool = false) {
+  open_replay(tab, by_finger: by_finger)
+  for _ in 0..seconds { tab.press("right") }
+  tab.press("t")
+}
+
+// The count for practice in the wheelhouse, after Space was held for a little longer than that.
+pub fn practice_at(seconds: Int) -> BrowserTab {
+  tab = start_dive()
+  hold(tab, "space", 1s * seconds + 500ms)
+  take_over_at(tab, seconds)
+  tab
+}
+
 // The replay of a dive in the wheelhouse on which Space was held from the start.
 pub fn replay_of_surfacing() -> BrowserTab {
   tab = start_dive()
@@ -106,3 +144,5 @@ pub fn held_lamps(tab: BrowserTab) -> List<Text> {
 pub fn is_lit(tab: BrowserTab, pad: Str) -> Bool { tab.attribute(pad, "aria-pressed") == "true" }
 
 pub fn depth_and_lift(tab: BrowserTab) -> List<Text> { tab.texts(css("#depth dd, #lift dd")) }
+
+pub fn count_shown(tab: BrowserTab) -> List<Text> { tab.texts(css(".advice [role=timer]")) }

@@ -1,5 +1,7 @@
 import test_tabs { BrowserTab, css, wait }
-import ./playing { dive_on_a_phone, hold, replay_time, tap_with_second_finger }
+import ./playing {
+  count_shown, dive_on_a_phone, land_on_the_seabed, replay_time, tap_with_second_finger,
+}
 
 with test_tabs
 
@@ -10,10 +12,9 @@ test "with a finger resting anywhere, a tap presses a button once, on every scre
   set_time_limit(120s)
   tab = dive_on_a_phone(390, 844)
 
-  // She lands on the seabed, which is quicker to paint in a tiny window.
+  // A tiny window is quick to paint.
   tab.resize(100, 100)
-  hold(tab, "space", 2s)
-  wait(10s)
+  land_on_the_seabed(tab, until: 12s)
   tab.resize(390, 844)
   resting = each("Breathe in", "Kick left", "Kick right", css("#sea"), css("#depth"))
   tab.finger_down(resting, 5.0, 5.0)
@@ -36,7 +37,7 @@ test "with a finger resting anywhere, a tap presses a button once, on every scre
   for label in ["Back to the log", "Replay", "Take over"] { tap_with_second_finger(tab, label) }
   wait(1500ms)
   tap_with_second_finger(tab, "Restart")
-  expect tab.texts(css(".advice [role=timer]")) == ["2"]
+  expect count_shown(tab) == ["2"]
   for label in ["Pause, and read the log", "Go on", "Pause, and read the log", "Dive again"] {
     tap_with_second_finger(tab, label)
   }

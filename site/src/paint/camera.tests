@@ -1,5 +1,7 @@
 import test_tabs { BoundingBox, BrowserTab, css, wait }
-import ../playing { dive_on_a_phone, follow_guide, hold, numbers, start_dive }
+import ../playing {
+  dive_on_a_phone, follow_guide, go_to_the_end, hold, numbers, open_replay, start_dive,
+}
 import ../rules/breath
 import ../rules/dive { Dive }
 import ../rules/diver { Diver }
@@ -85,8 +87,7 @@ test "on a short phone, she's seen under the hold's dashed line, and in a replay
     expect is_in_plain_sight(tab, cargo_hold.site)
   }
 
-  tab.press("escape")
-  tab.tap("Replay")
+  open_replay(tab, by_finger: true)
   tab.type("Timeline", "15000")
   wait(100ms)
   expect numbers(tab, "#depth dd") == [20.7] and is_in_plain_sight(tab, cargo_hold.site)
@@ -210,9 +211,8 @@ test "no panel hides her, her gauge or the line beside her, anywhere and in any 
   expect tab.count(css("#hatch")) == 1
   expect_nowhere_to_hide(tab, "under a hatch", reach)
 
-  tab.press("escape")
-  tab.click("Replay")
-  tab.type("Timeline", tab.attribute("Timeline", "max") else "")
+  open_replay(tab)
+  go_to_the_end(tab)
   expect tab.count(css("#hatch")) == 1
   expect_nowhere_to_hide(tab, "in a replay", reach)
 

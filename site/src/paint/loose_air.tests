@@ -4,19 +4,14 @@ import test_tabs { BrowserTab, wait }
 import ../playing { dive_on_a_phone, follow_guide, follow_guide_on, start_dive }
 import ../rules/air { Bubble }
 import ../rules/dive { Dive }
-import ../rules/fixtures { exhale }
+import ../rules/fixtures { exhale, hatch_of }
 import ../rules/geometry { Point }
 import ../rules/guide { Guide }
-import ../rules/pocket { Pocket }
 import ../sites/saloon
 import ../sites/winter_garden
 import ./screen { View }
 
 with test_tabs
-
-fn hatch_of(dive: Dive) -> Pocket {
-  dive.air.pockets.first_where(pocket => pocket.hatch is not none) else panic("there's no hatch")
-}
 
 type Lid = shut | swinging | open
 

@@ -1,6 +1,6 @@
 // The test window shows 50 pixels to a meter. At the start its top left corner is 8.75 m down.
 import test_tabs { BrowserTab, TestColor, css, wait }
-import ../playing { follow_guide, hold, start_dive }
+import ../playing { follow_guide, hold, sink_through_the_fan, start_dive }
 import ../rules/fixtures { exhale, inhale }
 import ../rules/geometry { Point }
 import ../sites/sites
@@ -28,8 +28,7 @@ test "her gauge fills as she breathes in" {
 test "a sea fan that she sinks through is left as a stump" {
   tab = start_dive()
   expect color(tab, 310.0, 327.0).r > 45
-  hold(tab, "right", 2s)
-  wait(8s)
+  sink_through_the_fan(tab)
   expect color(tab, 310.0, 238.0).r < 30 and color(tab, 310.0, 273.0).r > 100
 }
 

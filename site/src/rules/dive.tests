@@ -2,7 +2,7 @@ import ../sites/saloon
 import ../sites/sites
 import ./dive_site { Fragile }
 import ./diver { Side }
-import ./fixtures { exhale, inhale, sandy_bottom, turtle_by }
+import ./fixtures { exhale, hatches_in, inhale, sandy_bottom, touched, turtle_by }
 import ./geometry { Point }
 import ./solid { Part, Solid }
 
@@ -156,8 +156,6 @@ test "a fragile thing breaks once, and one that she just misses doesn't" {
   expect dive.log.touches[0].at.y.is_near(12.88, 0.03)
 }
 
-fn touched(dive: Dive) -> List<Text> { dive.log.touches.map(touch => dive.label_of(touch.thing)) }
-
 const named_parts: List<(Part, Text)> = [
   (:seabed, "Seabed"), (:deck, "Deck"), (:bulkhead, "Bulkhead"), (:beam, "Beam"), (:crate, "Crate"),
   (:hatch(900_000), "Hatch"),
@@ -271,9 +269,7 @@ pub fn breaks(diver: Diver, fragile: Fragile) -> Bool {
 
 // Every hatch of the game, with its site.
 fn all_hatches() -> List<(Site, Solid)> {
-  sites.all.flat_map(site => {
-    site.solids.filter(solid => solid.part is :hatch(_)).map(hatch => (site, hatch))
-  })
+  sites.all.flat_map(site => hatches_in(site).map(hatch => (site, hatch)))
 }
 
 // She's hovering at `start`, and the hatch has been lifting for `swing` milliseconds.

@@ -1,8 +1,7 @@
 import ../sites/saloon
 import ../sites/wheelhouse
-import ./fixtures { exhale }
+import ./fixtures { exhale, hatch_of }
 import ./guide { Guide }
-import ./pocket { Pocket }
 import ./recording { uneven_minute }
 import ./dive { Dive }
 
@@ -156,10 +155,6 @@ fn guided_saloon() -> Recording {
   }
 
   recording
-}
-
-fn hatch_of(dive: Dive) -> Pocket {
-  dive.air.pockets.first_where(pocket => pocket.hatch is not none) else panic("there's no hatch")
 }
 
 test "the saloon's hatch is open, shut or swinging as it was, and practice lets its air out once" {

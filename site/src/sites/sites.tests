@@ -3,7 +3,7 @@ import ../rules/air_account { shares_of }
 import ../rules/breath
 import ../rules/dive { Dive }
 import ../rules/diver { Controls }
-import ../rules/fixtures { exhale, inhale }
+import ../rules/fixtures { exhale, hatches_in, inhale, touched }
 import ../rules/gas
 import ../rules/geometry { Point, Rect }
 import ../rules/guide { Guide }
@@ -118,7 +118,7 @@ test "a bubble from anywhere stops at the nearest solid above it, and stays unle
   for point in points { air.exhale(1, point) }
 
   // A step is a quarter of a hatch's thickness, so a bubble that went straight through would show.
-  hatches = site.solids.filter(solid => solid.part is :hatch(_))
+  hatches = hatches_in(site)
   for _ in 0..1200 {
     air.drift(20)
     for hatch in hatches {
@@ -192,8 +192,6 @@ test "a whole tankful under any ceiling comes to rest, and none of it goes throu
     expect air.lungs == 0 and air.bubbles.is_empty()
   }
 }
-
-fn touched(dive: Dive) -> List<Text> { dive.log.touches.map(touch => dive.label_of(touch.thing)) }
 
 // What the log has after one step from a place where she's level, still and facing right.
 fn touched_at(site: Site, start: Point) -> List<Text> {

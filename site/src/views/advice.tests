@@ -1,7 +1,7 @@
 import test_tabs { BrowserTab, css, wait }
 import ../paint/loose_air { bright_rows_over_hatch }
 import ../paint/screen { View }
-import ../playing { dive_on_a_phone, follow_guide, numbers, start_dive }
+import ../playing { count_shown, dive_on_a_phone, follow_guide, numbers, open_replay, start_dive }
 import ../rules/dive { Dive }
 import ../rules/fixtures { exhale }
 import ../rules/geometry { Point }
@@ -69,8 +69,7 @@ test "left alone, the saloon's hatch leaks until it's empty, and a replay and pr
     expect bright_rows_over_hatch(tab, dive, 29.7) == 0
   }
 
-  tab.press("escape")
-  tab.tap("Replay")
+  open_replay(tab, by_finger: true)
   for (ms, expected) in [leaking[2], leaking[0], leaking[1]] {
     tab.type("Timeline", "{ms}")
     expect readings(tab) == expected
@@ -78,7 +77,7 @@ test "left alone, the saloon's hatch leaks until it's empty, and a replay and pr
 
   tab.tap("Take over")
   wait(1900ms)
-  expect tab.texts(css(".advice [role=timer]")) == ["1"] and readings(tab) == leaking[1].1
+  expect count_shown(tab) == ["1"] and readings(tab) == leaking[1].1
   wait(10100ms)
   expect readings(tab) == leaking[2].1
 }

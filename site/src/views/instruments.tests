@@ -1,5 +1,7 @@
 import test_tabs { css, role, wait }
-import ../playing { dive_on_a_phone, hold, numbers, start_dive, tap_with_second_finger }
+import ../playing {
+  depth_and_lift, dive_on_a_phone, hold, is_lit, numbers, start_dive, tap_with_second_finger,
+}
 
 with test_tabs
 
@@ -16,7 +18,7 @@ test "nothing moves until a control is pressed" {
 test "a breath gives lift at once, and her body answers later" {
   tab = start_dive()
   hold(tab, "space", 1s)
-  expect tab.texts(css("#depth dd, #lift dd")) == ["12.9 m", "+1.2 kg"]
+  expect depth_and_lift(tab) == ["12.9 m", "+1.2 kg"]
   wait(1s)
   expect numbers(tab, "#lift dd")[0] < 0.0 and numbers(tab, "#depth dd")[0] < 12.9
   wait(3s)
@@ -86,7 +88,7 @@ test "a second finger mutes while she goes on kicking, and restarts, and one fin
   wait(1s)
   tap_with_second_finger(tab, "Mute")
   wait(1s)
-  expect tab.is_visible("Unmute") and tab.attribute("Kick right", "aria-pressed") == "true"
+  expect tab.is_visible("Unmute") and is_lit(tab, "Kick right")
   expect numbers(tab, "#depth dd")[0] > 13.2
   tap_with_second_finger(tab, "Restart")
   wait(500ms)

@@ -1,5 +1,7 @@
 import test_tabs { css, wait }
-import ../playing { follow_guide, follow_guide_on, hold, numbers, open_game, start_dive }
+import ../playing {
+  follow_guide, follow_guide_on, hold, numbers, open_game, open_replay, start_dive, take_over_at,
+}
 import ../rules/dive { Dive }
 import ../rules/guide { Guide }
 import ../sites/wheelhouse
@@ -38,9 +40,7 @@ test "a clean practice from 0:00 earns nothing, and a real dive that was watched
   set_time_limit(480s)
   tab = start_dive()
   hold(tab, "space", 1s)
-  tab.press("escape")
-  tab.click("Replay")
-  tab.press("t")
+  take_over_at(tab, 0)
   wait(2s)
   _ = follow_guide(tab, wheelhouse.site, _ => false)
   expect tab.is_visible("Back at the line") and tab.is_visible("She touched nothing at all.")
@@ -65,8 +65,7 @@ test "a clean practice from 0:00 earns nothing, and a real dive that was watched
     edit guide,
     so_far => so_far.elapsed_ms >= 20_000 and so_far.lung_volume() < 3.2,
   )
-  tab.press("escape")
-  tab.click("Replay")
+  open_replay(tab)
   tab.press("right")
   hold(tab, "space", 1s)
   tab.press("escape")

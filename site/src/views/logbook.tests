@@ -1,14 +1,11 @@
 import test_tabs { BrowserTab, becomes_true, css, wait }
-import ../playing { dive_on_a_phone, follow_guide, hold, numbers, replay_time, start_dive }
+import ../playing {
+  dive_on_a_phone, follow_guide, hold, land_on_the_seabed, numbers, replay_time,
+  sink_through_the_fan, start_dive,
+}
 import ../sites/winter_garden
 
 with test_tabs
-
-// She kicks over to the first sea fan without breathing in, and sinks through it to the seabed.
-fn sink_through_the_fan(tab: BrowserTab) {
-  hold(tab, "right", 2s)
-  wait(8s)
-}
 
 fn coordinate(tab: BrowserTab, selector: Str, name: Str) -> F64 {
   tab.attribute(css(selector), name)?.to_float() else panic("{selector} has no {name}")
@@ -253,11 +250,9 @@ test "the log doesn't wait for a long search, and has its last chance a moment l
   expect tab.texts(css("button.last-chance:enabled span"))[1] == "0:03, at 5.1 m"
 }
 
-// She has landed on the seabed.
 fn paused_on_a_phone() -> BrowserTab {
   tab = dive_on_a_phone(320, 568)
-  hold(tab, "space", 2s)
-  wait(13s)
+  land_on_the_seabed(tab)
   tab.tap("Pause, and read the log")
   tab
 }

@@ -1,5 +1,7 @@
 import test_tabs { BrowserTab, css, wait }
-import ../playing { held_lamps, hold, replay_of_surfacing, replay_time, start_dive }
+import ../playing {
+  depth_and_lift, held_lamps, hold, open_replay, replay_of_surfacing, replay_time, start_dive,
+}
 
 with test_tabs
 
@@ -93,7 +95,7 @@ test "a paused dive goes on from where it was, whatever was pressed in its repla
   expect tab.screen() == log
   tab.click("Go on")
   wait(500ms)
-  expect tab.texts(css("#depth dd, #lift dd")) == ["12.9 m", "+1.2 kg"]
+  expect depth_and_lift(tab) == ["12.9 m", "+1.2 kg"]
 }
 
 // Some pixels from all over the canvas, and a row of them through her.
@@ -111,8 +113,7 @@ test "a replay paints a frame just as the dive did, and holds it still" {
   lived = picture(tab)
   wait(1s)
   expect picture(tab) != lived
-  tab.press("escape")
-  tab.click("Replay")
+  open_replay(tab)
   tab.press("right")
   wait(1s)
   expect picture(tab) == lived and held_lamps(tab) == ["Kick right", "Breathe in"]
@@ -134,8 +135,7 @@ test "after uneven frames, short taps and a pause, a replay has the figures and 
   hold(tab, "left", 1500ms)
   lived = (picture(tab), tab.texts(css(".instruments dd")))
   expect tab.texts(css("#touches dd")) != ["0"]
-  tab.press("escape")
-  tab.click("Replay")
+  open_replay(tab)
   tab.press("space")
   tab.set_frame_rate(10)
   wait(8s)

@@ -1,5 +1,5 @@
 import test_tabs { BrowserTab, css, wait }
-import ../playing { hold, replay_of_surfacing, replay_time, start_dive }
+import ../playing { replay_of_surfacing, replay_time, sink_through_the_fan, start_dive }
 
 with test_tabs
 
@@ -9,11 +9,10 @@ fn along(tab: BrowserTab, share: F64) -> F64 {
   plot.x - tab.bounding_box("Timeline").x + plot.width * share
 }
 
-// She sinks through a sea fan to the seabed. The log's own tests check its chart.
+// The log's own tests check its chart.
 test "the timeline plots her depth and all her touches, whatever the time" {
   tab = start_dive()
-  hold(tab, "right", 2s)
-  wait(8s)
+  sink_through_the_fan(tab)
   tab.press("escape")
   profile = tab.attribute(css("figure polyline"), "points")
   dots = ["first", "last"].map(which => {

@@ -1,13 +1,12 @@
 import test_tabs { becomes_true, css, wait }
-import ../playing { dive_on_a_phone, hold, replay_time, start_dive }
+import ../playing { dive_on_a_phone, hold, replay_time, sink_through_the_fan, start_dive }
 
 with test_tabs
 
 // She breaks the sea fan at 3.6 s, and lands at 5.3 s.
 test "each touch opens the replay 3 s before it, however the list is sorted" {
   tab = start_dive()
-  hold(tab, "right", 2s)
-  wait(4s)
+  sink_through_the_fan(tab, until: 6s)
   tab.press("escape")
   tab.click("Time")
   tab.click("Sea fan")
