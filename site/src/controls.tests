@@ -1,7 +1,9 @@
 // Which of the keys and fingers that are down steer her, as the screen changes.
+import random
 import test_tabs { BrowserTab, css, wait }
 import ./playing {
-  depth_and_lift, dive_on_a_phone, hold, is_lit, open_replay, start_dive, tap_with_second_finger,
+  count_shown, depth_and_lift, hold, is_lit, numbers, open_replay, practice_at, replay_of_surfacing,
+  start_dive,
 }
 
 with test_tabs
@@ -40,29 +42,141 @@ test "of two kicks that are held through T, the later one wins" {
   expect logged_touches(tab)[4..].join(", ") == "Seabed, Bumped, 0:05, 16.2 m"
 }
 
-test "a finger that stays on a pad through Restart goes on breathing in practice" {
-  tab = dive_on_a_phone(390, 844)
-  hold(tab, "space", 2500ms)
-  open_replay(tab, by_finger: true)
-  tab.type("Timeline", "2000")
-  tab.tap("Take over")
-  wait(2s)
-  tab.finger_down("Breathe in", 20.0, 20.0)
-  wait(500ms)
-  tap_with_second_finger(tab, "Restart")
-  for _ in 0..4 {
-    expect is_lit(tab, "Breathe in")
-    wait(1s)
-  }
+test "leaving the tab lets go of the keys" {
+  tab = start_dive()
+  tab.key_down("space")
+  tab.hide()
+  tab.show()
+  expect not is_lit(tab, "Breathe in")
+}
 
+test "the log stops time, and a key that's let go behind it doesn't stick" {
+  tab = start_dive()
+  tab.key_down("space")
+  wait(1s)
+  tab.press("escape")
+  tab.key_up("space")
+  wait(3s)
+  tab.click("Go on")
+  expect tab.texts(css("#lift dd")) == ["+1.2 kg"]
+  hold(tab, "right", 1s)
+  expect numbers(tab, "#lift dd")[0] < 0.0
+}
+
+test "a tap that's over before the next frame is still a breath" {
+  tab = start_dive()
+  tab.press("space")
+  wait(300ms)
+  tab.click("Breathe in")
+  wait(300ms)
+  tab.press("escape")
+  expect tab.texts(css(".summary dd"))[3] == "2"
+}
+
+test "a tap during the count neither cuts it short nor counts as a breath" {
+  tab = practice_at(0)
+  tab.press("space")
+  wait(1900ms)
+  expect count_shown(tab) == ["1"]
+  wait(1100ms)
+  tab.press("escape")
+  expect tab.texts(css(".summary dd:is(:first-child > *, :nth-child(4) > *)")) == ["0:01", "0"]
+}
+
+test "a breath that's held through R is still held when the count ends" {
+  tab = practice_at(0)
+  tab.key_down("space")
+  tab.press("r")
+  wait(3s)
+  expect tab.texts(css("#lift dd")) == ["+1.2 kg"]
+}
+
+// The replay of a dive on which Space was held until she surfaced, at 0:02, with ↑ held.
+fn holding_up_in_a_replay() -> BrowserTab {
+  tab = replay_of_surfacing()
+  for _ in 0..2 { tab.press("right") }
+  tab.key_down("up")
+  tab
+}
+
+test "a breath that's held through T is lit for the count, and goes on after it" {
+  set_time_limit(120s)
+  tab = holding_up_in_a_replay()
+  tab.press("t")
+  wait(1s)
+  expect is_lit(tab, "Breathe in")
+  wait(3s)
   expect depth_and_lift(tab) == ["11.0 m", "+2.9 kg"]
 }
 
-test "a finger that stays on a pad through Restart counts for nothing in a real dive" {
-  tab = dive_on_a_phone(390, 844)
-  tab.finger_down("Breathe in", 20.0, 20.0)
-  wait(500ms)
-  tap_with_second_finger(tab, "Restart")
-  wait(2s)
-  expect not is_lit(tab, "Breathe in") and depth_and_lift(tab) == ["13.0 m", "0.0 kg"]
+test "a breath that's let go during the count, or in another window before T, doesn't count" {
+  set_time_limit(120s)
+  tab = holding_up_in_a_replay()
+  is_away = each(false, true)
+
+  // The page never hears of a key that's let go while it's away.
+  if is_away {
+    tab.hide()
+    tab.show()
+  }
+
+  tab.press("t")
+  wait(1s)
+  if not is_away { tab.key_up("up") }
+  wait(3s)
+  expect depth_and_lift(tab) == ["11.9 m", "−0.9 kg"]
+}
+
+const pad_keys: List<(Text, Text)> = [
+  ("space", "Breathe in"), ("up", "Breathe in"), ("w", "Breathe in"), ("left", "Kick left"),
+  ("a", "Kick left"), ("right", "Kick right"), ("d", "Kick right"),
+]
+
+// Takes one step round the log, the replay and practice, by a key or a button.
+fn wander(tab: BrowserTab, edit rng: random.Rng) {
+  is_heads = rng.below(2) == 0
+  if tab.count(css("dialog")) == 1 {
+    tab.click(if rng.below(3) == 0 { "Go on" } else { "Replay" })
+  } else if tab.count(css(".replay")) == 1 {
+    tab.click("Forward 1 s")
+    if is_heads { tab.press("t") } else { tab.click("Take over") }
+  } else {
+    tab.press(if is_heads { "r" } else { "escape" })
+  }
+}
+
+// A key that's `unsure` was down when the window was left, so it counts only if it's heard to
+// repeat.
+test "a count has just the keys that are down, wherever they went down or came up" {
+  set_time_limit(240s)
+  tab = practice_at(1)
+  var rng = random.new(each(0..3)), down = Set<Text>(), unsure = Set<Text>(), counts = 0
+  for step in 0..100 {
+    key = pad_keys[rng.below(pad_keys.size)].0
+    match rng.below(20) {
+      0 => {
+        tab.hide()
+        tab.show()
+        for held in replace(edit down, Set()) { unsure.add(held) }
+      }
+      1..=9 => wander(tab, edit rng)
+      _ if down.has(key) => {
+        tab.key_up(key)
+        _ = down.swap_remove(key)
+      }
+      else => {
+        if unsure.swap_remove(key) { tab.key_repeat(key) } else { tab.key_down(key) }
+        down.add(key)
+      }
+    }
+
+    if count_shown(tab) == [] { continue }
+    counts += 1
+    for pad in ["Breathe in", "Kick left", "Kick right"] {
+      is_down = pad_keys.any(((name, its_pad)) => its_pad == pad and down.has(name))
+      expect (step, pad, is_lit(tab, pad)) == (step, pad, is_down)
+    }
+  }
+
+  expect counts >= 10
 }

@@ -1,13 +1,13 @@
-// Practice, as it's played on the page.
-import random
+// Waiting, starting again and practice, as they're played on the page.
 import test_tabs { BrowserTab, becomes_true, css, wait }
+import ./layout { has_controls_apart }
+import ./playing {
+  count_shown, dive_on_a_phone, follow_guide_on, held_lamps, hold, land_on_the_seabed, numbers,
+  practice_at, replay_of_surfacing, replay_time, sink_through_the_fan, start_dive,
+}
 import ./rules/dive { Dive }
 import ./rules/guide { Guide }
 import ./sites/saloon
-import ./playing {
-  count_shown, follow_guide_on, held_lamps, hold, is_lit, land_on_the_seabed, numbers, practice_at,
-  replay_of_surfacing, replay_time, start_dive,
-}
 
 with test_tabs
 
@@ -66,114 +66,6 @@ test "leaving the window stops the count, and she waits for a key" {
   expect tab.is_visible("Paused. Take a breath to go on.") and tab.is_visible("Practice")
   hold(tab, "space", 500ms)
   expect figures(tab) != shown
-}
-
-test "a tap during the count neither cuts it short nor counts as a breath" {
-  tab = practice_at(0)
-  tab.press("space")
-  wait(1900ms)
-  expect count_shown(tab) == ["1"]
-  wait(1100ms)
-  tab.press("escape")
-  expect tab.texts(css(".summary dd:is(:first-child > *, :nth-child(4) > *)")) == ["0:01", "0"]
-}
-
-test "a breath that's held through R is still held when the count ends" {
-  tab = practice_at(0)
-  tab.key_down("space")
-  tab.press("r")
-  wait(3s)
-  expect tab.texts(css("#lift dd")) == ["+1.2 kg"]
-}
-
-// The replay of a dive on which Space was held until she surfaced, at 0:02, with ↑ held.
-fn holding_up_in_a_replay() -> BrowserTab {
-  tab = replay_of_surfacing()
-  for _ in 0..2 { tab.press("right") }
-  tab.key_down("up")
-  tab
-}
-
-test "a breath that's held through T is lit for the count, and goes on after it" {
-  set_time_limit(120s)
-  tab = holding_up_in_a_replay()
-  tab.press("t")
-  wait(1s)
-  expect is_lit(tab, "Breathe in")
-  wait(3s)
-  expect figures(tab)[..2] == ["11.0 m", "+2.9 kg"]
-}
-
-test "a breath that's let go during the count, or in another window before T, doesn't count" {
-  set_time_limit(120s)
-  tab = holding_up_in_a_replay()
-  is_away = each(false, true)
-
-  // The page never hears of a key that's let go while it's away.
-  if is_away {
-    tab.hide()
-    tab.show()
-  }
-
-  tab.press("t")
-  wait(1s)
-  if not is_away { tab.key_up("up") }
-  wait(3s)
-  expect figures(tab)[..2] == ["11.9 m", "−0.9 kg"]
-}
-
-const pad_keys: List<(Text, Text)> = [
-  ("space", "Breathe in"), ("up", "Breathe in"), ("w", "Breathe in"), ("left", "Kick left"),
-  ("a", "Kick left"), ("right", "Kick right"), ("d", "Kick right"),
-]
-
-// Takes one step round the log, the replay and practice, by a key or a button.
-fn wander(tab: BrowserTab, edit rng: random.Rng) {
-  is_heads = rng.below(2) == 0
-  if tab.count(css("dialog")) == 1 {
-    tab.click(if rng.below(3) == 0 { "Go on" } else { "Replay" })
-  } else if tab.count(css(".replay")) == 1 {
-    tab.click("Forward 1 s")
-    if is_heads { tab.press("t") } else { tab.click("Take over") }
-  } else {
-    tab.press(if is_heads { "r" } else { "escape" })
-  }
-}
-
-// A key that's `unsure` was down when the window was left, so it counts only if it's heard to
-// repeat.
-test "a count has just the keys that are down, wherever they went down or came up" {
-  set_time_limit(240s)
-  tab = practice_at(1)
-  var rng = random.new(each(0..3)), down = Set<Text>(), unsure = Set<Text>(), counts = 0
-  for step in 0..100 {
-    key = pad_keys[rng.below(pad_keys.size)].0
-    match rng.below(20) {
-      0 => {
-        tab.hide()
-        tab.show()
-        for held in replace(edit down, Set()) { unsure.add(held) }
-      }
-      1..=9 => wander(tab, edit rng)
-      _ if down.has(key) => {
-        tab.key_up(key)
-        _ = down.swap_remove(key)
-      }
-      else => {
-        if unsure.swap_remove(key) { tab.key_repeat(key) } else { tab.key_down(key) }
-        down.add(key)
-      }
-    }
-
-    if count_shown(tab) == [] { continue }
-    counts += 1
-    for pad in ["Breathe in", "Kick left", "Kick right"] {
-      is_down = pad_keys.any(((name, its_pad)) => its_pad == pad and down.has(name))
-      expect (step, pad, is_lit(tab, pad)) == (step, pad, is_down)
-    }
-  }
-
-  expect counts >= 10
 }
 
 test "Dive again and the menu start real dives, which R starts from the beginning" {
@@ -251,4 +143,53 @@ test "a replay of the saloon has its hatch as it was, and practice finishes the 
   tab.press("escape")
   tab.click("Choose a site")
   expect tab.texts(css(".stars"))[1] == "★★★"
+}
+
+test "a dive that's been left waits for a key" {
+  tab = start_dive()
+  hold(tab, "space", 1s)
+  tab.hide()
+  tab.show()
+  wait(3s)
+  expect tab.is_visible("Paused. Take a breath to go on.")
+  expect tab.texts(css("#lift dd")) == ["+1.2 kg"]
+  hold(tab, "space", 1s)
+  expect numbers(tab, "#lift dd")[0] > 1.5
+}
+
+test "starting again mends the wreck and fills the tank" {
+  tab = start_dive()
+  sink_through_the_fan(tab)
+  hold(tab, "space", 1s)
+  tab.press("r")
+  expect tab.texts(css("#depth dd, #touches dd, .in-tank dd")) == ["13.0 m", "0", "375 L"]
+}
+
+fn breathe_by_finger(tab: BrowserTab, time: Duration) {
+  tab.finger_down("Breathe in", 20.0, 20.0)
+  wait(time)
+  tab.finger_up()
+}
+
+test "on the smallest phone, either way up, a finger can replay a touch and practice avoiding it" {
+  set_time_limit(120s)
+  (width, height) = each((320, 568), (568, 320))
+  tab = dive_on_a_phone(width, height)
+  breathe_by_finger(tab, 2s)
+  wait(13s)
+  tab.tap("Pause, and read the log")
+  depth = tab.bounding_box(css("td", text: "16.2 m"))
+  footer = tab.bounding_box(css("footer"))
+  expect depth.x + depth.width <= footer.x + footer.width + 0.5
+  tab.tap("Seabed")
+  expect replay_time(tab) == "0:07.1" and has_controls_apart(tab)
+
+  wait(1s)
+  tab.tap("Take over")
+  breathe_by_finger(tab, 5s)
+  expect numbers(tab, "#depth dd")[0] < 15.0 and numbers(tab, ".in-tank dd")[0].is_near(362.0, 1.0)
+  tab.tap("Pause, and read the log")
+  expect tab.texts(css(".summary dd"))[3..] == ["2", "0"]
+  tab.tap("Replay")
+  expect replay_time(tab) == "0:00.0"
 }

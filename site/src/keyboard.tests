@@ -169,3 +169,10 @@ test "the log, a replay and a dive each hear only their own shortcuts" {
   expect depth_and_lift(tab)[0] == "11.9 m" and tab.is_visible("Paused. Take a breath to go on.")
   expect not tab.is_visible("Practice") and tab.is_visible("Mute")
 }
+
+test "Space breathes, and doesn't press the button that was last clicked" {
+  tab = start_dive()
+  tab.click("Restart")
+  hold(tab, "space", 1s)
+  expect tab.texts(css("#lift dd")) == ["+1.2 kg"]
+}

@@ -40,11 +40,6 @@ pub fn hold(tab: BrowserTab, key: Str, time: Duration) {
   tab.key_up(key)
 }
 
-pub fn tap_with_second_finger(tab: BrowserTab, target: Str) {
-  tab.finger_down(target, 15.0, 15.0, finger: 2)
-  tab.finger_up(finger: 2)
-}
-
 // The numbers that the matching elements start with.
 pub fn numbers(tab: BrowserTab, selector: Str) -> List<F64> {
   tab.texts(css(selector))

@@ -1,9 +1,15 @@
 import test_tabs { BrowserTab, css, wait }
 import ./playing {
-  count_shown, dive_on_a_phone, land_on_the_seabed, replay_time, tap_with_second_finger,
+  count_shown, depth_and_lift, dive_on_a_phone, hold, is_lit, land_on_the_seabed, numbers,
+  open_replay, replay_time,
 }
 
 with test_tabs
+
+fn tap_with_second_finger(tab: BrowserTab, target: Str) {
+  tab.finger_down(target, 15.0, 15.0, finger: 2)
+  tab.finger_up(finger: 2)
+}
 
 fn is_muted(tab: BrowserTab) -> Bool { tab.stored(:local, "muted") == "true" }
 
@@ -90,4 +96,62 @@ test "a second finger that slides off a button, or onto one, presses neither" {
   tab.finger_move("Pause, and read the log", 20.0, 20.0, finger: 2)
   tab.finger_up(finger: 2)
   expect not is_muted(tab) and tab.is_visible("Breathe in")
+}
+
+test "a second finger pauses, and lifting the first presses nothing in the log" {
+  tab = dive_on_a_phone(390, 844)
+  tab.finger_down("Breathe in", 20.0, 20.0)
+  wait(1s)
+  tap_with_second_finger(tab, "Pause, and read the log")
+  wait(500ms)
+  expect tab.texts(css(".summary dd")) == ["0:01", "12.9 m", "13.0 m", "1", "0"]
+  log = tab.screen()
+  tab.finger_move("Go on", 20.0, 20.0)
+  tab.finger_up()
+  wait(500ms)
+  expect tab.screen() == log
+}
+
+test "a second finger mutes while she goes on kicking, and restarts, and one finger mutes once" {
+  tab = dive_on_a_phone(390, 844)
+  tab.finger_down("Kick right", 20.0, 20.0)
+  wait(1s)
+  tap_with_second_finger(tab, "Mute")
+  wait(1s)
+  expect tab.is_visible("Unmute") and is_lit(tab, "Kick right")
+  expect numbers(tab, "#depth dd")[0] > 13.2
+  tap_with_second_finger(tab, "Restart")
+  wait(500ms)
+  expect tab.texts(css("#depth dd")) == ["13.0 m"]
+  tab.finger_up()
+  tab.tap("Unmute")
+  wait(500ms)
+  expect tab.is_visible("Mute")
+}
+
+test "a finger that stays on a pad through Restart goes on breathing in practice" {
+  tab = dive_on_a_phone(390, 844)
+  hold(tab, "space", 2500ms)
+  open_replay(tab, by_finger: true)
+  tab.type("Timeline", "2000")
+  tab.tap("Take over")
+  wait(2s)
+  tab.finger_down("Breathe in", 20.0, 20.0)
+  wait(500ms)
+  tap_with_second_finger(tab, "Restart")
+  for _ in 0..4 {
+    expect is_lit(tab, "Breathe in")
+    wait(1s)
+  }
+
+  expect depth_and_lift(tab) == ["11.0 m", "+2.9 kg"]
+}
+
+test "a finger that stays on a pad through Restart counts for nothing in a real dive" {
+  tab = dive_on_a_phone(390, 844)
+  tab.finger_down("Breathe in", 20.0, 20.0)
+  wait(500ms)
+  tap_with_second_finger(tab, "Restart")
+  wait(2s)
+  expect not is_lit(tab, "Breathe in") and depth_and_lift(tab) == ["13.0 m", "0.0 kg"]
 }

@@ -1,5 +1,5 @@
 // The test window shows 50 pixels to a meter. At the start its top left corner is 8.75 m down.
-import test_tabs { BrowserTab, TestColor, css, wait }
+import test_tabs { BrowserTab, TestColor, css, open_tab, wait }
 import ../playing { follow_guide, hold, sink_through_the_fan, start_dive }
 import ../rules/fixtures { exhale, inhale }
 import ../rules/geometry { Point }
@@ -98,4 +98,12 @@ test "air that joins two bays is drawn level, and goes on under the beam between
     expect view.color_at(tab, Point(x, 12.1)).r > 190
     expect view.color_at(tab, Point(x, 12.3)).r < 110
   }
+}
+
+test "the water darkens with depth" {
+  tab = open_tab("/")
+  wait(100ms)
+  shallow = tab.color_at(css("#sea"), 640.0, 20.0)
+  deep = tab.color_at(css("#sea"), 640.0, 600.0)
+  expect shallow.b > deep.b and deep.b > deep.r
 }

@@ -1,7 +1,5 @@
 import test_tabs { css, role, wait }
-import ../playing {
-  depth_and_lift, dive_on_a_phone, hold, is_lit, numbers, start_dive, tap_with_second_finger,
-}
+import ../playing { depth_and_lift, hold, numbers, start_dive }
 
 with test_tabs
 
@@ -36,18 +34,6 @@ test "her breath ends in the sky, and the figures add up all the way there" {
   }
 }
 
-test "a dive that's been left waits for a key" {
-  tab = start_dive()
-  hold(tab, "space", 1s)
-  tab.hide()
-  tab.show()
-  wait(3s)
-  expect tab.is_visible("Paused. Take a breath to go on.")
-  expect tab.texts(css("#lift dd")) == ["+1.2 kg"]
-  hold(tab, "space", 1s)
-  expect numbers(tab, "#lift dd")[0] > 1.5
-}
-
 test "the keyboard can find out what the air's figures mean" {
   tab = start_dive()
   tab.press("tab")
@@ -66,35 +52,4 @@ test "Tab reaches every tooltip, during a dive and in its log" {
   }
 
   expect tips.size == tab.count(css("[data-tip], [title]")) and tips.size > 0
-}
-
-test "a second finger pauses, and lifting the first presses nothing in the log" {
-  tab = dive_on_a_phone(390, 844)
-  tab.finger_down("Breathe in", 20.0, 20.0)
-  wait(1s)
-  tap_with_second_finger(tab, "Pause, and read the log")
-  wait(500ms)
-  expect tab.texts(css(".summary dd")) == ["0:01", "12.9 m", "13.0 m", "1", "0"]
-  log = tab.screen()
-  tab.finger_move("Go on", 20.0, 20.0)
-  tab.finger_up()
-  wait(500ms)
-  expect tab.screen() == log
-}
-
-test "a second finger mutes while she goes on kicking, and restarts, and one finger mutes once" {
-  tab = dive_on_a_phone(390, 844)
-  tab.finger_down("Kick right", 20.0, 20.0)
-  wait(1s)
-  tap_with_second_finger(tab, "Mute")
-  wait(1s)
-  expect tab.is_visible("Unmute") and is_lit(tab, "Kick right")
-  expect numbers(tab, "#depth dd")[0] > 13.2
-  tap_with_second_finger(tab, "Restart")
-  wait(500ms)
-  expect tab.texts(css("#depth dd")) == ["13.0 m"]
-  tab.finger_up()
-  tab.tap("Unmute")
-  wait(500ms)
-  expect tab.is_visible("Mute")
 }

@@ -1,7 +1,7 @@
 import test_tabs { BrowserTab, becomes_true, css, wait }
 import ../playing {
-  dive_on_a_phone, follow_guide, hold, land_on_the_seabed, numbers, replay_time,
-  sink_through_the_fan, start_dive,
+  dive_on_a_phone, follow_guide, hold, land_on_the_seabed, replay_time, sink_through_the_fan,
+  start_dive, take_over_at,
 }
 import ../sites/winter_garden
 
@@ -91,19 +91,6 @@ test "the log counts and plots each breath, however long its key repeats" {
   expect tab.is_visible("She touched nothing at all.")
 }
 
-test "the log stops time, and a key that's let go behind it doesn't stick" {
-  tab = start_dive()
-  tab.key_down("space")
-  wait(1s)
-  tab.press("escape")
-  tab.key_up("space")
-  wait(3s)
-  tab.click("Go on")
-  expect tab.texts(css("#lift dd")) == ["+1.2 kg"]
-  hold(tab, "right", 1s)
-  expect numbers(tab, "#lift dd")[0] < 0.0
-}
-
 test "the log can be read before the dive has begun" {
   tab = start_dive()
   tab.press("escape")
@@ -121,21 +108,6 @@ test "a held breath ends at the surface, and more taps of Space don't dismiss th
   expect tab.is_visible("Dive")
 }
 
-test "starting again mends the wreck and fills the tank" {
-  tab = start_dive()
-  sink_through_the_fan(tab)
-  hold(tab, "space", 1s)
-  tab.press("r")
-  expect tab.texts(css("#depth dd, #touches dd, .in-tank dd")) == ["13.0 m", "0", "375 L"]
-}
-
-test "Space breathes, and doesn't press the button that was last clicked" {
-  tab = start_dive()
-  tab.click("Restart")
-  hold(tab, "space", 1s)
-  expect tab.texts(css("#lift dd")) == ["+1.2 kg"]
-}
-
 test "the buttons wait a moment after a dive ends, in case the player is still tapping" {
   tab = sweep_to_the_surface()
   tab.key_up("space")
@@ -143,16 +115,6 @@ test "the buttons wait a moment after a dive ends, in case the player is still t
   wait(1s)
   tab.click("Dive again")
   expect tab.texts(css("#depth dd")) == ["6.5 m"]
-}
-
-test "a tap that's over before the next frame is still a breath" {
-  tab = start_dive()
-  tab.press("space")
-  wait(300ms)
-  tab.click("Breathe in")
-  wait(300ms)
-  tab.press("escape")
-  expect tab.texts(css(".summary dd"))[3] == "2"
 }
 
 // Space is still down afterward.
@@ -330,4 +292,24 @@ test "the last site's log offers no next one" {
   tab.resize(760, 475)
   expect tab.is_visible("Back at the line")
   expect tab.texts(css("footer button")) == ["Choose a site", "Dive again", "Replay"]
+}
+
+test "on the smallest phone, the log says what its liters are, with no need to tap or scroll" {
+  tab = dive_on_a_phone(320, 568, site: "The Hold")
+  tab.tap("Pause, and read the log")
+  note = tab.bounding_box(css("dialog p", text: "Air, in liters at surface pressure"))
+  expect note.y > 0.0 and note.y + note.height < tab.bounding_box(css("footer")).y
+}
+
+test "on the smallest phone, a last chance and practice still leave the log's liters in view" {
+  set_time_limit(120s)
+  tab = dive_on_a_phone(320, 568, site: "The Winter Garden")
+  hold(tab, "space", 1s)
+  take_over_at(tab, 0, by_finger: true)
+  hold(tab, "space", 10s)
+  expect tab.is_visible("Last chance to breathe out") and tab.is_visible("Practice")
+  note = tab.bounding_box(css("dialog p", text: "Air, in liters at surface pressure"))
+  expect note.y > 0.0 and note.y + note.height < tab.bounding_box(css("footer")).y
+  expect not tab.overflows_horizontally(css("dialog, button"))
+  expect not tab.bounding_box(css(".more")).overlaps(note)
 }
