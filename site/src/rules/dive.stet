@@ -4,8 +4,8 @@ import ./breath
 import ./dive_log { DiveLog, Thing, Touch, keeps_touches, mentions }
 import ./dive_site { Site }
 import ./dive_specs {
-  has_cleared, has_logged_contacts, has_opened, hatches_only_rise, is_barred, is_happening,
-  keeps_off_lids, place_of,
+  has_cleared, has_logged_contacts, has_opened, hatches_only_rise, is_all_there_is, is_barred,
+  is_happening, keeps_off_lids,
 }
 import ./diver { Controls, Diver, is_in_contact, reaches_into }
 import ./gas
@@ -161,27 +161,59 @@ fn Dive.step(edit self, controls: Controls, ms: Size) {
     @silt.stir(@diver.fins(), side.sign, @silted_floors())
   }
 
-  @diver.swim(@lift(), @obstacles(), seconds)
+  things = @things()
+  @diver.swim(@lift(), @obstacles(things), seconds)
   @silt.settle(seconds)
   @murk += (@silt.murk_at(@diver.at) - @murk) * seconds / dimming_time
   @take_photos(ms)
-  @write_log(controls)
+  @write_log(controls, things)
   @ending = @find_ending()
 }
 
-fn Dive.has_swung(self, solid: Int, ms: Int) -> Bool {
-  claim if ms == upright_swing { result == has_cleared(@air, solid) }
-  claim if ms == full_swing { result == has_opened(@air, solid) }
+// Only a hatch ever leaves its place. Its lid is out of her way from when it stands upright until
+// it comes to rest.
+type Stance = in_place | swung_clear | lying_open
 
-  @site.solids[solid].part is :hatch(_)
-    and @air.pockets.any(pocket => pocket.ceiling.solid == solid and pocket.swing() >= ms)
+fn Dive.stance_of(self, solid: Int) -> Stance {
+  claim (result != :in_place) == has_cleared(@air, solid)
+  claim (result == :lying_open) == has_opened(@air, solid)
+
+  if @site.solids[solid].part is not :hatch(_) { return :in_place }
+  var swing = 0
+  for pocket in @air.pockets {
+    if pocket.ceiling.solid == solid { swing = max(swing, pocket.swing()) }
+  }
+
+  if swing >= full_swing {
+    :lying_open
+  } else if swing >= upright_swing {
+    :swung_clear
+  } else {
+    :in_place
+  }
 }
 
-// No silt lies on an open lid.
+// All of the wreck that's in her way. These are what stop her, and what the log names for a bump.
+fn Dive.things(self) -> List<(Thing, Rect)> {
+  claim is_all_there_is(self, result)
+
+  var things = List<(Thing, Rect)>()
+  for index, solid in @site.solids {
+    match @stance_of(index) {
+      :in_place => things.push((:solid(index), solid.rect))
+      :swung_clear => continue
+      :lying_open => things.push((:lid(index), solid.open_lid()))
+    }
+  }
+
+  things
+}
+
+// A hatchway has its silt until the lid is fully open, and none lies on an open lid.
 fn Dive.silted_floors(self) -> List<Rect> {
   var floors = List<Rect>()
   for index, solid in @site.solids {
-    if not @has_swung(index, full_swing) { floors.push(solid.rect) }
+    if @stance_of(index) != :lying_open { floors.push(solid.rect) }
   }
 
   floors
@@ -189,7 +221,8 @@ fn Dive.silted_floors(self) -> List<Rect> {
 
 // The site's two ends stop her too, though there's nothing there to touch. A lid that came to rest
 // on her doesn't, until she's out of it.
-fn Dive.obstacles(self) -> List<Rect> {
+fn Dive.obstacles(self, things: [(Thing, Rect)]) -> List<Rect> {
+  proved require is_all_there_is(self, things)
   claim every index, solid in @site.solids {
     has_cleared(@air, index) or any rect in result { identical(rect, solid.rect) }
   }
@@ -207,12 +240,20 @@ fn Dive.obstacles(self) -> List<Rect> {
   }
 
   var obstacles: List<Rect> = [edge_at(0.0), edge_at(@site.width)]
-  for index, solid in @site.solids {
-    if not @has_swung(index, upright_swing) {
-      obstacles.push(solid.rect)
-    } else if @has_swung(index, full_swing) and not @diver.body().overlaps(solid.open_lid()) {
-      obstacles.push(solid.open_lid())
+  for done, (thing, rect) in things {
+    invariant every listed in things[..done] {
+      (listed.0 is :lid(_) and reaches_into(@diver.at, listed.1))
+        or any kept in obstacles { identical(kept, listed.1) }
     }
+
+    invariant every kept in obstacles {
+      every goal: Point {
+        if reaches_into(goal, kept) { is_barred(@site, @air, @diver.at, goal) }
+      }
+    }
+
+    is_resting_on_her = thing is :lid(_) and @diver.body().overlaps(rect)
+    if not is_resting_on_her { obstacles.push(rect) }
   }
 
   obstacles
@@ -229,14 +270,14 @@ fn Dive.take_photos(edit self, ms: Int) {
   }
 }
 
-fn Dive.write_log(edit self, controls: Controls) {
+fn Dive.write_log(edit self, controls: Controls, things: [(Thing, Rect)]) {
+  proved require is_all_there_is(self, things)
   claim has_logged_contacts(self)
   claim every i in old @log.touches.size..@log.touches.size { is_happening(self, @log.touches[i]) }
 
   @log.note_depth(@elapsed_ms, @depth())
   @log.note_breath(@elapsed_ms, controls.is_inhaling)
   body = @diver.body()
-  things = @things()
   for done, (thing, rect) in things {
     invariant every listed in things[..done] {
       if is_in_contact(@diver, listed.1) { mentions(@log.touches, listed.0) }
@@ -258,36 +299,6 @@ fn Dive.write_log(edit self, controls: Controls) {
       @log.note_touch(Touch { ms: @elapsed_ms, at: @diver.at, thing: :fragile(index) })
     }
   }
-}
-
-// All that's there for her box to bump.
-fn Dive.things(self) -> List<(Thing, Rect)> {
-  claim every index, solid in @site.solids {
-    has_cleared(@air, index) or any listed in result {
-      listed.0 == :solid(index) and identical(listed.1, solid.rect)
-    }
-  }
-
-  claim every index, solid in @site.solids {
-    if has_opened(@air, index) {
-      any listed in result {
-        listed.0 == :lid(index) and identical(listed.1, solid.open_lid())
-      }
-    }
-  }
-
-  claim every listed in result { identical(place_of(self, listed.0), some(listed.1)) }
-
-  var things = List<(Thing, Rect)>()
-  for index, solid in @site.solids {
-    if not @has_swung(index, upright_swing) {
-      things.push((:solid(index), solid.rect))
-    } else if @has_swung(index, full_swing) {
-      things.push((:lid(index), solid.open_lid()))
-    }
-  }
-
-  things
 }
 
 fn Dive.find_ending(self) -> Ending? {

@@ -245,7 +245,7 @@ test "however she swims, she's never inside the wreck" (moves: List<(Controls, u
   var dive = Dive(cabin)
   for (controls, length) in moves {
     dive.advance(controls, Int(length) * 8)
-    expect not dive.obstacles().any(obstacle => obstacle.overlaps(dive.diver.body()))
+    expect not dive.obstacles(dive.things()).any(obstacle => obstacle.overlaps(dive.diver.body()))
     expect dive.lung_volume() < breath.full_lungs + 0.1
   }
 }
@@ -263,7 +263,7 @@ test "a thin hatch stops her at the end of the fastest rise, however long a fram
 pub fn breaks(diver: Diver, fragile: Fragile) -> Bool {
   var dive = Dive(Site { ..sandy_bottom, solids: [], fragiles: [fragile] })
   dive.diver = diver
-  dive.write_log(exhale)
+  dive.write_log(exhale, dive.things())
   not dive.log.touches.is_empty()
 }
 
@@ -361,6 +361,13 @@ test "bubbles rise through an open lid, and a kick stirs the floor below it" {
   var below = with_lifting(loose_hatch, site, Point(8.0, 10.4), 700)
   below.advance(exhale, 20_000)
   expect below.air.pockets.all(pocket => pocket.amount == 0) and below.air.sky > 64_000
+}
+
+test "a kick over a hatchway stirs its silt until the lid is fully open" {
+  (swing, floors) = each((0, 1), (600, 1), (700, 0))
+  var dive = with_lifting(loose_hatch, by_a_hatch, Point(6.0, 9.3), swing)
+  dive.advance(Controls { kick: :right }, 20)
+  expect dive.silt.clouds.size == floors
 }
 
 // She's rising in the middle of a hatchway, and has just reached the hatch at this time in its

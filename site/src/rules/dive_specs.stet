@@ -80,6 +80,27 @@ pub spec fn place_of(dive: Dive, thing: Thing) -> Rect? {
   }
 }
 
+// Whether a list has every solid that's in its place and every open lid, and nothing else.
+pub spec fn is_all_there_is(dive: Dive, things: [(Thing, Rect)]) -> Bool {
+  has_solids = every index, solid in dive.site.solids {
+    has_cleared(dive.air, index) or any listed in things {
+      listed.0 == :solid(index) and identical(listed.1, solid.rect)
+    }
+  }
+
+  has_lids = every index, solid in dive.site.solids {
+    if has_opened(dive.air, index) {
+      any listed in things {
+        listed.0 == :lid(index) and identical(listed.1, solid.open_lid())
+      }
+    }
+  }
+
+  has_solids
+    and has_lids
+    and every listed in things { identical(place_of(dive, listed.0), some(listed.1)) }
+}
+
 // Whether a touch names something that she's touching now, and gives this time and her place.
 pub spec fn is_happening(dive: Dive, touch: Touch) -> Bool {
   is_touched = if touch.thing is :fragile(index) {
