@@ -26,11 +26,8 @@ pub fn whole_liters(amount: Int) -> Int { (amount + 500) / 1000 }
 // Rounding each share by itself would make air seem to come and go, so this rounds running totals.
 pub fn shares_of(air: Air) -> List<Share> {
   claim result.sum(share => share.liters) == whole_liters(air.total)
-  claim every share in result {
-    (share.liters * 1000 - amount_in(air, share.place)).abs() < 1000
-  }
 
-  // The same again, without the helpers that the code uses.
+  // These don't rely on the helpers that the code uses.
   spec amounts = [
     air.tank,
     air.lungs + air.vest,
