@@ -34,7 +34,7 @@ test "on any phone, either way up, the view needn't move to show her on the way 
     for (width, height) in [(short, long), (long, short)] {
       tab.resize(width, height)
       for site in sites.all {
-        places = site.route + [site.start, site.line]
+        places = site.route + [site.start, site.finish]
         expect (width, needing_a_move(places, site, Screen(tab))) == (width, [])
       }
 
@@ -166,7 +166,7 @@ test "on any phone, the view needn't move for the count or the mark of practice,
     for (width, height) in [(short, long), (long, short)] {
       tab.resize(width, height)
       for site in sites.all {
-        places = site.route + [site.start, site.line]
+        places = site.route + [site.start, site.finish]
         expect (width, needing_a_move(places, site, Screen(tab, panels: ".advice, .practice")))
           == (width, [])
       }

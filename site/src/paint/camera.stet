@@ -17,9 +17,10 @@ const raise = 0.5
 // However she tilts or kicks, she and her gauge are within this many meters of her depth.
 const berth = 0.75
 
-// The dashed line has to show when it's this near to her, with `line_margin` of water beyond it.
-const line_reach = 1.0
-const line_margin = 0.1
+// The runaway line has to show when it's this near to her, with `runaway_margin` of water beyond
+// it.
+const runaway_reach = 1.0
+const runaway_margin = 0.1
 
 // The view that there would be with no panels. `aspect` is the screen's width over its height.
 pub fn usual_view(site: Site, diver: Point, aspect: F64) -> Rect {
@@ -33,16 +34,16 @@ pub fn usual_view(site: Site, diver: Point, aspect: F64) -> Rect {
   Rect.around(center, width, height)
 }
 
-// Moves a view up or down, just far enough that no panel is level with her, or with the dashed line
-// near her. `panels` are the parts of that view that they would cover. If they leave no room at
-// all, as in a tiny window, it stays where it is.
-pub fn clear_of_panels(view: Rect, panels: [Rect], depth: F64, line_depth: F64) -> Rect {
-  // A far line counts as one that's just in reach, so that the view doesn't jump as she nears it.
-  line = line_depth.clamp(depth - line_reach, depth + line_reach)
+// Moves a view up or down, just far enough that no panel is level with her, or with the runaway
+// line near her. `panels` are the parts of that view that they would cover. If they leave no room
+// at all, as in a tiny window, it stays where it is.
+pub fn clear_of_panels(view: Rect, panels: [Rect], depth: F64, runaway_depth: F64) -> Rect {
+  // A far runaway line counts as just in reach, so that the view doesn't jump as she nears it.
+  runaway = runaway_depth.clamp(depth - runaway_reach, depth + runaway_reach)
   strip = Rect {
     ..view,
-    top: min(depth - berth, line - line_margin),
-    bottom: max(depth + berth, line + line_margin),
+    top: min(depth - berth, runaway - runaway_margin),
+    bottom: max(depth + berth, runaway + runaway_margin),
   }
 
   room = clearing.nearest(strip, view, panels) else return view

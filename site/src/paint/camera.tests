@@ -48,7 +48,7 @@ test "with no panels, the camera has the model's unmoved view, anywhere and in a
   }
 }
 
-// Whether she and her gauge can be seen, and the dashed line beside them if it's within 1 m. This
+// Whether she and her gauge can be seen, and the runaway line beside them if it's within 1 m. This
 // doesn't ask the camera or its model how high she is, but looks for the foot of her gauge, 0.5 m
 // below her. She mustn't have kicked.
 fn is_in_plain_sight(tab: BrowserTab, site: Site) -> Bool {
@@ -60,9 +60,9 @@ fn is_in_plain_sight(tab: BrowserTab, site: Site) -> Bool {
     110 < color.r < 145 and color.g > 215 and color.b > 235
   }) else return false
 
-  to_line = breath.runaway_depth(Dive(site).air) - numbers(tab, "#depth dd")[0]
-  (above, below) = if to_line.abs() <= 1.0 {
-    (max(0.6, -to_line), max(0.6, to_line))
+  to_runaway = breath.runaway_depth(Dive(site).air) - numbers(tab, "#depth dd")[0]
+  (above, below) = if to_runaway.abs() <= 1.0 {
+    (max(0.6, -to_runaway), max(0.6, to_runaway))
   } else {
     (0.6, 0.6)
   }
@@ -75,7 +75,7 @@ fn is_in_plain_sight(tab: BrowserTab, site: Site) -> Bool {
   })
 }
 
-test "on a short phone, she's seen under the hold's dashed line, and in a replay and practice"
+test "on a short phone, she's seen under the hold's runaway line, and in a replay and practice"
     with test_tabs {
   set_time_limit(240s)
   (width, height) = each((320, 568), (375, 667), (390, 664), (568, 320))
@@ -129,8 +129,8 @@ fn her_reach() -> Rect {
     for step in 0..16 {
       diver = Diver { at: Point {}, velocity: Point(0.0, speed), kick_remaining: 0.03 * F64(step) }
       for time in [-1.2, 1.2] {
-        for i, (frame, _) in figure.parts_at(diver, time) {
-          points.append(edges[i].map(point => frame.place(point)))
+        for i, (axes, _) in figure.parts_at(diver, time) {
+          points.append(edges[i].map(point => axes.place(point)))
         }
       }
     }
@@ -150,14 +150,14 @@ fn stretched_to(rect: Rect, point: Point) -> Rect {
   }
 }
 
-// Across a site, from the surface to the seabed, and just within 1 m of the dashed line.
+// Across a site, from the surface to the seabed, and just within 1 m of the runaway line.
 fn places_in(site: Site, runaway_depth: F64) -> List<Point> {
   depths = List.filled_by(41, row => 0.3 + (site.seabed() - 0.55) * F64(row) / 40.0)
     + [runaway_depth - 0.999, runaway_depth + 0.999]
   depths.flat_map(y => [0.85, 3.0, site.width / 2.0, site.width - 0.85].map(x => Point(x, y)))
 }
 
-// The places in any site at which she, her gauge or the dashed line within 1 m of her would be
+// The places in any site at which she, her gauge or the runaway line within 1 m of her would be
 // behind a panel, or off the top or bottom of the screen. The model has to agree at each.
 fn hiding_places(screen: Screen, reach: Rect) -> List<(Text, Point)> {
   sites.all.flat_map(site => {
@@ -165,11 +165,11 @@ fn hiding_places(screen: Screen, reach: Rect) -> List<(Text, Point)> {
     places_in(site, runaway_depth).map(at => (site.name, at)).filter(((_, at)) => {
       view = camera_view(screen, site, at, runaway_depth)
       expect (at, are_alike(view, screen.view(site, at, runaway_depth))) == (at, true)
-      to_line = runaway_depth - at.y
-      needed = if to_line.abs() > 1.0 {
+      to_runaway = runaway_depth - at.y
+      needed = if to_runaway.abs() > 1.0 {
         reach
       } else {
-        stretched_to(reach, Point(0.0, to_line * 1.02))
+        stretched_to(reach, Point(0.0, to_runaway * 1.02))
       }
 
       box = view.box_around(Rect.around(at + needed.center(), needed.width(), needed.height()))
@@ -194,7 +194,7 @@ fn expect_nowhere_to_hide(tab: BrowserTab, stage: Str, reach: Rect) {
 }
 
 // The panels are at their tallest under a hatch.
-test "no panel hides her, her gauge or the line beside her, anywhere and in any window"
+test "no panel hides her, her gauge or the runaway line beside her, anywhere and in any window"
     with test_tabs {
   set_time_limit(480s)
   reach = her_reach()

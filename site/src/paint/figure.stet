@@ -1,9 +1,9 @@
 // The diver. She's drawn in centimeters, facing right, with her hips at the origin.
 import browser
 import ../rules/diver { Diver }
-import ../rules/geometry { Frame, Point }
+import ../rules/geometry { Axes, Point }
 import ../rules/pose { Leg, Pose }
-import ./pen { Pen, glow, in_frame }
+import ./pen { Pen, glow, in_axes }
 import ./sketch { Sketch, circle, oval }
 
 const suit = "#101c2b"
@@ -44,9 +44,9 @@ const lungs: Sketch = [
 // `fullness` goes from 0 for empty lungs to 1 for full ones.
 pub fn paint(pen: Pen, diver: Diver, fullness: F64, time: F64) {
   pose = pose_at(diver, time)
-  in_frame(pen, pose.trunk, () => paint_torch_beam(pen))
-  for (frame, part) in legs(pose) { in_frame(pen, frame, () => sketch.paint(pen, part)) }
-  in_frame(pen, pose.trunk, () => {
+  in_axes(pen, pose.trunk, () => paint_torch_beam(pen))
+  for (axes, part) in legs(pose) { in_axes(pen, axes, () => sketch.paint(pen, part)) }
+  in_axes(pen, pose.trunk, () => {
     sketch.paint(pen, trunk)
     paint_lungs(pen, fullness)
     paint_ponytail(pen, 3.0 * (time * 2.0).sin() - 9.0 * diver.velocity.y.clamp(-1.0, 1.0))
@@ -65,11 +65,11 @@ fn paint_torch_beam(pen: Pen) {
   for spread in [70, 100, 130] { pen.fill(Path2D("M85 15 l380 -{spread} v{2 * spread} Z")) }
 }
 
-fn legs(pose: Pose) -> List<(Frame, Sketch)> {
+fn legs(pose: Pose) -> List<(Axes, Sketch)> {
   parts_of(pose.far_leg, far_suit, "#c9982a") + parts_of(pose.near_leg, suit, "#ffc93c")
 }
 
-fn parts_of(leg: Leg, color: Str, fin_color: Str) -> List<(Frame, Sketch)> {
+fn parts_of(leg: Leg, color: Str, fin_color: Str) -> List<(Axes, Sketch)> {
   fin: Sketch = [
     :fill(fin_color, "M0 -5 Q-18 -5 -35 -9 Q-31 0 -35 7 Q-18 5 0 5 Z"),
     :line(color, 8.0, "M1 0 H-8"),

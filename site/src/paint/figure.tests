@@ -6,7 +6,7 @@ pub fn traced_parts() -> List<List<Point>> {
 }
 
 // Those same parts, and where each is drawn.
-pub fn parts_at(diver: Diver, time: F64) -> List<(Frame, Sketch)> {
+pub fn parts_at(diver: Diver, time: F64) -> List<(Axes, Sketch)> {
   pose = pose_at(diver, time)
   legs(pose) + [(pose.trunk, trunk + head + arm)]
 }

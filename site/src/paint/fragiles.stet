@@ -1,8 +1,8 @@
 // The things that break. Each is drawn in centimeters, with its base at the origin.
 import browser
 import ../rules/dive_site { Fragile, FragileKind }
-import ../rules/geometry { Frame, Point }
-import ./pen { Pen, close_up, in_frame, marks, scatter }
+import ../rules/geometry { Axes, Point }
+import ./pen { Pen, close_up, in_axes, marks, scatter }
 import ./sketch { Sketch, circle, oval }
 
 const china = "#eef6f7"
@@ -85,15 +85,15 @@ table shard_color(kind: FragileKind) -> Str {
   else     => china
 }
 
-fn frame_at(fragile: Fragile, time: F64) -> Frame {
+fn axes_at(fragile: Fragile, time: F64) -> Axes {
   sways = fragile.kind.hangs or fragile.kind == :sea_fan
-  Frame { origin: fragile.base }.turned(
+  Axes { origin: fragile.base }.turned(
     if sways { 0.03 * (time + fragile.base.x).sin() } else { 0.0 }
   )
 }
 
 pub fn paint_whole(pen: Pen, fragile: Fragile, time: F64) {
-  in_frame(pen, frame_at(fragile, time), () => sketch.paint(pen, sketch_of(fragile.kind)))
+  in_axes(pen, axes_at(fragile, time), () => sketch.paint(pen, sketch_of(fragile.kind)))
 }
 
 // What's left is a stump. `age` is the seconds since it broke.

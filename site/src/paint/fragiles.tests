@@ -15,22 +15,22 @@ fn drawn_in(area: Area, fragile: Fragile, diver: Diver, edges: [List<Point>]) ->
   var found = List<Bool>()
   for leg_time in leg_times {
     var points = List<Point>()
-    for i, (frame, _) in figure.parts_at(diver, leg_time) {
-      for point in edges[i] { points.push(frame.place(point)) }
+    for i, (axes, _) in figure.parts_at(diver, leg_time) {
+      for point in edges[i] { points.push(axes.place(point)) }
     }
 
     for thing_time in thing_times {
-      frame = frame_at(fragile, thing_time)
-      found.push(points.any(point => area.has(within(frame, point))))
+      axes = axes_at(fragile, thing_time)
+      found.push(points.any(point => area.has(within(axes, point))))
     }
   }
 
   found
 }
 
-fn within(frame: Frame, point: Point) -> Point {
-  (x, y) = (point.x - frame.origin.x, point.y - frame.origin.y)
-  Point(x * frame.across.x + y * frame.across.y, x * frame.down.x + y * frame.down.y) * 10_000.0
+fn within(axes: Axes, point: Point) -> Point {
+  (x, y) = (point.x - axes.origin.x, point.y - axes.origin.y)
+  Point(x * axes.across.x + y * axes.across.y, x * axes.down.x + y * axes.down.y) * 10_000.0
 }
 
 fn any_pose(edit rng: random.Rng) -> Diver {

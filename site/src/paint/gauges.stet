@@ -14,8 +14,8 @@ const gauge_height = 90.0
 // This is in milliseconds.
 const ripple_time = 700
 
-// The dashed line, and the red band above it, are this many meters thick.
-const line_thickness = 0.025
+// The runaway line, and the red band above it, are this many meters thick.
+const runaway_thickness = 0.025
 const band_thickness = 0.9
 
 // The gauge fills as her lungs do, and its notch is the level at which she would hover.
@@ -53,7 +53,7 @@ pub fn paint_runaway_line(pen: Pen, dive: Dive, seen: Rect) {
     "rgb(255 90 70 / .3)",
   )
   for x in marks(seen.left - 1.0, seen.right + 1.0, 0.4) {
-    block(pen, Rect.around(Point(x, depth), 0.22, line_thickness), warning)
+    block(pen, Rect.around(Point(x, depth), 0.22, runaway_thickness), warning)
   }
 }
 
@@ -63,7 +63,7 @@ pub fn paint_runaway_caption(pen: Pen, dive: Dive, seen: Rect, panels: [Rect]) {
   band = Rect {
     ..seen,
     top: max(depth - band_thickness, seen.top),
-    bottom: min(depth - line_thickness / 2.0, seen.bottom),
+    bottom: min(depth - runaway_thickness / 2.0, seen.bottom),
   }
 
   if band.height() <= 0.0 { return }

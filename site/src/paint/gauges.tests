@@ -21,8 +21,8 @@ fn runs_of_white(tab: BrowserTab, y: F64, space: F64) -> List<BoundingBox> {
   runs
 }
 
-// Whether there's a caption over the line, with water between its ends and any edge or panel. It's
-// about 3 m long, by the font, and may sit as low as the line itself.
+// Whether there's a caption over the runaway line, with water between its ends and any edge or
+// panel. It's about 3 m long, by the font, and may sit as low as the line itself.
 fn shows_whole_caption(tab: BrowserTab, dive: Dive) -> Bool {
   (screen, view) = (Screen(tab), View(tab, dive))
   scale = view.scale
@@ -38,14 +38,15 @@ fn shows_whole_caption(tab: BrowserTab, dive: Dive) -> Bool {
   })
 }
 
-test "on a phone, the whole of the line's caption shows at the winter garden's start" {
+test "on a phone, the whole of the runaway line's caption shows at the winter garden's start" {
   tab = start_dive("The Winter Garden")
   tab.resize(390, 800)
   wait(100ms)
   expect shows_whole_caption(tab, Dive(winter_garden.site))
 }
 
-// On the wide screens the line is level with the instruments, and the only room is between them.
+// On the wide screens the runaway line is level with the instruments, and the only room is between
+// them.
 test "a whole caption shows on a screen of any shape" {
   set_time_limit(120s)
   tab = start_dive("The Winter Garden")
@@ -56,7 +57,7 @@ test "a whole caption shows on a screen of any shape" {
   }
 }
 
-test "a whole caption shows wherever she is along the line" {
+test "a whole caption shows wherever she is along the runaway line" {
   set_time_limit(240s)
   tab = start_dive("The Winter Garden")
   tab.resize(390, 900)

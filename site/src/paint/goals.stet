@@ -1,4 +1,4 @@
-// The rings to hover in, and the line that leads home.
+// The rings to hover in, and the ascent line that leads home.
 import browser
 import math { tau }
 import ../rules/dive { Dive }
@@ -15,8 +15,8 @@ const green = "#8dffc4"
 const flash_time = 600
 
 pub fn paint(pen: Pen, dive: Dive, time: F64) {
-  paint_line(pen, dive.site.line.x, dive.site.seabed())
-  if dive.has_every_photo() { paint_ring(pen, dive.site.line, green, "finish", time) }
+  paint_ascent_line(pen, dive.site.finish.x, dive.site.seabed())
+  if dive.has_every_photo() { paint_ring(pen, dive.site.finish, green, "finish", time) }
   for photo in dive.photos {
     sight = photo.sight
     glow(pen, sight.at, 1.4, "255 240 190", 0.16)
@@ -31,7 +31,7 @@ pub fn paint(pen: Pen, dive: Dive, time: F64) {
   }
 }
 
-fn paint_line(pen: Pen, x: F64, seabed: F64) {
+fn paint_ascent_line(pen: Pen, x: F64, seabed: F64) {
   sketch.paint(pen, [:line("rgb(240 235 200 / .6)", 0.035, "M{x} 0 V{seabed}")])
   disc(pen, Point(x, -0.1), 0.3, "#ff7a59")
   block(pen, Rect.around(Point(x, seabed - 0.1), 0.4, 0.25), "#27353c")

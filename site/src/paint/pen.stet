@@ -2,7 +2,7 @@
 // meters.
 import browser
 import math { tau }
-import ../rules/geometry { Frame, Point, Rect }
+import ../rules/geometry { Axes, Point, Rect }
 
 pub type Pen = CanvasRenderingContext2D
 
@@ -43,10 +43,10 @@ pub fn glow(pen: Pen, center: Point, radius: F64, rgb: Str, opacity: F64) {
 pub fn tint(rgb: Str, opacity: F64) -> Text { "rgb({rgb} / {opacity.to_fixed(3)})" }
 
 // Runs `paint` with the origin moved to a point, and with the pen drawing in centimeters.
-pub fn close_up(pen: Pen, origin: Point, paint: fn()) { in_frame(pen, Frame { origin }, paint) }
+pub fn close_up(pen: Pen, origin: Point, paint: fn()) { in_axes(pen, Axes { origin }, paint) }
 
-pub fn in_frame(pen: Pen, frame: Frame, paint: fn()) {
-  Frame { origin, across, down } = frame
+pub fn in_axes(pen: Pen, axes: Axes, paint: fn()) {
+  Axes { origin, across, down } = axes
   pen.save()
   pen.transform(across.x, across.y, down.x, down.y, origin.x, origin.y)
   paint()

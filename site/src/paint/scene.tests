@@ -54,7 +54,7 @@ test "the notch on her gauge climbs as she sinks" {
 }
 
 // This view starts 2.25 m down.
-test "in the winter garden, the line of no return is drawn at 2.49 m" {
+test "in the winter garden, the runaway line is drawn at 2.49 m" {
   tab = start_dive("The Winter Garden")
   expect color(tab, 200.0, 11.0).r > 200 and color(tab, 200.0, 15.0).r < 150
 }

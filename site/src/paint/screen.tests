@@ -60,8 +60,8 @@ pub fn Screen.unmoved_view(self, site: Site, diver: Point) -> View {
 // way, and 0.1 m beyond the runaway line, which counts as being no more than 1 m off.
 pub fn Screen.view(self, site: Site, diver: Point, runaway_depth: F64) -> View {
   View { corner, scale } = @unmoved_view(site, diver)
-  to_line = (runaway_depth - diver.y).clamp(-1.0, 1.0)
-  (above, below) = (max(0.75, 0.1 - to_line) * scale, max(0.75, 0.1 + to_line) * scale)
+  to_runaway = (runaway_depth - diver.y).clamp(-1.0, 1.0)
+  (above, below) = (max(0.75, 0.1 - to_runaway) * scale, max(0.75, 0.1 + to_runaway) * scale)
   row = (diver.y - corner.y) * scale
   rows = @gaps()
     .filter(((top, bottom)) => top + above <= bottom - below)

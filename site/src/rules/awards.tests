@@ -3,8 +3,8 @@ import ./fixtures { sandy_bottom, turtle_by }
 import ./replay { Replay }
 import ./solid { Solid }
 
-// She starts at the line here, with nothing to photograph.
-const doorstep = Site { ..sandy_bottom, name: "Doorstep", sights: [], line: sandy_bottom.start }
+// She starts at the finish here, with nothing to photograph.
+const doorstep = Site { ..sandy_bottom, name: "Doorstep", sights: [], finish: sandy_bottom.start }
 
 fn dived(site: Site) -> Recording {
   var recording = Recording(site)

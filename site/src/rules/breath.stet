@@ -47,5 +47,6 @@ pub fn fullness(volume: F64) -> F64 {
   ((volume - empty_lungs) / (full_lungs - empty_lungs)).clamp(0.0, 1.0)
 }
 
-// Above this depth her vest has swollen so much that she rises however far she breathes out.
+// Above this depth her vest has swollen so much that she rises however far she breathes out. The
+// dashed line that's drawn there is the runaway line.
 pub fn runaway_depth(air: Air) -> F64 { gas.depth_where_it_fills(air.vest, ballast - empty_lungs) }

@@ -25,7 +25,7 @@ test "the coach tells a break from a bump, and then moves on" {
   expect heard(site, exhale)[1..] == ["She broke the", "She bumped the", "Breathe gently around"]
 }
 
-test "the coach leads from a ring to the line" {
+test "the coach leads from a ring to the finish" {
   site = Site {
     ..sandy_bottom,
     solids: [],

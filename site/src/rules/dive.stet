@@ -98,7 +98,7 @@ pub fn Dive.photo_count(self) -> Int { @photos.count(photo => photo.is_taken()) 
 pub fn Dive.has_every_photo(self) -> Bool { @photos.all(photo => photo.is_taken()) }
 
 pub fn Dive.next_photo(self) -> Photo? { @photos.first_where(photo => not photo.is_taken()) }
-pub fn Dive.next_ring(self) -> Point { @next_photo()?.sight.ring else @site.line }
+pub fn Dive.next_ring(self) -> Point { @next_photo()?.sight.ring else @site.finish }
 
 pub fn Dive.label_of(self, thing: Thing) -> Text {
   match thing {
@@ -302,7 +302,7 @@ fn Dive.write_log(edit self, controls: Controls, things: [(Thing, Rect)]) {
 }
 
 fn Dive.find_ending(self) -> Ending? {
-  if @has_every_photo() and is_in_ring(@diver.at, @site.line) { return :completed }
+  if @has_every_photo() and is_in_ring(@diver.at, @site.finish) { return :completed }
   if @depth() <= surfacing_depth { return :surfaced }
   if @air.tank == 0 { return :out_of_air }
   none

@@ -68,21 +68,25 @@ test "a kick near the seabed blinds her, and the photograph waits for the silt t
   expect dive.has_every_photo()
 }
 
-test "the line ends the dive only once she has every photograph" {
+test "the finish ends the dive only once she has every photograph" {
   start = sandy_bottom.start
-  var dive = Dive(Site { ..sandy_bottom, line: start, sights: [turtle_by(start)] })
+  var dive = Dive(Site { ..sandy_bottom, finish: start, sights: [turtle_by(start)] })
   sip_air(edit dive, 2)
   expect dive.ending is none
   sip_air(edit dive, 1)
   expect dive.ending == :completed
 }
 
-test "the line doesn't end the dive with one photograph missing, or from outside its ring" {
+test "the finish doesn't end the dive with one photograph missing, or from outside its ring" {
   start = sandy_bottom.start
   var dive = Dive(
     each(
-      Site { ..sandy_bottom, line: start, sights: [turtle_by(start), turtle_by(Point(5.8, 10.0))] },
-      Site { ..sandy_bottom, line: Point(5.0, 9.1), sights: [turtle_by(start)] },
+      Site {
+        ..sandy_bottom,
+        finish: start,
+        sights: [turtle_by(start), turtle_by(Point(5.8, 10.0))],
+      },
+      Site { ..sandy_bottom, finish: Point(5.0, 9.1), sights: [turtle_by(start)] },
     )
   )
 

@@ -46,7 +46,7 @@ pub fn Fragile.rect(self) -> Rect {
 // What's behind the plane that she swims in. `hull` and `rigging` are SVG paths, in meters.
 pub data Scenery { hull: Text = "", rigging: Text = "", rooms: List<Rect> = [] }
 
-// She's trimmed to hover at `start`, and the dive ends at the ring on the ascent `line`. The
+// She's trimmed to hover at `start`, and the dive ends at `finish`, a ring on the ascent line. The
 // guide swims by way of the points in `route`.
 pub data Site {
   name: Text = "",
@@ -54,7 +54,7 @@ pub data Site {
   width: F64,
   tank: Amount,
   start: Point,
-  line: Point,
+  finish: Point,
   solids: List<Solid> = [],
   fragiles: List<Fragile> = [],
   sights: List<Sight> = [],

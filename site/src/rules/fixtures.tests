@@ -14,7 +14,7 @@ pub const sandy_bottom = Site {
   width: 30.0,
   tank: 500_000,
   start: Point(5.0, 10.0),
-  line: Point(25.0, 10.0),
+  finish: Point(25.0, 10.0),
   solids: [Solid(:seabed, (0.0, 30.0), (14.0, 15.0))],
   sights: [turtle_by(Point(15.0, 10.0))],
 }

@@ -33,13 +33,13 @@ pub fn Rect.overlaps(self, other: Rect) -> Bool {
 
 // Where a shape that's given in centimeters lies in the site. `across` and `down` are the steps
 // that a centimeter of its x and of its y take.
-pub data Frame { origin: Point, across: Point = Point(0.01, 0.0), down: Point = Point(0.0, 0.01) }
+pub data Axes { origin: Point, across: Point = Point(0.01, 0.0), down: Point = Point(0.0, 0.01) }
 
-pub fn Frame.place(self, point: Point) -> Point { @origin + @across * point.x + @down * point.y }
+pub fn Axes.place(self, point: Point) -> Point { @origin + @across * point.x + @down * point.y }
 
-pub fn Frame.moved(self, x: F64) -> Frame { Frame { ..self, origin: @place(Point(x, 0.0)) } }
+pub fn Axes.moved(self, x: F64) -> Axes { Axes { ..self, origin: @place(Point(x, 0.0)) } }
 
-pub fn Frame.turned(self, angle: F64) -> Frame {
+pub fn Axes.turned(self, angle: F64) -> Axes {
   (sin, cos) = (angle.sin(), angle.cos())
-  Frame { ..self, across: @across * cos + @down * sin, down: @down * cos - @across * sin }
+  Axes { ..self, across: @across * cos + @down * sin, down: @down * cos - @across * sin }
 }

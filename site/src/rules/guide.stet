@@ -24,7 +24,7 @@ pub fn Guide.lead(edit self, edit dive: Dive, ms: Int) {
 
 fn Guide.decide(edit self, dive: Dive) {
   if dive.site.route.get(@leg) is some(stop) and is_done_at(stop, dive) { @leg += 1 }
-  goal = dive.site.route.get(@leg) else dive.site.line
+  goal = dive.site.route.get(@leg) else dive.site.finish
   @controls = Controls { is_inhaling: needs_air(dive, goal), kick: kick_toward(dive, goal) }
 }
 

@@ -45,7 +45,7 @@ test "a breath that's held from the start has its last chance early, at any fram
 test "a dive that's paused, finished or out of air has no last chance" {
   recording = each(
     played(sandy_bottom, 100, _ => []),
-    played(Site { ..sandy_bottom, sights: [], line: Point(5.0, 2.0) }, 100, _ => [:inhale]),
+    played(Site { ..sandy_bottom, sights: [], finish: Point(5.0, 2.0) }, 100, _ => [:inhale]),
     played(Site { ..sandy_bottom, tank: 23_000 }, 100, _ => [:inhale]),
   )
   expect recording.dive.ending != :surfaced and last_chance_in(recording) is none

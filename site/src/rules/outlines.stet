@@ -3,7 +3,7 @@
 // touch may be out by, so an outline has to follow closely. paint/fragiles.tests checks that.
 import ./dive_site { Fragile, FragileKind }
 import ./diver { Diver }
-import ./geometry { Frame }
+import ./geometry { Axes }
 import ./polygon { Polygon }
 import ./pose { Pose }
 
@@ -69,6 +69,6 @@ const out_of_reach = 1.0
 
 pub fn is_brushing(diver: Diver, fragile: Fragile) -> Bool {
   if not diver.body().grown(out_of_reach).overlaps(fragile.rect()) { return false }
-  outline = outline_of(fragile.kind).placed(Frame { origin: fragile.base })
+  outline = outline_of(fragile.kind).placed(Axes { origin: fragile.base })
   parts_of(Pose(diver)).any(part => part.overlaps(outline))
 }

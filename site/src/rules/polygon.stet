@@ -1,5 +1,5 @@
 // A shape with straight edges, which may have hollows.
-import ./geometry { Frame, Point }
+import ./geometry { Axes, Point }
 
 pub data Polygon { corners: List<Point> }
 
@@ -12,8 +12,8 @@ pub fn Polygon.mirrored(right_half: [(Int, Int)]) -> Polygon {
   Polygon(right_half + right_half.reversed().map(((x, y)) => (-x, y)))
 }
 
-pub fn Polygon.placed(self, frame: Frame) -> Polygon {
-  Polygon { corners: @corners.map(corner => frame.place(corner)) }
+pub fn Polygon.placed(self, axes: Axes) -> Polygon {
+  Polygon { corners: @corners.map(corner => axes.place(corner)) }
 }
 
 // If no edges cross, two shapes overlap only when one is wholly inside the other.

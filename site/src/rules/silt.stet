@@ -23,8 +23,8 @@ pub fn Cloud.density(self) -> F64 { @strength * (1.0 - @age / settling_time) }
 pub data Silt { clouds: List<Cloud> = [] }
 
 // Her wake draws the cloud after her, so it catches up when she stops.
-pub fn Silt.stir(edit self, fins: Point, heading: F64, obstacles: [Rect]) {
-  below = obstacles.filter(rect => rect.left <= fins.x <= rect.right and rect.top >= fins.y)
+pub fn Silt.stir(edit self, fins: Point, heading: F64, floors: [Rect]) {
+  below = floors.filter(rect => rect.left <= fins.x <= rect.right and rect.top >= fins.y)
   floor = below.map(rect => rect.top).min() else return
   strength = 1.0 - (floor - fins.y) / reach
   if strength > 0.0 {

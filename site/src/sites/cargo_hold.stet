@@ -16,7 +16,7 @@ pub const site = Site {
   width: 44.0,
   tank: 1_100_000,
   start: Point(2.6, 30.2),
-  line: Point(40.6, 27.0),
+  finish: Point(40.6, 27.0),
   solids: [
     Solid(:seabed, (0.0, 44.0), (35.2, 37.0)),
     Solid(:deck, (9.0, 30.4), (25.8, 26.3)),

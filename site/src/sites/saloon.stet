@@ -15,7 +15,7 @@ pub const site = Site {
   width: 42.0,
   tank: 650_000,
   start: Point(2.6, 20.0),
-  line: Point(38.8, 16.2),
+  finish: Point(38.8, 16.2),
   solids: [
     Solid(:seabed, (-30.0, 42.0), (22.8, 24.0)),
     Solid(:deck, (-30.0, 28.2), (17.4, 17.85)),

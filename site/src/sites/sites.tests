@@ -22,7 +22,7 @@ test "the guide finishes each site, touching nothing and with half her air left"
   expect dive.air.tank * 2 > dive.air.total
 }
 
-test "the wheelhouse has no hatch, so the guide's dive there is as it was before hatches leaked" {
+test "the guide's dive in the wheelhouse takes just this time, and leaves the air just here" {
   dive = guided(wheelhouse.site)
   shares = shares_of(dive.air)
   expect (dive.elapsed_ms, dive.air.tank, dive.air.sky) == (38_960, 307_096, 35_195)

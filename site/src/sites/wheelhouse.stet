@@ -13,7 +13,7 @@ pub const site = Site {
   width: 40.0,
   tank: 400_000,
   start: Point(3.5, 13.0),
-  line: Point(36.5, 12.6),
+  finish: Point(36.5, 12.6),
   solids: [
     Solid(:seabed, (0.0, 40.0), (16.5, 18.0)),
     Solid(:deck, (20.4, 32.6), (11.4, 11.7)),

@@ -13,7 +13,7 @@ pub const site = Site {
   width: 41.0,
   tank: 380_000,
   start: Point(2.8, 6.5),
-  line: Point(37.8, 6.4),
+  finish: Point(37.8, 6.4),
   solids: [
     Solid(:seabed, (0.0, 41.0), (10.6, 12.0)),
     Solid(:deck, (7.4, 27.4), (5.4, 5.85)),
