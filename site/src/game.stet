@@ -86,10 +86,12 @@ pub fn leave_window() {
 }
 
 pub fn press(holder: Holder, control: Control) {
+  if not @is_in_control { return }
   if @phase is :waiting { @phase = :diving }
-  if @is_in_control { @held.press(holder, control) } else { @held.note(holder, control) }
+  @held.press(holder, control)
 }
 
+pub fn note_down(holder: Holder, control: Control) { @held.note(holder, control) }
 pub fn release(holder: Holder) { @held.release(holder) }
 
 pub fn tick(ms: Int, show_time: F64) {

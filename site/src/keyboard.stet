@@ -54,8 +54,17 @@ fn key_down(event: KeyboardEvent) {
   if event.key == "Escape" { escape(event) }
   control = control_for(event.code) else return
   if event.ctrl_key or event.alt_key or event.meta_key { return }
-  if game.is_in_control { event.prevent_default() }
-  game.press(:key(event.code), control)
+  if game.is_in_control and not is_on_a_notice(event) {
+    event.prevent_default()
+    game.press(:key(event.code), control)
+  } else {
+    game.note_down(:key(event.code), control)
+  }
+}
+
+// Stet shows its notices, as of a save that failed, outside the page's own element.
+fn is_on_a_notice(event: KeyboardEvent) -> Bool {
+  event.target_element?.matches("body, main, main *") == false
 }
 
 fn key_up(event: KeyboardEvent) {

@@ -176,3 +176,16 @@ test "Space breathes, and doesn't press the button that was last clicked" {
   hold(tab, "space", 1s)
   expect tab.texts(css("#lift dd")) == ["+1.2 kg"]
 }
+
+test "a key doesn't steer her while the notice of a failed save has the focus" {
+  tab = start_dive()
+  tab.set_storage_full(true)
+  tab.press("m")
+  wait(500ms)
+  tab.focus("Dismiss")
+  hold(tab, "w", 1s)
+  expect depth_and_lift(tab) == ["13.0 m", "0.0 kg"]
+  tab.click("Dismiss")
+  hold(tab, "w", 1s)
+  expect depth_and_lift(tab) == ["12.9 m", "+1.2 kg"]
+}
