@@ -130,6 +130,7 @@ pub fn Dive.advance(edit self, controls: Controls, ms: Int) {
 
   for done in 0..ms by longest_step {
     invariant hatches_only_rise(old @air, @air, @elapsed_ms - old @elapsed_ms)
+    invariant if @ending is none { @elapsed_ms == old @elapsed_ms + min(done, max(ms, 0)) }
 
     if @ending is none { @step(controls, min(ms - done, longest_step)) }
   }
